@@ -1,0 +1,63 @@
+// Judges results in F64, straight from the definitions, and with none of the package's arithmetic.
+
+import jacobi3 { Matrix, Vector }
+import vectors { Vec3 }
+
+// The error that README.md promises to stay within.
+pub const tolerance = 4e-6
+
+// The gap between the very smallest F32s, which limits how well a tiny stretch can be stored.
+pub const smallest_step = 1.5e-45
+
+pub fn column(m: Matrix, index: Int) -> Vec3<F64> { m.columns[index].to_f64() }
+
+pub fn apply(m: Matrix, v: Vec3<F64>) -> Vec3<F64> {
+  column(m, 0) * v.x + column(m, 1) * v.y + column(m, 2) * v.z
+}
+
+// The root of the sum of the squared entries.
+pub fn size(m: Matrix) -> F64 { [0, 1, 2].sum(j => column(m, j).length_squared()).sqrt() }
+
+pub fn distance(a: Matrix, b: Matrix) -> F64 {
+  [0, 1, 2].sum(j => (column(a, j) - column(b, j)).length_squared()).sqrt()
+}
+
+pub fn determinant(m: Matrix) -> F64 { column(m, 0).cross(column(m, 1)).dot(column(m, 2)) }
+
+// Whether the columns have length one, are at right angles, and are right-handed.
+pub fn is_rotation(m: Matrix) -> Bool {
+  for i in 0..3 {
+    for j in i..3 {
+      wanted = if i == j { 1.0 } else { 0.0 }
+      if not column(m, i).dot(column(m, j)).is_near(wanted, tolerance) { return false }
+    }
+  }
+
+  determinant(m) > 0.0
+}
+
+// The distance from m to u * diagonal(stretches) * transposed(v).
+pub fn product_error(m: Matrix, u: Matrix, stretches: Vector, v: Matrix) -> F64 {
+  squares = [0, 1, 2].sum(j => {
+    row = Vec3 {
+      x: v.columns[0].component(j),
+      y: v.columns[1].component(j),
+      z: v.columns[2].component(j),
+    }
+
+    (apply(u, row.to_f64().times(stretches.to_f64())) - column(m, j)).length_squared()
+  })
+
+  squares.sqrt()
+}
+
+pub fn multiplies_back(m: Matrix, u: Matrix, stretches: Vector, v: Matrix) -> Bool {
+  product_error(m, u, stretches, v) <= tolerance * size(m) + smallest_step
+}
+
+// The rank by determinants, which are exact if the entries are small integers.
+pub fn exact_rank(m: Matrix) -> Int {
+  if determinant(m) != 0.0 { return 3 }
+  if [0, 1, 2].any(j => column(m, j).cross(column(m, (j + 1) % 3)).length() != 0.0) { return 2 }
+  if size(m) != 0.0 { 1 } else { 0 }
+}
