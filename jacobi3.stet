@@ -1,9 +1,25 @@
 // Breaks batches of three-by-three matrices into rotations and stretches.
+//
+// Each call returns one result for each item, in order, and a result doesn't depend on what else is
+// in the batch.
 
 pub module
 
+import ./core/lanes
 import ./core/matrix
+import ./core/problem
+import ./core/svd
 
 // A point or a direction. It's std's `Vec3<F32>`, which `vectors.vec3(x, y, z)` makes.
 pub type Vector = matrix.Vector
 pub type Matrix = matrix.Matrix
+pub type Decomposition = svd.Decomposition
+pub type Problem = problem.Problem
+
+// A singular value counts toward the rank if it's more than this share of the largest.
+pub const rank_tolerance: F32 = lanes.rank_tolerance
+
+// Breaks each matrix into a rotation, a stretch along the axes, and another rotation.
+pub fn decompose(matrices: [Matrix]) -> List<Decomposition> fails Problem {
+  svd.decompose(matrices)
+}

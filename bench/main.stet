@@ -1,0 +1,26 @@
+// Times each call on batches of 10,000.
+
+import jacobi3 { Matrix, Vector }
+import random { Rng }
+import vectors { vec3 }
+import extra/timing
+
+const batch_size = 10_000
+
+fn any_vector(edit rng: Rng) -> Vector { vec3(rng.normal(), rng.normal(), rng.normal()).to_f32() }
+
+fn any_matrix(edit rng: Rng) -> Matrix {
+  Matrix { columns: [any_vector(edit rng), any_vector(edit rng), any_vector(edit rng)] }
+}
+
+fn main() {
+  var rng = random.new(1), matrices = List<Matrix>()
+  for _ in 0..batch_size { matrices.push(any_matrix(edit rng)) }
+
+  sizes = timing.inputs_with_size([batch_size], "item", size => size)
+  report = timing.run((edit bench) => {
+    bench.time("decompose", sizes, size => jacobi3.decompose(matrices[..size]))
+  })
+
+  Console.print(report.text())
+}
