@@ -23,3 +23,10 @@ pub const rank_tolerance: F32 = lanes.rank_tolerance
 pub fn decompose(matrices: [Matrix]) -> List<Decomposition> fails Problem {
   svd.decompose(matrices)
 }
+
+// Returns the rotation that's nearest to each matrix, by the sum of the squared differences of
+// their entries. It's never a mirror image, even if the matrix is. Where several are equally near,
+// as for a matrix of rank 0 or 1, it's one of them.
+pub fn nearest_rotations(matrices: [Matrix]) -> List<Matrix> fails Problem {
+  svd.nearest_rotations(matrices)
+}

@@ -20,6 +20,7 @@ fn main() {
   sizes = timing.inputs_with_size([batch_size], "item", size => size)
   report = timing.run((edit bench) => {
     bench.time("decompose", sizes, size => jacobi3.decompose(matrices[..size]))
+    bench.time("nearest_rotations", sizes, size => jacobi3.nearest_rotations(matrices[..size]))
   })
 
   Console.print(report.text())

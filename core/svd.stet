@@ -28,6 +28,9 @@ pub data Decomposition {
 // Returns them from largest to smallest.
 pub fn Decomposition.singular_values(self) -> Vector { @stretches.abs() }
 
+// Returns `u * transposed(v)`, which is the turn that's left once the stretch is taken out.
+pub fn Decomposition.nearest_rotation(self) -> Matrix { @u.times(@v.transposed()) }
+
 pub simd fn decompose(matrices: [Matrix]) -> List<Decomposition> fails Problem {
   var out = List<Decomposition>(), block = Block {}
   out.reserve(matrices.size)
@@ -37,6 +40,24 @@ pub simd fn decompose(matrices: [Matrix]) -> List<Decomposition> fails Problem {
       if not block.is_finite(lane) { fail :not_finite(out.size) }
       if not block.stretches.x[lane].is_finite() { fail :too_large(out.size) }
       out.push(block.decomposition(lane))
+    }
+  }
+
+  out
+}
+
+pub simd fn nearest_rotations(matrices: [Matrix]) -> List<Matrix> fails Problem {
+  var out = List<Matrix>(), block = Block {}, rotations = Matrices.zero()
+  out.reserve(matrices.size)
+  for batch in matrices.chunks(width) {
+    block.factor(batch)
+    for lane in 0..width {
+      rotations.set(lane, block.u.get(lane).times(block.v.get(lane).transposed()))
+    }
+
+    for lane in 0..batch.size {
+      if not block.is_finite(lane) { fail :not_finite(out.size) }
+      out.push(rotations.get(lane))
     }
   }
 

@@ -1,0 +1,74 @@
+import jacobi3 { Matrix }
+import random
+import vectors { vec3 }
+import ./measure
+import ./samples
+
+fn nearest(m: Matrix) -> Matrix { jacobi3.nearest_rotations([m])[0] }
+
+// Compares a rotation with all others at once, and without any decomposition. It's the nearest to m
+// just when S = transposed(rotation) * m is symmetric, and trace(S) * I - S has no negative
+// eigenvalue. That's tested by its leading minors, after adding the tolerance to its diagonal.
+fn is_nearest(rotation: Matrix, m: Matrix) -> Bool {
+  size = measure.size(m)
+  if size == 0.0 { return true }
+
+  s = List.filled_by(3, i => List.filled_by(3, j => {
+    measure.column(rotation, i).dot(measure.column(m, j)) / size
+  }))
+
+  skew = vec3(s[0][1] - s[1][0], s[0][2] - s[2][0], s[1][2] - s[2][1])
+  shift = s[0][0] + s[1][1] + s[2][2] + measure.tolerance
+  (xy, xz, yz) = ((s[0][1] + s[1][0]) / 2.0, (s[0][2] + s[2][0]) / 2.0, (s[1][2] + s[2][1]) / 2.0)
+  x = vec3(shift - s[0][0], -xy, -xz)
+  y = vec3(-xy, shift - s[1][1], -yz)
+  z = vec3(-xz, -yz, shift - s[2][2])
+  skew.length() <= measure.tolerance
+    and x.x > 0.0
+    and x.cross(y).z > 0.0
+    and x.cross(y).dot(z) > 0.0
+}
+
+test "the check refuses a rotation that's only a turning point" {
+  m = Matrix.diagonal(vec3(3.0, 2.0, -1.0))
+  expect is_nearest(Matrix.identity(), m)
+  expect not is_nearest(Matrix.diagonal(vec3(1.0, -1.0, -1.0)), m)
+}
+
+fn check_batch(matrices: [Matrix]) {
+  rotations = jacobi3.nearest_rotations(matrices)
+  expect rotations == jacobi3.decompose(matrices).map(found => found.nearest_rotation())
+  for i, m in matrices {
+    expect measure.is_rotation(rotations[i])
+    expect is_nearest(rotations[i], m)
+  }
+}
+
+test "no rotation is nearer, and it's never a mirror image" (seed: Int, count: u8) {
+  check_batch(samples.matrices(seed, count))
+}
+
+test "every matrix of -1, 0 and 1 gets a nearest rotation" { check_batch(samples.sign_matrices()) }
+
+test "a turn is recovered from a shape that was flattened or turned inside out" (seed: Int) {
+  var rng = random.new(seed)
+  turn = samples.any_rotation(edit rng)
+  m = turn.times(Matrix.diagonal(vec3(3.0, 2.0, each(1.0, 0.0, -1.0))))
+  expect measure.distance(nearest(m), turn) < 1e-5
+}
+
+test "a pure stretch has no turn, even if it leaves only a line or a point" {
+  expect nearest(Matrix.diagonal(vec3(each(0.0, 2.0), each(0.0, 5.0), each(0.0, 3.0))))
+    == Matrix.identity()
+}
+
+test "a matrix whose stretch is too large for an F32 still has a nearest rotation" {
+  m = Matrix.from_rows([1.0, -1.0, 0.0], [1.0, 1.0, 0.0], [0.0, 0.0, 1.0])
+  expect measure.distance(nearest(samples.scaled(m, F32.max_value())), nearest(m)) < 1e-6
+}
+
+test "a NaN is reported" {
+  var matrices = samples.matrices(5, 40)
+  matrices[35].columns[1].z = F32.nan()
+  expect jacobi3.nearest_rotations(matrices) fails :not_finite(35)
+}
