@@ -9,11 +9,14 @@ import ./core/lanes
 import ./core/matrix
 import ./core/problem
 import ./core/svd
+import ./core/symmetric
 
 // A point or a direction. It's std's `Vec3<F32>`, which `vectors.vec3(x, y, z)` makes.
 pub type Vector = matrix.Vector
 pub type Matrix = matrix.Matrix
 pub type Decomposition = svd.Decomposition
+pub type Symmetric = symmetric.Symmetric
+pub type PrincipalAxes = symmetric.PrincipalAxes
 pub type Problem = problem.Problem
 
 // A singular value counts toward the rank if it's more than this share of the largest.
@@ -29,4 +32,10 @@ pub fn decompose(matrices: [Matrix]) -> List<Decomposition> fails Problem {
 // as for a matrix of rank 0 or 1, it's one of them.
 pub fn nearest_rotations(matrices: [Matrix]) -> List<Matrix> fails Problem {
   svd.nearest_rotations(matrices)
+}
+
+// Returns the eigenvectors and eigenvalues of each symmetric matrix, such as a covariance, an
+// inertia tensor or a stress. Unlike singular values, these keep their signs.
+pub fn principal_axes(matrices: [Symmetric]) -> List<PrincipalAxes> fails Problem {
+  symmetric.principal_axes(matrices)
 }

@@ -1,6 +1,6 @@
 // Times each call on batches of 10,000.
 
-import jacobi3 { Matrix, Vector }
+import jacobi3 { Matrix, Symmetric, Vector }
 import random { Rng }
 import vectors { vec3 }
 import extra/timing
@@ -16,11 +16,13 @@ fn any_matrix(edit rng: Rng) -> Matrix {
 fn main() {
   var rng = random.new(1), matrices = List<Matrix>()
   for _ in 0..batch_size { matrices.push(any_matrix(edit rng)) }
+  tensors = matrices.map(m => Symmetric.part_of(m))
 
   sizes = timing.inputs_with_size([batch_size], "item", size => size)
   report = timing.run((edit bench) => {
     bench.time("decompose", sizes, size => jacobi3.decompose(matrices[..size]))
     bench.time("nearest_rotations", sizes, size => jacobi3.nearest_rotations(matrices[..size]))
+    bench.time("principal_axes", sizes, size => jacobi3.principal_axes(tensors[..size]))
   })
 
   Console.print(report.text())

@@ -47,24 +47,28 @@ pub inline fn Matrices.zero() -> Matrices { Matrices {} }
 pub inline fn Matrices.identity() -> Matrices {
   var out = Matrices {}
   for j in 0..3 {
-    for lane in 0..width { out.entries[position(j, j, lane)] = 1.0 }
+    for lane in 0..width { out.set_entry(j, j, lane, 1.0) }
   }
 
   out
 }
 
+pub inline fn Matrices.entry(self, column: Axis, row: Axis, lane: Lane) -> F32 {
+  @entries[position(column, row, lane)]
+}
+
+pub inline fn Matrices.set_entry(edit self, column: Axis, row: Axis, lane: Lane, value: F32) {
+  @entries[position(column, row, lane)] = value
+}
+
 pub inline fn Matrices.column(self, j: Axis, lane: Lane) -> Vector {
-  vec3(
-    @entries[position(j, 0, lane)],
-    @entries[position(j, 1, lane)],
-    @entries[position(j, 2, lane)],
-  )
+  vec3(@entry(j, 0, lane), @entry(j, 1, lane), @entry(j, 2, lane))
 }
 
 inline fn Matrices.set_column(edit self, j: Axis, lane: Lane, v: Vector) {
-  @entries[position(j, 0, lane)] = v.x
-  @entries[position(j, 1, lane)] = v.y
-  @entries[position(j, 2, lane)] = v.z
+  @set_entry(j, 0, lane, v.x)
+  @set_entry(j, 1, lane, v.y)
+  @set_entry(j, 2, lane, v.z)
 }
 
 pub inline fn Matrices.get(self, lane: Lane) -> Matrix {

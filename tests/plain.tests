@@ -99,6 +99,45 @@ fn directions(columns: [Vector; 3]) -> Matrix {
   Matrix { columns: [x.to_f32(), third.cross(x).to_f32(), third.to_f32()] }
 }
 
+// For a symmetric matrix. The eigenvalues are returned as the stretches, and u is the same as v.
+pub fn principal_axes(m: Matrix) -> Factors {
+  (start, exponent) = normalized(m)
+  var a = start.map(column => [column.x, column.y, column.z])
+  var v = Matrix.identity().columns, sweeps = 0
+  diagonal = vec3(a[0][0], a[1][1], a[2][2])
+  off = vec3(a[0][1], a[0][2], a[1][2])
+  limit = (dot(diagonal, diagonal) + 2.0 * dot(off, off)).sqrt() * settled
+  loop {
+    var has_turned = false
+    for (p, q, r) in [(0, 1, 2), (0, 2, 1), (1, 2, 0)] {
+      (pp, qq, pq, pr, qr) = (a[p][p], a[q][q], a[p][q], a[p][r], a[q][r])
+      if pq.abs() <= limit { continue }
+      (cos, sin) = jacobi_angle(pp, qq, pq)
+      shift = sin * (2.0 * cos * pq - sin * (qq - pp))
+      (a[p][p], a[q][q], a[p][q]) = (pp - shift, qq + shift, 0.0)
+      (a[p][r], a[q][r]) = (cos * pr - sin * qr, cos * qr + sin * pr)
+      (a[q][p], a[r][p], a[r][q]) = (a[p][q], a[p][r], a[q][r])
+      turn(edit v, p, q, cos, sin)
+      has_turned = true
+    }
+
+    if not has_turned { break }
+    sweeps += 1
+  }
+
+  var sorted = [a[0][0], a[1][1], a[2][2]]
+  for (p, q) in [(0, 1), (0, 2), (1, 2)] {
+    if sorted[p] < sorted[q] {
+      sorted.swap(p, q)
+      exchange(edit v, p, q)
+    }
+  }
+
+  values = vec3(sorted[0], sorted[1], sorted[2])
+  axes = Matrix { columns: v }
+  Factors { u: axes, stretches: shifted(values, exponent), v: axes, rank: rank_of(values), sweeps }
+}
+
 test "the plain factors are rotations that multiply back" (seed: Int) {
   for m in samples.matrices(seed, 50) {
     factors = decompose(m)

@@ -1,6 +1,6 @@
 // Makes matrices of the kinds that are hard to decompose, which plain random entries seldom are.
 
-import jacobi3 { Matrix, Vector }
+import jacobi3 { Matrix, Symmetric, Vector }
 import random { Rng }
 import vectors { vec3 }
 
@@ -60,6 +60,17 @@ pub fn any_matrix(edit rng: Rng) -> Matrix {
 pub fn matrices(seed: Int, count: Size) -> List<Matrix> {
   var rng = random.new(seed), out = List<Matrix>()
   for _ in 0..count { out.push(any_matrix(edit rng)) }
+  out
+}
+
+pub fn symmetric_matrices(seed: Int, count: Size) -> List<Symmetric> {
+  var rng = random.new(seed), out = List<Symmetric>()
+  for _ in 0..count {
+    turn = any_rotation(edit rng)
+    stretch = turn.times(Matrix.diagonal(any_stretches(edit rng))).times(turn.transposed())
+    out.push(Symmetric.part_of(if rng.chance(0.5) { stretch } else { any_matrix(edit rng) }))
+  }
+
   out
 }
 
