@@ -5,8 +5,10 @@
 
 pub module
 
+import ./core/alignment
 import ./core/lanes
 import ./core/matrix
+import ./core/moments
 import ./core/problem
 import ./core/svd
 import ./core/symmetric
@@ -17,6 +19,9 @@ pub type Matrix = matrix.Matrix
 pub type Decomposition = svd.Decomposition
 pub type Symmetric = symmetric.Symmetric
 pub type PrincipalAxes = symmetric.PrincipalAxes
+pub type Group = moments.Group
+pub type Alignment = alignment.Alignment
+pub type Motion = alignment.Motion
 pub type Problem = problem.Problem
 
 // A singular value counts toward the rank if it's more than this share of the largest.
@@ -39,3 +44,7 @@ pub fn nearest_rotations(matrices: [Matrix]) -> List<Matrix> fails Problem {
 pub fn principal_axes(matrices: [Symmetric]) -> List<PrincipalAxes> fails Problem {
   symmetric.principal_axes(matrices)
 }
+
+// Finds, for each group, the rotation and translation that bring its `from` points nearest to its
+// `to` points, by the sum of their squared distances. If no single motion is best, it says why.
+pub fn align(groups: [Group]) -> List<Alignment> fails Problem { alignment.align(groups) }

@@ -1,6 +1,6 @@
 // Times each call on batches of 10,000.
 
-import jacobi3 { Matrix, Symmetric, Vector }
+import jacobi3 { Group, Matrix, Symmetric, Vector }
 import random { Rng }
 import vectors { vec3 }
 import extra/timing
@@ -18,11 +18,20 @@ fn main() {
   for _ in 0..batch_size { matrices.push(any_matrix(edit rng)) }
   tensors = matrices.map(m => Symmetric.part_of(m))
 
+  var points = List<Vector>()
+  for _ in 0..batch_size * 64 { points.push(any_vector(edit rng)) }
+  moved = points.map(point => vec3(point.y, point.z, point.x) + vec3(F32(1.0), 2.0, 3.0))
+  small = List.filled_by(batch_size, i => Group { from: points.chunk(i, 8), to: moved.chunk(i, 8) })
+  large =
+    List.filled_by(batch_size, i => Group { from: points.chunk(i, 64), to: moved.chunk(i, 64) })
+
   sizes = timing.inputs_with_size([batch_size], "item", size => size)
   report = timing.run((edit bench) => {
     bench.time("decompose", sizes, size => jacobi3.decompose(matrices[..size]))
     bench.time("nearest_rotations", sizes, size => jacobi3.nearest_rotations(matrices[..size]))
     bench.time("principal_axes", sizes, size => jacobi3.principal_axes(tensors[..size]))
+    bench.time("align, 8 points", sizes, size => jacobi3.align(small[..size]))
+    bench.time("align, 64 points", sizes, size => jacobi3.align(large[..size]))
   })
 
   Console.print(report.text())

@@ -1,7 +1,7 @@
 // Judges results in F64, straight from the definitions, and with none of the package's arithmetic.
 
 import jacobi3 { Matrix, Vector }
-import vectors { Vec3 }
+import vectors { Vec3, vec3 }
 
 // The error that README.md promises to stay within.
 pub const tolerance = 4e-6
@@ -53,6 +53,24 @@ pub fn product_error(m: Matrix, u: Matrix, stretches: Vector, v: Matrix) -> F64 
 
 pub fn multiplies_back(m: Matrix, u: Matrix, stretches: Vector, v: Matrix) -> Bool {
   product_error(m, u, stretches, v) <= tolerance * size(m) + smallest_step
+}
+
+// Compares a rotation with all others at once, and without any decomposition. It's the nearest to m
+// just when S = transposed(rotation) * m is symmetric, and trace(S) * I - S has no negative
+// eigenvalue. That's tested by its leading minors, after adding the tolerance to its diagonal.
+pub fn is_nearest(rotation: Matrix, m: [Vec3<F64>]) -> Bool {
+  length = m.sum(each_column => each_column.length_squared()).sqrt()
+  if length == 0.0 { return true }
+
+  s = List.filled_by(3, i => List.filled_by(3, j => { column(rotation, i).dot(m[j]) / length }))
+
+  skew = vec3(s[0][1] - s[1][0], s[0][2] - s[2][0], s[1][2] - s[2][1])
+  shift = s[0][0] + s[1][1] + s[2][2] + tolerance
+  (xy, xz, yz) = ((s[0][1] + s[1][0]) / 2.0, (s[0][2] + s[2][0]) / 2.0, (s[1][2] + s[2][1]) / 2.0)
+  x = vec3(shift - s[0][0], -xy, -xz)
+  y = vec3(-xy, shift - s[1][1], -yz)
+  z = vec3(-xz, -yz, shift - s[2][2])
+  skew.length() <= tolerance and x.x > 0.0 and x.cross(y).z > 0.0 and x.cross(y).dot(z) > 0.0
 }
 
 // The rank by determinants, which are exact if the entries are small integers.

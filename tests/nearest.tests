@@ -6,27 +6,8 @@ import ./samples
 
 fn nearest(m: Matrix) -> Matrix { jacobi3.nearest_rotations([m])[0] }
 
-// Compares a rotation with all others at once, and without any decomposition. It's the nearest to m
-// just when S = transposed(rotation) * m is symmetric, and trace(S) * I - S has no negative
-// eigenvalue. That's tested by its leading minors, after adding the tolerance to its diagonal.
 fn is_nearest(rotation: Matrix, m: Matrix) -> Bool {
-  size = measure.size(m)
-  if size == 0.0 { return true }
-
-  s = List.filled_by(3, i => List.filled_by(3, j => {
-    measure.column(rotation, i).dot(measure.column(m, j)) / size
-  }))
-
-  skew = vec3(s[0][1] - s[1][0], s[0][2] - s[2][0], s[1][2] - s[2][1])
-  shift = s[0][0] + s[1][1] + s[2][2] + measure.tolerance
-  (xy, xz, yz) = ((s[0][1] + s[1][0]) / 2.0, (s[0][2] + s[2][0]) / 2.0, (s[1][2] + s[2][1]) / 2.0)
-  x = vec3(shift - s[0][0], -xy, -xz)
-  y = vec3(-xy, shift - s[1][1], -yz)
-  z = vec3(-xz, -yz, shift - s[2][2])
-  skew.length() <= measure.tolerance
-    and x.x > 0.0
-    and x.cross(y).z > 0.0
-    and x.cross(y).dot(z) > 0.0
+  measure.is_nearest(rotation, m.columns.map(column => column.to_f64()))
 }
 
 test "the check refuses a rotation that's only a turning point" {
