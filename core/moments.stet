@@ -94,14 +94,15 @@ inline fn sum_run(group: Group, centers: Pair) -> Products {
 // million points seemed to have a width.
 const longest_run = 256
 
+// allow(deep-input): each level halves the group, so there are fewer than 50.
 simd fn sum_halves(group: Group, centers: Pair) -> Products {
   claim terminates
+  decreases group.from.size
 
   if group.from.size <= longest_run { return sum_run(group, centers) }
 
   half = group.from.size / 2
 
-  // allow(deep-input): each level halves the group, so there are fewer than 50.
   var sums = sum_halves(Group { from: group.from[..half], to: group.to[..half] }, centers)
   rest = sum_halves(Group { from: group.from[half..], to: group.to[half..] }, centers)
   for row in 0..7 {

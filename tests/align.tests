@@ -123,8 +123,9 @@ test "a line among the very smallest F32s is still a line" {
 
 test "a million points on a line don't add up to a width" {
   set_time_limit(120s)
-  ends: [Vector; 3] = [vec3(0.1, 0.7, 0.3), vec3(0.2, 1.4, 0.6), vec3(0.4, 2.8, 1.2)]
-  line = List.filled_by(1_000_000, i => ends[i % 3])
+  step: Vector = each(vec3(0.1, 0.7, 0.3), vec3(0.9, 0.6, 1.3), vec3(1.7, -1.1, 0.0))
+  stops = each([F32(1.0), 2.0, 4.0], [F32(-1.0), 0.0, 1.0], [F32(-1.0), 1.0, 1.0])
+  line = List.filled_by(1_000_000, i => step * stops[i % 3])
   expect align_one(line, line) == :collinear
 }
 
