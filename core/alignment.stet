@@ -22,7 +22,7 @@ pub type Alignment =
 
 // A distance counts as zero if it's within this share of the points' distance from the origin.
 // That's about eight steps of an F32, which allows for points that came from a short calculation.
-pub const resolution = 1e-6
+const resolution = 1e-6
 
 // Groups are taken this many at a time, so that their sums and factors stay in the cache.
 const batch_size = 128
