@@ -12,3 +12,11 @@
 4. No rotation is nearer to my matrix than the one that I get, and no rigid motion aligns my points better.
 5. If my points lie along one line, I'm told that they have no unique alignment, and I don't get a guess.
 6. I never get a NaN or an infinity. If I pass one in, I'm told where it is.
+
+## Other rules
+- One bad item fails its whole batch, and the failure names the first one.
+- A sweep is counted only if it turned the matrix, so a diagonal matrix takes 0.
+- Where several rotations are equally near a matrix, one of them is returned with no warning. A diagonal matrix with no negative entry gets the identity, even if it flattens space.
+- `nearest_rotations` takes any finite matrix, even one that `decompose` refuses as too large.
+- Every point in a group has the same weight, and a motion never scales.
+- A group that's within its coordinates' rounding of a tie counts as a tie.

@@ -165,8 +165,8 @@ inline fn Block.split(edit self) {
     [v0, v1, v2] = @v.get(lane).columns
     first = unit(choose(dot(a, a) > vanishing, a, v0))
 
-    // A matrix that flattens space to a line leaves the second direction free. One of V's is used,
-    // so that a pure stretch gets U = V. The two can't both be near the first.
+    // A matrix that flattens space to a line may leave no second direction. One of V's is then
+    // used, so that no turn is made up. The two can't both be near the first.
     spare = choose(dot(first, v1).abs() < 0.7, v1, v2)
     across = without(b, first)
     has_direction = dot(across, across) > larger(0.25 * dot(b, b), vanishing)
