@@ -1,5 +1,5 @@
-// What the decompositions share: a block of matrices that are stored side by side, one in each
-// lane, and the steps that are taken on all of them at once.
+// What the decompositions share: vectors and matrices that are stored side by side, one in each
+// lane, and the arithmetic that's done on all of them at once.
 //
 // Each `for lane in 0..width` becomes vector instructions, so its `if`s only choose between values.
 // tests/plain.tests has to round in the same places, or its sweep counts will differ.
@@ -7,9 +7,8 @@
 import vectors { Axis, vec3 }
 import ./matrix { Matrix, Vector }
 
-// A rotation is a long chain of square roots and divisions, so a block is several vectors wide to
-// give the processor other work while it waits.
-pub const width = 32
+// This many F32s fill the widest vector.
+pub const width = 16
 
 // An off-diagonal entry has settled once it's within this share of its matrix's size. That has to
 // be more than a rotation's own rounding leaves behind, or the sweeps might never end.
@@ -17,9 +16,6 @@ pub const settled: F32 = 2e-7
 
 // A stretch counts toward the rank if it's more than this share of the largest.
 pub const rank_tolerance: F32 = 2e-6
-
-// The hardest of 100 million test matrices took 4 sweeps, so reaching this many is a bug.
-pub const max_sweeps = 30
 
 pub type Lane = Int where 0 <= it < width
 pub type Row = [F32; width]
@@ -37,23 +33,14 @@ pub inline fn Vectors.set(edit self, lane: Lane, v: Vector) {
 }
 
 // A matrix for each lane. The nine rows are one flat array, because loops that store into nested
-// arrays of this width aren't vectorized, and take four times as long.
+// arrays aren't always vectorized.
 pub type Matrices { entries: [F32; 9 * width] = [0.0; 9 * width] }
 
 inline fn position(column: Axis, row: Axis, lane: Lane) -> Int { (3 * column + row) * width + lane }
 
 pub inline fn Matrices.zero() -> Matrices { Matrices {} }
 
-pub inline fn Matrices.identity() -> Matrices {
-  var out = Matrices {}
-  for j in 0..3 {
-    for lane in 0..width { out.set_entry(j, j, lane, 1.0) }
-  }
-
-  out
-}
-
-pub inline fn Matrices.entry(self, column: Axis, row: Axis, lane: Lane) -> F32 {
+inline fn Matrices.entry(self, column: Axis, row: Axis, lane: Lane) -> F32 {
   @entries[position(column, row, lane)]
 }
 
@@ -65,7 +52,7 @@ pub inline fn Matrices.column(self, j: Axis, lane: Lane) -> Vector {
   vec3(@entry(j, 0, lane), @entry(j, 1, lane), @entry(j, 2, lane))
 }
 
-inline fn Matrices.set_column(edit self, j: Axis, lane: Lane, v: Vector) {
+pub inline fn Matrices.set_column(edit self, j: Axis, lane: Lane, v: Vector) {
   @set_entry(j, 0, lane, v.x)
   @set_entry(j, 1, lane, v.y)
   @set_entry(j, 2, lane, v.z)
@@ -81,43 +68,57 @@ pub inline fn Matrices.set(edit self, lane: Lane, m: Matrix) {
   @set_column(2, lane, m.columns[2])
 }
 
-// Turns columns p and q in their plane.
-pub inline fn Matrices.turn(edit self, p: Axis, q: Axis, angles: Angles) {
+// Returns a bit for each lane that passes the test.
+pub inline fn mask(test: fn(Lane) -> Bool) -> u32 {
+  var bits: u32 = 0
   for lane in 0..width {
-    (a, b) = turned(@column(p, lane), @column(q, lane), angles.cos[lane], angles.sin[lane])
-    @set_column(p, lane, a)
-    @set_column(q, lane, b)
+    bits |= if test(lane) { u32(1) << lane } else { 0 }
   }
+
+  bits
 }
 
-// Swaps columns p and q in the chosen lanes. A bare swap would turn a rotation into a mirror image,
-// so this also reverses one of them.
-pub inline fn Matrices.exchange(edit self, p: Axis, q: Axis, lane: Lane, is_chosen: Bool) {
-  (a, b) = (@column(p, lane), @column(q, lane))
-  @set_column(p, lane, choose(is_chosen, b, a))
-  @set_column(q, lane, choose(is_chosen, -a, b))
+// Turns columns p and q in their plane.
+pub inline fn turned(m: Matrix, p: Axis, q: Axis, cos: F32, sin: F32) -> Matrix {
+  (a, b) = (m.columns[p], m.columns[q])
+  with_columns(m, p, q, blend(cos, a, -sin, b), blend(cos, b, sin, a))
 }
 
-// A Jacobi rotation for each lane.
-pub data Angles { cos: Row = zeros, sin: Row = zeros }
-
-// Sets the lane to the smaller turn that makes [[pp, pq], [pq, qq]] diagonal. If none is needed,
-// the cosine is exactly 1 and the sine 0, so a lane that has settled is left as it is.
-pub inline fn Angles.set(edit self, lane: Lane, pp: F32, qq: F32, pq: F32, is_needed: Bool) {
-  gap = if is_needed { qq - pp } else { 1.0 }
-  twice = if is_needed { pq + pq } else { 0.0 }
-  rise = if gap < 0.0 { -twice } else { twice }
-  run = gap.abs() + gap.mul_add(gap, rise * rise).sqrt()
-  scale = 1.0 / run.mul_add(run, rise * rise).sqrt()
-  @cos[lane] = run * scale
-  @sin[lane] = rise * scale
+inline fn blend(s: F32, a: Vector, t: F32, b: Vector) -> Vector {
+  vec3(s.mul_add(a.x, t * b.x), s.mul_add(a.y, t * b.y), s.mul_add(a.z, t * b.z))
 }
 
-inline fn turned(a: Vector, b: Vector, cos: F32, sin: F32) -> (Vector, Vector) {
-  (
-    vec3(cos.mul_add(a.x, -sin * b.x), cos.mul_add(a.y, -sin * b.y), cos.mul_add(a.z, -sin * b.z)),
-    vec3(cos.mul_add(b.x, sin * a.x), cos.mul_add(b.y, sin * a.y), cos.mul_add(b.z, sin * a.z)),
-  )
+inline fn with_columns(m: Matrix, p: Axis, q: Axis, a: Vector, b: Vector) -> Matrix {
+  var out = m
+  out.columns[p] = a
+  out.columns[q] = b
+  out
+}
+
+// The swaps that sort three values from greatest to least, which can be repeated on columns.
+pub data Order { swaps_xy: Bool, swaps_xz: Bool, swaps_yz: Bool, sorted: Vector }
+
+pub inline fn Order.of(v: Vector) -> Order {
+  (swaps_xy, x, y) = descending(v.x, v.y)
+  (swaps_xz, greatest, z) = descending(x, v.z)
+  (swaps_yz, middle, least) = descending(y, z)
+  Order { swaps_xy, swaps_xz, swaps_yz, sorted: vec3(greatest, middle, least) }
+}
+
+inline fn descending(a: F32, b: F32) -> (Bool, F32, F32) {
+  (a < b, if a < b { b } else { a }, if a < b { a } else { b })
+}
+
+pub inline fn Order.apply(self, m: Matrix) -> Matrix {
+  (x, y) = exchanged(@swaps_xy, m.columns[0], m.columns[1])
+  (first, z) = exchanged(@swaps_xz, x, m.columns[2])
+  (second, third) = exchanged(@swaps_yz, y, z)
+  Matrix { columns: [first, second, third] }
+}
+
+// A bare swap of two columns would turn a rotation into a mirror image, so this also reverses one.
+inline fn exchanged(is_chosen: Bool, a: Vector, b: Vector) -> (Vector, Vector) {
+  (choose(is_chosen, b, a), choose(is_chosen, -a, b))
 }
 
 // Powers of two that bring a matrix's largest entry to between 1 and 2, so that products of four

@@ -5,10 +5,12 @@
 // are the stretches and their directions are U. Working on B, and not on its square, keeps small
 // stretches from being lost to rounding.
 
-import vectors { Axis, vec3 }
-import ./lanes { Angles, Lane, Matrices, Row, Scale, Vectors, choose, dot, larger, width, zeros }
+import hint
+import vectors { vec3 }
+import ./lanes { Lane, Matrices, Order, Scale, choose, dot, larger, turned, width }
 import ./matrix { Matrix, Vector }
 import ./problem { Problem }
+import ./sweeps { Block, Method, Plane, tile_blocks, tile_size, yz }
 
 // The matrix is `u * diagonal(stretches) * transposed(v)`.
 pub data Decomposition {
@@ -31,101 +33,127 @@ pub fn Decomposition.singular_values(self) -> Vector { @stretches.abs() }
 // Returns `u * transposed(v)`, which is the turn that's left once the stretch is taken out.
 pub fn Decomposition.nearest_rotation(self) -> Matrix { @u.times(@v.transposed()) }
 
-pub simd fn decompose(matrices: [Matrix]) -> List<Decomposition> fails Problem {
-  var out = List<Decomposition>(), block = Block {}
-  out.reserve(matrices.size)
-  for batch in matrices.chunks(width) {
-    block.factor(batch)
-    for lane in 0..batch.size {
-      if not block.is_finite(lane) { fail :not_finite(out.size) }
-      if not block.stretches.x[lane].is_finite() { fail :too_large(out.size) }
-      out.push(block.decomposition(lane))
-    }
-  }
+const zero = Matrix.diagonal(Vector.zero())
+const blank = Decomposition { u: zero, stretches: Vector.zero(), v: zero, rank: 0, sweeps: 0 }
 
+pub fn decompose(matrices: [Matrix]) -> List<Decomposition> fails Problem {
+  var out = List.filled(matrices.size, blank)
+  decompose_into(matrices, edit out)
   out
 }
 
-pub simd fn nearest_rotations(matrices: [Matrix]) -> List<Matrix> fails Problem {
-  var out = List<Matrix>(), block = Block {}, rotations = Matrices.zero()
-  out.reserve(matrices.size)
-  for batch in matrices.chunks(width) {
-    block.factor(batch)
-    for lane in 0..width {
-      rotations.set(lane, block.u.get(lane).times(block.v.get(lane).transposed()))
-    }
-
-    for lane in 0..batch.size {
-      if not block.is_finite(lane) { fail :not_finite(out.size) }
-      out.push(rotations.get(lane))
-    }
-  }
-
+pub fn nearest_rotations(matrices: [Matrix]) -> List<Matrix> fails Problem {
+  var out = List.filled(matrices.size, zero)
+  nearest_into(matrices, edit out)
   out
 }
 
-type Block {
-  // This is B until the sweeps end, and then U.
-  u: Matrices = Matrices.zero(),
-  v: Matrices = Matrices.zero(),
-  stretches: Vectors = Vectors {},
-  // The square of the length that's negligible beside each matrix.
-  limit: Row = zeros,
-  largest_entry: Row = zeros,
-  rank: [u32; width] = [0; width],
-  sweeps: [u32; width] = [0; width],
+simd fn decompose_into(matrices: [Matrix], edit out: [Decomposition]) fails Problem {
+  require out.size == matrices.size
+
+  var tile = [Block {}; tile_blocks]
+  for start in 0..matrices.size by tile_size {
+    batch = matrices[start..].first_items(tile_size)
+    edit blocks = tile[..batch.size.ceil_div(width)]
+    for i, edit block in blocks { load(edit block, batch.chunk_up_to(i, width)) }
+    factor(edit blocks)
+    for i, edit block in blocks {
+      first = start + i * width
+      split(edit block)
+      block.check(first)
+      edit answers = out[first..].first_items(width)
+      for lane, edit answer in answers {
+        answer.u = block.matrix.get(lane)
+        answer.stretches = block.values.get(lane)
+        answer.v = block.axes.get(lane)
+        answer.rank = u8(block.rank[lane])
+        answer.sweeps = u8(block.sweeps[lane])
+      }
+    }
+  }
 }
 
-inline fn Block.factor(edit self, batch: [Matrix]) {
-  require batch.size <= width
+simd fn nearest_into(matrices: [Matrix], edit out: [Matrix]) fails Problem {
+  require out.size == matrices.size
 
-  @load(batch)
-  @settle()
-  @sort(0, 1)
-  @sort(0, 2)
-  @sort(1, 2)
-  @split()
+  var tile = [Block {}; tile_blocks]
+  for start in 0..matrices.size by tile_size {
+    batch = matrices[start..].first_items(tile_size)
+    edit blocks = tile[..batch.size.ceil_div(width)]
+    for i, edit block in blocks { load(edit block, batch.chunk_up_to(i, width)) }
+    factor(edit blocks)
+    for i, edit block in blocks {
+      first = start + i * width
+      block.check(first)
+      for lane in 0..width {
+        block.matrix.set(lane, directions(block, lane).times(block.axes.get(lane).transposed()))
+      }
+
+      for lane, edit answer in out[first..].first_items(width) { answer = block.matrix.get(lane) }
+    }
+  }
 }
 
 // Spare lanes get a matrix of zeros, which has nothing to settle.
-inline fn Block.load(edit self, batch: [Matrix]) {
+inline fn load(edit block: Block, batch: [Matrix]) {
   require batch.size <= width
 
-  if batch.size < width { @u = Matrices.zero() }
-  for lane, m in batch { @u.set(lane, m) }
-  @v = Matrices.identity()
-  @sweeps = [0; width]
-  for lane in 0..width {
-    [x, y, z] = @u.get(lane).columns
-    @largest_entry[lane] = larger(larger(lanes.largest(x), lanes.largest(y)), lanes.largest(z))
-    scale = Scale.for_largest(@largest_entry[lane])
-    (a, b, c) = (scale.apply(x), scale.apply(y), scale.apply(z))
-    @u.set(lane, Matrix { columns: [a, b, c] })
-    @limit[lane] = (dot(a, a) + dot(b, b) + dot(c, c)) * (lanes.settled * lanes.settled)
+  if batch.size == width {
+    for lane in 0..width { block.matrix.set(lane, batch[lane]) }
+  } else {
+    block.matrix = Matrices.zero()
+    for lane, m in batch { block.matrix.set(lane, m) }
   }
 }
 
-// A NaN or an infinity in any entry reaches the limit, and then that lane is never turned.
-inline fn Block.is_finite(self, lane: Lane) -> Bool { @limit[lane].is_finite() }
+// Settles and sorts blocks whose `matrix` has been filled in. Their `axes` are then V.
+pub simd fn factor(edit blocks: [Block]) {
+  hint.no_inline()
+  for edit block in blocks { prepare(edit block) }
+  sweeps.settle<OneSided>(edit blocks)
+  for edit block in blocks { sort(edit block) }
+}
 
-inline fn Block.settle(edit self) {
-  for _ in 0..lanes.max_sweeps {
-    var any_unsettled: u32 = 0
-    for lane in 0..width {
-      [a, b, c] = @u.get(lane).columns
-      limit = @limit[lane]
-      unsettled = u32(leans(a, b, limit) | leans(a, c, limit) | leans(b, c, limit))
-      @sweeps[lane] = @sweeps[lane] +% unsettled
-      any_unsettled |= unsettled
-    }
+// The limit is the square of the length that's negligible beside the matrix.
+inline fn prepare(edit block: Block) {
+  for lane in 0..width {
+    [x, y, z] = block.matrix.get(lane).columns
+    largest = larger(larger(lanes.largest(x), lanes.largest(y)), lanes.largest(z))
+    scale = Scale.for_largest(largest)
+    (a, b, c) = (scale.apply(x), scale.apply(y), scale.apply(z))
+    block.matrix.set(lane, Matrix { columns: [a, b, c] })
+    block.largest_entry[lane] = largest
+    block.limit[lane] = (dot(a, a) + dot(b, b) + dot(c, c)) * (lanes.settled * lanes.settled)
+    block.reset(lane)
+  }
+}
 
-    if any_unsettled == 0 { return }
-    @rotate(0, 1)
-    @rotate(0, 2)
-    @rotate(1, 2)
+type OneSided {}
+
+OneSided is Method {
+  inline fn is_settled(block: Block) -> Bool {
+    0 == lanes.mask(lane => {
+      (cos, sin) = block.angle(lane)
+      [a, b, c] = turned(block.matrix.get(lane), yz.p, yz.q, cos, sin).columns
+      limit = block.limit[lane]
+      leans(a, b, limit) | leans(a, c, limit) | leans(b, c, limit)
+    })
   }
 
-  panic("the Jacobi sweeps didn't settle")
+  inline fn advance(edit block: Block, pending: Plane, next: Plane, sweep: u32) {
+    (p, q) = (pending.p, pending.q)
+    for lane in 0..width {
+      (cos, sin) = block.angle(lane)
+      m = turned(block.matrix.get(lane), p, q, cos, sin)
+      (a, b) = (m.columns[next.p], m.columns[next.q])
+      block.matrix.set_column(p, lane, m.columns[p])
+      block.matrix.set_column(q, lane, m.columns[q])
+      block.aim(lane, dot(b, b) - dot(a, a), dot(a, b), leans(a, b, block.limit[lane]), sweep)
+      v = turned(block.axes.get(lane), p, q, cos, sin)
+      block.axes.set_column(p, lane, v.columns[p])
+      block.axes.set_column(q, lane, v.columns[q])
+    }
+  }
 }
 
 // Whether the shorter column reaches along the longer one by more than a negligible length.
@@ -133,53 +161,40 @@ inline fn leans(a: Vector, b: Vector, limit: F32) -> Bool {
   dot(a, b) * dot(a, b) > limit * larger(dot(a, a), dot(b, b))
 }
 
-inline fn Block.rotate(edit self, p: Axis, q: Axis) {
-  var angles = Angles {}
-  for lane in 0..width {
-    (a, b) = (@u.column(p, lane), @u.column(q, lane))
-    angles.set(lane, dot(a, a), dot(b, b), dot(a, b), leans(a, b, @limit[lane]))
-  }
-
-  @u.turn(p, q, angles)
-  @v.turn(p, q, angles)
-}
-
-// Puts the longer of two columns first.
-inline fn Block.sort(edit self, p: Axis, q: Axis) {
-  for lane in 0..width {
-    (a, b) = (@u.column(p, lane), @u.column(q, lane))
-    is_shorter = dot(a, a) < dot(b, b)
-    @u.exchange(p, q, lane, is_shorter)
-    @v.exchange(p, q, lane, is_shorter)
-  }
-}
-
 // A column whose squared length is below this is too near underflow to give a direction.
 const vanishing: F32 = 1e-30
 
-// Splits B's sorted columns into directions and lengths. The third direction is the cross product
-// of the others, so U is never a mirror image, and any mirroring goes to the third stretch.
-inline fn Block.split(edit self) {
+// Applies the last rotation, and puts the longest column first. That becomes U's first direction,
+// and `values` gets its length, and the squares of the others'.
+inline fn sort(edit block: Block) {
   for lane in 0..width {
-    [a, b, c] = @u.get(lane).columns
-    [v0, v1, v2] = @v.get(lane).columns
-    first = unit(choose(dot(a, a) > vanishing, a, v0))
-
-    // A matrix that flattens space to a line may leave no second direction. One of V's is then
-    // used, so that no turn is made up. The two can't both be near the first.
-    spare = choose(dot(first, v1).abs() < 0.7, v1, v2)
-    across = without(b, first)
-    has_direction = dot(across, across) > larger(0.25 * dot(b, b), vanishing)
-    second = unit(choose(has_direction, across, without(spare, first)))
-    third = first.cross(second)
-    @u.set(lane, Matrix { columns: [first, second, third] })
-
-    last = dot(c, c).sqrt()
-    stretches =
-      vec3(dot(a, a).sqrt(), dot(b, b).sqrt(), if dot(third, c) < 0.0 { -last } else { last })
-    @rank[lane] = lanes.rank(stretches)
-    @stretches.set(lane, Scale.for_largest(@largest_entry[lane]).undo(stretches))
+    (cos, sin) = block.angle(lane)
+    m = turned(block.matrix.get(lane), yz.p, yz.q, cos, sin)
+    [x, y, z] = m.columns
+    order = Order.of(vec3(dot(x, x), dot(y, y), dot(z, z)))
+    length = order.sorted.x.sqrt()
+    [a, b, c] = order.apply(m).columns
+    v = order.apply(turned(block.axes.get(lane), yz.p, yz.q, cos, sin))
+    block.axes.set(lane, v)
+    first = choose(order.sorted.x > vanishing, a * (1.0 / length), v.columns[0])
+    block.matrix.set(lane, Matrix { columns: [first, b, c] })
+    block.values.set(lane, Vector { ..order.sorted, x: length })
   }
+}
+
+// Returns U, from a sorted block. Its third direction is the cross product of the others, so it's
+// never a mirror image.
+pub inline fn directions(block: Block, lane: Lane) -> Matrix {
+  [first, b, _] = block.matrix.get(lane).columns
+  [_, v1, v2] = block.axes.get(lane).columns
+
+  // A matrix that flattens space to a line may leave no second direction. One of V's is then
+  // used, so that no turn is made up. The two can't both be near the first.
+  spare = choose(dot(first, v1).abs() < 0.7, v1, v2)
+  across = without(b, first)
+  has_direction = dot(across, across) > larger(0.25 * block.values.y[lane], vanishing)
+  second = unit(choose(has_direction, across, without(spare, first)))
+  Matrix { columns: [first, second, first.cross(second)] }
 }
 
 inline fn unit(v: Vector) -> Vector { v * (1.0 / dot(v, v).sqrt()) }
@@ -187,12 +202,14 @@ inline fn unit(v: Vector) -> Vector { v * (1.0 / dot(v, v).sqrt()) }
 // Removes the part of v that lies along a unit vector.
 inline fn without(v: Vector, direction: Vector) -> Vector { v - direction * dot(v, direction) }
 
-inline fn Block.decomposition(self, lane: Lane) -> Decomposition {
-  Decomposition {
-    u: @u.get(lane),
-    stretches: @stretches.get(lane),
-    v: @v.get(lane),
-    rank: u8(@rank[lane]),
-    sweeps: u8(@sweeps[lane]),
+// Splits a sorted block's columns into U and the stretches. Any mirroring goes to the last stretch.
+inline fn split(edit block: Block) {
+  for lane in 0..width {
+    (u, values) = (directions(block, lane), block.values.get(lane))
+    is_mirror = dot(u.columns[2], block.matrix.column(2, lane)) < 0.0
+    last = values.z.sqrt()
+    block.set_values(lane, vec3(values.x, values.y.sqrt(), if is_mirror { -last } else { last }))
+    block.matrix.set_column(1, lane, u.columns[1])
+    block.matrix.set_column(2, lane, u.columns[2])
   }
 }

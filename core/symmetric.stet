@@ -1,10 +1,11 @@
 // The eigenvectors of symmetric matrices, by two-sided Jacobi sweeps. Each rotation is applied to
 // both the rows and the columns, and cancels one off-diagonal entry of the matrix itself.
 
-import vectors { Axis, vec3 }
-import ./lanes { Angles, Lane, Matrices, Row, Scale, Vectors, dot, larger, width, zeros }
+import vectors { vec3 }
+import ./lanes { Lane, Matrices, Order, Scale, dot, larger, turned, width }
 import ./matrix { Matrix, Vector }
 import ./problem { Problem }
+import ./sweeps { Block, Method, Plane, tile_blocks, tile_size, yz }
 
 pub data Symmetric { xx: F32, yy: F32, zz: F32, xy: F32, xz: F32, yz: F32 }
 
@@ -39,135 +40,132 @@ pub data PrincipalAxes {
   sweeps: u8,
 }
 
-pub simd fn principal_axes(matrices: [Symmetric]) -> List<PrincipalAxes> fails Problem {
-  var out = List<PrincipalAxes>(), block = Block {}
-  out.reserve(matrices.size)
-  for batch in matrices.chunks(width) {
-    block.load(batch)
-    block.settle()
-    block.finish()
-    for lane in 0..batch.size {
-      // A NaN or an infinity in any entry reaches the limit, and then that lane is never turned.
-      if not block.limit[lane].is_finite() { fail :not_finite(out.size) }
-      values = block.values.get(lane)
-      if not lanes.largest(values).is_finite() { fail :too_large(out.size) }
-      (rank, sweeps) = (u8(block.rank[lane]), u8(block.sweeps[lane]))
-      out.push(PrincipalAxes { axes: block.axes.get(lane), values, rank, sweeps })
-    }
-  }
+const blank = PrincipalAxes {
+  axes: Matrix.diagonal(Vector.zero()),
+  values: Vector.zero(),
+  rank: 0,
+  sweeps: 0,
+}
 
+pub fn principal_axes(matrices: [Symmetric]) -> List<PrincipalAxes> fails Problem {
+  var out = List.filled(matrices.size, blank)
+  principal_axes_into(matrices, edit out)
   out
 }
 
-type Block {
-  // Only one triangle of this is used, through `at` and `put`.
-  matrix: Matrices = Matrices.zero(),
-  axes: Matrices = Matrices.zero(),
-  values: Vectors = Vectors {},
-  // The entry that's negligible beside each matrix.
-  limit: Row = zeros,
-  largest_entry: Row = zeros,
-  rank: [u32; width] = [0; width],
-  sweeps: [u32; width] = [0; width],
+simd fn principal_axes_into(matrices: [Symmetric], edit out: [PrincipalAxes]) fails Problem {
+  require out.size == matrices.size
+
+  var tile = [Block {}; tile_blocks]
+  for start in 0..matrices.size by tile_size {
+    batch = matrices[start..].first_items(tile_size)
+    edit blocks = tile[..batch.size.ceil_div(width)]
+    for i, edit block in blocks { load(edit block, batch.chunk_up_to(i, width)) }
+    sweeps.settle<TwoSided>(edit blocks)
+    for edit block in blocks { finish(edit block) }
+    for i, block in blocks {
+      first = start + i * width
+      block.check(first)
+      for lane, edit answer in out[first..].first_items(width) {
+        answer.axes = block.axes.get(lane)
+        answer.values = block.values.get(lane)
+        answer.rank = u8(block.rank[lane])
+        answer.sweeps = u8(block.sweeps[lane])
+      }
+    }
+  }
 }
 
-inline fn Block.at(self, i: Axis, j: Axis, lane: Lane) -> F32 {
-  @matrix.entry(min(i, j), max(i, j), lane)
+// A symmetric matrix, as a block holds it in its first two columns. `across[r]` is the entry
+// between the two axes other than r.
+data Entries { diagonal: [F32; 3], across: [F32; 3] }
+
+inline fn entries(block: Block, lane: Lane) -> Entries {
+  (on, off) = (block.matrix.column(0, lane), block.matrix.column(1, lane))
+  Entries { diagonal: [on.x, on.y, on.z], across: [off.x, off.y, off.z] }
 }
 
-inline fn Block.put(edit self, i: Axis, j: Axis, lane: Lane, value: F32) {
-  @matrix.set_entry(min(i, j), max(i, j), lane, value)
+inline fn put(edit block: Block, lane: Lane, m: Symmetric) {
+  block.matrix.set_column(0, lane, vec3(m.xx, m.yy, m.zz))
+  block.matrix.set_column(1, lane, vec3(m.yz, m.xz, m.xy))
 }
 
-inline fn Block.diagonal(self, lane: Lane) -> Vector {
-  vec3(@at(0, 0, lane), @at(1, 1, lane), @at(2, 2, lane))
-}
-
-inline fn Block.off_diagonal(self, lane: Lane) -> Vector {
-  vec3(@at(0, 1, lane), @at(0, 2, lane), @at(1, 2, lane))
-}
-
-inline fn Block.set(edit self, lane: Lane, diagonal: Vector, off_diagonal: Vector) {
-  @put(0, 0, lane, diagonal.x)
-  @put(1, 1, lane, diagonal.y)
-  @put(2, 2, lane, diagonal.z)
-  @put(0, 1, lane, off_diagonal.x)
-  @put(0, 2, lane, off_diagonal.y)
-  @put(1, 2, lane, off_diagonal.z)
-}
-
-// Spare lanes get a matrix of zeros, which has nothing to settle.
-inline fn Block.load(edit self, batch: [Symmetric]) {
+// Spare lanes get a matrix of zeros, which has nothing to settle. The limit is the entry that's
+// negligible beside the matrix.
+inline fn load(edit block: Block, batch: [Symmetric]) {
   require batch.size <= width
 
-  if batch.size < width { @matrix = Matrices.zero() }
-  for lane, m in batch { @set(lane, vec3(m.xx, m.yy, m.zz), vec3(m.xy, m.xz, m.yz)) }
-  @axes = Matrices.identity()
-  @sweeps = [0; width]
+  if batch.size == width {
+    for lane in 0..width { put(edit block, lane, batch[lane]) }
+  } else {
+    block.matrix = Matrices.zero()
+    for lane, m in batch { put(edit block, lane, m) }
+  }
+
   for lane in 0..width {
-    @largest_entry[lane] =
-      larger(lanes.largest(@diagonal(lane)), lanes.largest(@off_diagonal(lane)))
-    scale = Scale.for_largest(@largest_entry[lane])
-    (on, off) = (scale.apply(@diagonal(lane)), scale.apply(@off_diagonal(lane)))
-    @set(lane, on, off)
-    @limit[lane] = (dot(on, on) + 2.0 * dot(off, off)).sqrt() * lanes.settled
+    (diagonal, across) = (block.matrix.column(0, lane), block.matrix.column(1, lane))
+    largest = larger(lanes.largest(diagonal), lanes.largest(across))
+    scale = Scale.for_largest(largest)
+    (on, off) = (scale.apply(diagonal), scale.apply(across))
+    block.matrix.set_column(0, lane, on)
+    block.matrix.set_column(1, lane, off)
+    block.largest_entry[lane] = largest
+    in_order = vec3(off.z, off.y, off.x)
+    block.limit[lane] = (dot(on, on) + 2.0 * dot(in_order, in_order)).sqrt() * lanes.settled
+    block.reset(lane)
   }
 }
 
-inline fn Block.settle(edit self) {
-  for _ in 0..lanes.max_sweeps {
-    var any_unsettled: u32 = 0
+// Returns a lane's matrix after its pending rotation, which cancels the entry in that plane.
+inline fn rotated(block: Block, lane: Lane, plane: Plane) -> Entries {
+  (p, q, r) = (plane.p, plane.q, plane.r)
+  (cos, sin) = block.angle(lane)
+  var m = entries(block, lane)
+  (pp, qq) = (m.diagonal[p], m.diagonal[q])
+  (pq, pr, qr) = (m.across[r], m.across[q], m.across[p])
+  shift = sin * (2.0 * cos * pq - sin * (qq - pp))
+  m.diagonal[p] = pp - shift
+  m.diagonal[q] = qq + shift
+  m.across[r] = if sin != 0.0 { 0.0 } else { pq }
+  m.across[q] = cos * pr - sin * qr
+  m.across[p] = cos * qr + sin * pr
+  m
+}
+
+type TwoSided {}
+
+TwoSided is Method {
+  inline fn is_settled(block: Block) -> Bool {
+    0 == lanes.mask(lane => {
+      [a, b, c] = rotated(block, lane, yz).across
+      lanes.largest(vec3(a, b, c)) > block.limit[lane]
+    })
+  }
+
+  inline fn advance(edit block: Block, pending: Plane, next: Plane, sweep: u32) {
+    (p, q) = (pending.p, pending.q)
     for lane in 0..width {
-      unsettled = u32(lanes.largest(@off_diagonal(lane)) > @limit[lane])
-      @sweeps[lane] = @sweeps[lane] +% unsettled
-      any_unsettled |= unsettled
+      (cos, sin) = block.angle(lane)
+      m = rotated(block, lane, pending)
+      block.matrix.set_entry(0, p, lane, m.diagonal[p])
+      block.matrix.set_entry(0, q, lane, m.diagonal[q])
+      block.matrix.set_column(1, lane, vec3(m.across[0], m.across[1], m.across[2]))
+      (gap, pq) = (m.diagonal[next.q] - m.diagonal[next.p], m.across[next.r])
+      block.aim(lane, gap, pq, pq.abs() > block.limit[lane], sweep)
+      axes = turned(block.axes.get(lane), p, q, cos, sin)
+      block.axes.set_column(p, lane, axes.columns[p])
+      block.axes.set_column(q, lane, axes.columns[q])
     }
-
-    if any_unsettled == 0 { return }
-    @rotate(0, 1, 2)
-    @rotate(0, 2, 1)
-    @rotate(1, 2, 0)
-  }
-
-  panic("the Jacobi sweeps didn't settle")
-}
-
-// Cancels the entry between axes p and q, by turning them about axis r.
-inline fn Block.rotate(edit self, p: Axis, q: Axis, r: Axis) {
-  var angles = Angles {}
-  for lane in 0..width {
-    (pp, qq, pq) = (@at(p, p, lane), @at(q, q, lane), @at(p, q, lane))
-    (pr, qr) = (@at(p, r, lane), @at(q, r, lane))
-    is_needed = pq.abs() > @limit[lane]
-    angles.set(lane, pp, qq, pq, is_needed)
-    (cos, sin) = (angles.cos[lane], angles.sin[lane])
-    shift = sin * (2.0 * cos * pq - sin * (qq - pp))
-    @put(p, p, lane, pp - shift)
-    @put(q, q, lane, qq + shift)
-    @put(p, q, lane, if is_needed { 0.0 } else { pq })
-    @put(p, r, lane, cos * pr - sin * qr)
-    @put(q, r, lane, cos * qr + sin * pr)
-  }
-
-  @axes.turn(p, q, angles)
-}
-
-inline fn Block.finish(edit self) {
-  @sort(0, 1)
-  @sort(0, 2)
-  @sort(1, 2)
-  for lane in 0..width {
-    @rank[lane] = lanes.rank(@diagonal(lane))
-    @values.set(lane, Scale.for_largest(@largest_entry[lane]).undo(@diagonal(lane)))
   }
 }
 
-// Puts the greater of two eigenvalues first.
-inline fn Block.sort(edit self, p: Axis, q: Axis) {
+// Applies the last rotation, and puts the greatest eigenvalue first.
+inline fn finish(edit block: Block) {
   for lane in 0..width {
-    (pp, qq) = (@at(p, p, lane), @at(q, q, lane))
-    @put(p, p, lane, if pp < qq { qq } else { pp })
-    @put(q, q, lane, if pp < qq { pp } else { qq })
-    @axes.exchange(p, q, lane, pp < qq)
+    (cos, sin) = block.angle(lane)
+    [x, y, z] = rotated(block, lane, yz).diagonal
+    order = Order.of(vec3(x, y, z))
+    block.axes.set(lane, order.apply(turned(block.axes.get(lane), yz.p, yz.q, cos, sin)))
+    block.set_values(lane, order.sorted)
   }
 }

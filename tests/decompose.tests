@@ -52,8 +52,17 @@ test "every matrix of -1, 0 and 1 gets its exact rank and handedness" {
 }
 
 test "a result doesn't depend on its lane or its neighbors" {
-  matrices = samples.matrices(7, each(0, 1, 31, 32, 33, 64, 65))
+  matrices = samples.matrices(7, each(0, 1, 15, 16, 17, 31, 32, 33, 64, 65, 256, 257))
   expect jacobi3.decompose(matrices) == matrices.map(m => decompose_one(m))
+}
+
+test "a matrix is still swept when the blocks on both sides of it have settled" {
+  var matrices = List.filled(80, Matrix.identity())
+  for i in each([0], [40], [79], [20, 70]) {
+    matrices[i] = Matrix.from_rows([1.0, 2.0, 3.0], [4.0, 5.0, 6.0], [7.0, 8.0, 10.0])
+  }
+
+  check_batch(matrices)
 }
 
 test "a diagonal matrix needs no sweeps, and its stretches are exact" {

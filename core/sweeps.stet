@@ -1,0 +1,137 @@
+// Runs Jacobi sweeps over a tile, which is several blocks of matrices.
+//
+// A rotation is one long chain of two square roots and a division, and the processor can't look far
+// enough ahead to overlap many of those. So the chain is cut into stages, and each pass of a loop
+// runs every stage on a different block. The last stage, which applies the rotation, is joined to
+// the first stage of the next one. That's why a block always has a rotation pending.
+
+import vectors { Axis }
+import ./lanes { Lane, Matrices, Row, Scale, Vectors, width, zeros }
+import ./matrix { Matrix, Vector }
+import ./problem { Problem }
+
+// A tile has to fit in the first-level cache.
+pub const tile_blocks = 16
+pub const tile_size = tile_blocks * width
+
+// The hardest of 100 million test matrices took 4 sweeps, so reaching this many is a bug.
+const max_sweeps = 30
+
+// A problem for each lane.
+pub data Block {
+  // The matrix that's being turned, scaled so that its largest entry is near 1.
+  matrix: Matrices = Matrices.zero(),
+  // The product of the rotations so far.
+  axes: Matrices = Matrices.zero(),
+  // The pending rotation's sine and cosine are `rise` and `run`, times `scale`.
+  rise: Row = zeros,
+  run: Row = zeros,
+  scale: Row = zeros,
+  // What's negligible beside the matrix. A NaN or an infinity in any entry reaches the limit, and
+  // then that lane is never turned.
+  limit: Row = zeros,
+  largest_entry: Row = zeros,
+  // The stretches or eigenvalues, once the sweeps have ended.
+  values: Vectors = Vectors {},
+  rank: [u32; width] = [0; width],
+  sweeps: [u32; width] = [0; width],
+}
+
+// Starts a lane with no turns made, and one pending that changes nothing.
+pub inline fn Block.reset(edit self, lane: Lane) {
+  @axes.set(lane, identity)
+  (@rise[lane], @run[lane], @scale[lane]) = (0.0, 1.0, 1.0)
+  @sweeps[lane] = 0
+}
+
+const identity = Matrix.identity()
+
+// The cosine and sine of the pending rotation.
+pub inline fn Block.angle(self, lane: Lane) -> (F32, F32) {
+  (@run[lane] * @scale[lane], @rise[lane] * @scale[lane])
+}
+
+// Starts on the smaller turn that makes [[pp, pq], [pq, qq]] diagonal. If none is needed, the
+// cosine will be exactly 1 and the sine 0, so a lane that has settled is left as it is.
+pub inline fn Block.aim(edit self, lane: Lane, gap: F32, pq: F32, is_needed: Bool, sweep: u32) {
+  run = if is_needed { gap } else { 1.0 }
+  twice = if is_needed { pq + pq } else { 0.0 }
+  @run[lane] = run
+  @rise[lane] = if run < 0.0 { -twice } else { twice }
+  @sweeps[lane] = if is_needed { sweep } else { @sweeps[lane] }
+}
+
+// `aim` leaves twice the angle.
+inline fn Block.halve_angles(edit self) {
+  for lane in 0..width { @run[lane] = @run[lane].abs() + @hypotenuse(lane) }
+}
+
+inline fn Block.find_scales(edit self) {
+  for lane in 0..width { @scale[lane] = 1.0 / @hypotenuse(lane) }
+}
+
+inline fn Block.hypotenuse(self, lane: Lane) -> F32 {
+  @run[lane].mul_add(@run[lane], @rise[lane] * @rise[lane]).sqrt()
+}
+
+// Records a lane's rank and values, given the values of its scaled matrix.
+pub inline fn Block.set_values(edit self, lane: Lane, scaled: Vector) {
+  @rank[lane] = lanes.rank(scaled)
+  @values.set(lane, Scale.for_largest(@largest_entry[lane]).undo(scaled))
+}
+
+// Fails for the first lane whose matrix or values aren't finite. Lane 0 holds item `first`.
+pub inline fn Block.check(self, first: Size) fails Problem {
+  faults = lanes.mask(lane => {
+    not (@limit[lane].is_finite() & lanes.largest(@values.get(lane)).is_finite())
+  })
+
+  if faults == 0 { return }
+  lane = faults.trailing_zeros()
+  fail if @limit[lane].is_finite() { :too_large(first + lane) } else { :not_finite(first + lane) }
+}
+
+// The plane of axes p and q. A turn in it is about axis r.
+pub data Plane { p: Axis, q: Axis, r: Axis }
+
+const xy = Plane { p: 0, q: 1, r: 2 }
+const xz = Plane { p: 0, q: 2, r: 1 }
+
+// A sweep ends in this plane, so between sweeps, it's that of the pending rotation.
+pub const yz = Plane { p: 1, q: 2, r: 0 }
+
+// What differs between the two decompositions.
+pub trait Method {
+  // Whether every lane will have settled once its pending rotation is applied.
+  is_settled(block: Block) -> Bool
+
+  // Applies the pending rotation, and calls `aim` for the next.
+  advance(edit block: Block, pending: Plane, next: Plane, sweep: u32)
+}
+
+// Sweeps until every block has settled.
+pub inline fn settle<M: Method>(edit tile: [Block]) {
+  var start = 0, end = tile.size
+  for sweep in u32(1)..=max_sweeps {
+    while start < end and M.is_settled(tile[start]) { start += 1 }
+    if start == end { return }
+    while end - 1 > start and M.is_settled(tile[end - 1]) { end -= 1 }
+    edit blocks = tile[start..end]
+    rotate<M>(edit blocks, yz, xy, sweep)
+    rotate<M>(edit blocks, xy, xz, sweep)
+    rotate<M>(edit blocks, xz, yz, sweep)
+  }
+
+  panic("the Jacobi sweeps didn't settle")
+}
+
+// Each stage runs this many blocks behind the one before, so that its input is ready.
+const lag = 2
+
+inline fn rotate<M: Method>(edit blocks: [Block], pending: Plane, next: Plane, sweep: u32) {
+  for i in 0..blocks.size + 2 * lag {
+    if lag <= i < blocks.size + lag { blocks[i - lag].halve_angles() }
+    if 2 * lag <= i { blocks[i - 2 * lag].find_scales() }
+    if i < blocks.size { M.advance(edit blocks[i], pending, next, sweep) }
+  }
+}
