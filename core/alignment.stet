@@ -1,6 +1,7 @@
 // Finds the rigid motion that best aligns matched points, by Kabsch's method: its rotation is the
 // one that's nearest to the points' covariance.
 
+import ./batches
 import ./matrix { Matrix, Vector }
 import ./moments { Cloud, Group, Moments, Wide }
 import ./problem { Problem }
@@ -24,34 +25,29 @@ pub type Alignment =
 // That's about eight steps of an F32, which allows for points that came from a short calculation.
 const resolution = 1e-6
 
-// Groups are taken this many at a time, so that their sums and factors stay in the cache.
-const batch_size = 128
+// A core takes this many groups at a time, so that their sums and factors stay in the cache.
+const part_size = 128
 
-pub simd fn align(groups: [Group]) -> List<Alignment> fails Problem {
-  var out = List<Alignment>(), summaries = List<Moments>(), covariances = List<Matrix>()
-  out.reserve(groups.size)
-  for batch in groups.chunks(batch_size) {
-    summaries.clear()
-    covariances.clear()
-    for group in batch {
-      summary = Moments.of(group)
-      covariances.push(narrow_covariance(summary))
-      summaries.push(summary)
-    }
+pub fn align(groups: [Group]) -> List<Alignment> fails Problem {
+  batches.in_parts(groups, part_size, Alignment.collinear, align_into)
+}
 
-    factors = svd.decompose(covariances) catch _ { panic("no narrowed entry is much above 1") }
-    for i, summary in summaries {
-      if not summary.is_finite() { fail :not_finite(out.size) }
-      alignment = solve(summary, factors[i])
-      if alignment is :aligned(motion) and not motion.translation.is_finite() {
-        fail :too_large(out.size)
-      }
-
-      out.push(alignment)
-    }
+simd fn align_into(offset: Size, groups: [Group], edit out: [Alignment]) fails Problem {
+  var summaries = List<Moments>(), covariances = List<Matrix>()
+  for group in groups {
+    summary = Moments.of(group)
+    covariances.push(narrow_covariance(summary))
+    summaries.push(summary)
   }
 
-  out
+  factors = svd.decompose(covariances) catch _ { panic("no narrowed entry is much above 1") }
+  for i, summary in summaries {
+    if not summary.is_finite() { fail :not_finite(offset + i) }
+    out[i] = solve(summary, factors[i])
+    if out[i] is :aligned(motion) and not motion.translation.is_finite() {
+      fail :too_large(offset + i)
+    }
+  }
 }
 
 // Scales the covariance to fit in F32s, which doesn't change its nearest rotation. If it's zero, or

@@ -7,10 +7,11 @@
 
 import hint
 import vectors { vec3 }
+import ./batches
 import ./lanes { Lane, Matrices, Order, Scale, choose, dot, larger, turned, width }
 import ./matrix { Matrix, Vector }
 import ./problem { Problem }
-import ./sweeps { Block, Method, Plane, tile_blocks, tile_size, yz }
+import ./sweeps { Block, Method, Plane, part_size, tile_blocks, tile_size, yz }
 
 // The matrix is `u * diagonal(stretches) * transposed(v)`.
 pub data Decomposition {
@@ -37,18 +38,14 @@ const zero = Matrix.diagonal(Vector.zero())
 const blank = Decomposition { u: zero, stretches: Vector.zero(), v: zero, rank: 0, sweeps: 0 }
 
 pub fn decompose(matrices: [Matrix]) -> List<Decomposition> fails Problem {
-  var out = List.filled(matrices.size, blank)
-  decompose_into(matrices, edit out)
-  out
+  batches.in_parts(matrices, part_size, blank, decompose_into)
 }
 
 pub fn nearest_rotations(matrices: [Matrix]) -> List<Matrix> fails Problem {
-  var out = List.filled(matrices.size, zero)
-  nearest_into(matrices, edit out)
-  out
+  batches.in_parts(matrices, part_size, zero, nearest_into)
 }
 
-simd fn decompose_into(matrices: [Matrix], edit out: [Decomposition]) fails Problem {
+simd fn decompose_into(offset: Size, matrices: [Matrix], edit out: [Decomposition]) fails Problem {
   require out.size == matrices.size
 
   var tile = [Block {}; tile_blocks]
@@ -60,7 +57,7 @@ simd fn decompose_into(matrices: [Matrix], edit out: [Decomposition]) fails Prob
     for i, edit block in blocks {
       first = start + i * width
       split(edit block)
-      block.check(first)
+      block.check(offset + first)
       edit answers = out[first..].first_items(width)
       for lane, edit answer in answers {
         answer.u = block.matrix.get(lane)
@@ -73,7 +70,7 @@ simd fn decompose_into(matrices: [Matrix], edit out: [Decomposition]) fails Prob
   }
 }
 
-simd fn nearest_into(matrices: [Matrix], edit out: [Matrix]) fails Problem {
+simd fn nearest_into(offset: Size, matrices: [Matrix], edit out: [Matrix]) fails Problem {
   require out.size == matrices.size
 
   var tile = [Block {}; tile_blocks]
@@ -84,7 +81,7 @@ simd fn nearest_into(matrices: [Matrix], edit out: [Matrix]) fails Problem {
     factor(edit blocks)
     for i, edit block in blocks {
       first = start + i * width
-      block.check(first)
+      block.check(offset + first)
       for lane in 0..width {
         block.matrix.set(lane, directions(block, lane).times(block.axes.get(lane).transposed()))
       }

@@ -14,6 +14,9 @@ import ./problem { Problem }
 pub const tile_blocks = 16
 pub const tile_size = tile_blocks * width
 
+// A core takes this many matrices at a time.
+pub const part_size = 2 * tile_size
+
 // The hardest of 100 million test matrices took 4 sweeps, so reaching this many is a bug.
 const max_sweeps = 30
 

@@ -2,10 +2,11 @@
 // both the rows and the columns, and cancels one off-diagonal entry of the matrix itself.
 
 import vectors { vec3 }
+import ./batches
 import ./lanes { Lane, Matrices, Order, Scale, dot, larger, turned, width }
 import ./matrix { Matrix, Vector }
 import ./problem { Problem }
-import ./sweeps { Block, Method, Plane, tile_blocks, tile_size, yz }
+import ./sweeps { Block, Method, Plane, part_size, tile_blocks, tile_size, yz }
 
 pub data Symmetric { xx: F32, yy: F32, zz: F32, xy: F32, xz: F32, yz: F32 }
 
@@ -48,12 +49,11 @@ const blank = PrincipalAxes {
 }
 
 pub fn principal_axes(matrices: [Symmetric]) -> List<PrincipalAxes> fails Problem {
-  var out = List.filled(matrices.size, blank)
-  principal_axes_into(matrices, edit out)
-  out
+  batches.in_parts(matrices, part_size, blank, principal_axes_into)
 }
 
-simd fn principal_axes_into(matrices: [Symmetric], edit out: [PrincipalAxes]) fails Problem {
+simd fn principal_axes_into(offset: Size, matrices: [Symmetric], edit out: [PrincipalAxes])
+    fails Problem {
   require out.size == matrices.size
 
   var tile = [Block {}; tile_blocks]
@@ -65,7 +65,7 @@ simd fn principal_axes_into(matrices: [Symmetric], edit out: [PrincipalAxes]) fa
     for edit block in blocks { finish(edit block) }
     for i, block in blocks {
       first = start + i * width
-      block.check(first)
+      block.check(offset + first)
       for lane, edit answer in out[first..].first_items(width) {
         answer.axes = block.axes.get(lane)
         answer.values = block.values.get(lane)

@@ -99,6 +99,16 @@ test "the first NaN or infinity is reported" {
   expect jacobi3.decompose(matrices) fails :not_finite(index)
 }
 
+test "a batch of several parts keeps its order, and reports its first fault" {
+  var matrices = samples.matrices(4, 1300)
+  check_batch(matrices)
+  index = each(511, 512, 800, 1298)
+  matrices[1299].columns[0].x = F32.nan()
+  matrices[index].columns[0] = vec3(F32.max_value(), F32.max_value(), 0.0)
+  expect jacobi3.decompose(matrices) fails :too_large(index)
+  expect jacobi3.nearest_rotations(matrices) fails :not_finite(1299)
+}
+
 test "a matrix is too large only if its stretch is" {
   most = F32.max_value()
   largest = Matrix.diagonal(vec3(most, most, -most))

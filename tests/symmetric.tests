@@ -64,3 +64,13 @@ test "the first NaN or infinity is reported" {
   matrices[69].yz = bad
   expect jacobi3.principal_axes(matrices) fails :not_finite(index)
 }
+
+test "a batch of several parts keeps its order, and reports its first fault" {
+  var matrices = samples.symmetric_matrices(4, 1300)
+  check_batch(matrices)
+  index = each(511, 512, 800, 1298)
+  most = F32.max_value()
+  matrices[1299].xx = F32.nan()
+  matrices[index] = Symmetric { xx: -most, yy: -most, zz: 0.0, xy: most, xz: 0.0, yz: 0.0 }
+  expect jacobi3.principal_axes(matrices) fails :too_large(index)
+}
