@@ -3,6 +3,7 @@
 // lost beside its length.
 
 import vectors { Vec3, vec3 }
+import ./lanes { Lane }
 import ./matrix { Vector }
 
 pub type Wide = Vec3<F64>
@@ -27,67 +28,149 @@ pub data Moments {
   covariance: [Wide; 3],
 }
 
-// A match as one vector: the x, y and z of `from` and then of `to`, each followed by a spare lane.
+// A match as one vector: the x, y and z of `from` and then of `to`, and then the two x's again.
 type Pair = [F64; 8]
-const to_lane = 4
+const nothing: Pair = [0.0; 8]
 
-// Item [i][j] is the sum of lane i times lane j, over matches that are measured from their centers.
-type Products = [Pair; 7]
+// Sums over matches that are measured from their centers. Six coordinates have 21 products, and
+// these three vectors have them all.
+data Products {
+  // Each lane times itself.
+  squares: Pair = nothing,
+  // Each lane times the one that `near_lanes` names. Most of these are on the same side.
+  near: Pair = nothing,
+  // Each lane times the one that `far_lanes` names, which is on the other side.
+  far: Pair = nothing,
+}
 
-pub inline fn Moments.of(group: Group) -> Moments {
+const near_lanes = [1, 2, 0, 4, 5, 3, 4, 1]
+const far_lanes = [3, 4, 5, 2, 2, 1, 5, 0]
+
+// The sums for a block of groups.
+pub type Sums {
+  counts: [F64; lanes.width] = [0.0; lanes.width],
+  centers: [Pair; lanes.width] = [nothing; lanes.width],
+  squares: [Pair; lanes.width] = [nothing; lanes.width],
+  near: [Pair; lanes.width] = [nothing; lanes.width],
+  far: [Pair; lanes.width] = [nothing; lanes.width],
+}
+
+pub inline fn Sums.zero() -> Sums { Sums {} }
+
+pub inline fn Sums.set(edit self, lane: Lane, group: Group) {
   count = F64(group.from.size)
-  var centers: Pair = [0.0; 8]
-  for i in 0..group.from.size {
-    pair = pair_at(group, i)
-    for lane in 0..8 { centers[lane] += pair[lane] }
-  }
-
   share = if count > 0.0 { 1.0 / count } else { 0.0 }
-  for lane in 0..8 { centers[lane] *= share }
-  sums = if group.from.size <= longest_run {
+  var centers = nothing
+  each_pair(group, (pair, is_new) => {
+    for k in 0..8 {
+      centers[k] += if is_new { pair[k] } else { 0.0 }
+    }
+  })
+
+  for k in 0..8 { centers[k] *= share }
+  @counts[lane] = count
+  @centers[lane] = centers
+  products = if group.from.size <= longest_run {
     sum_run(group, centers)
   } else {
     sum_halves(group, centers)
   }
 
-  Moments {
-    from: cloud(sums, centers, count, 0),
-    to: cloud(sums, centers, count, to_lane),
-    covariance: [side(sums[0], to_lane), side(sums[1], to_lane), side(sums[2], to_lane)],
+  @squares[lane] = products.squares
+  @near[lane] = products.near
+  @far[lane] = products.far
+}
+
+// Visits each lane's moments.
+pub inline fn Sums.each(self, visit: fn(Lane, Moments)) {
+  (centers, squares) = (transposed(@centers), transposed(@squares))
+  (near, far) = (transposed(@near), transposed(@far))
+  for lane in 0..lanes.width {
+    count = @counts[lane]
+    visit(lane, Moments {
+      from: cloud(count, side(centers, 0, lane), side(squares, 0, lane), side(near, 0, lane)),
+      to: cloud(count, side(centers, 3, lane), side(squares, 3, lane), side(near, 3, lane)),
+      covariance: [
+        vec3(far[0][lane], near[6][lane], far[6][lane]),
+        vec3(near[7][lane], far[1][lane], far[5][lane]),
+        vec3(far[3][lane], far[4][lane], far[2][lane]),
+      ],
+    })
   }
 }
 
-// Finite F32s can't overflow these sums, so this is whether every coordinate was finite.
-pub fn Moments.is_finite(self) -> Bool { (@from.reach + @to.reach).is_finite() }
+// A pair for each group, with one group in each lane.
+type Pairs = [[F64; lanes.width]; 8]
 
-inline fn pair_at(group: Group, i: Int) -> Pair {
-  (from, to) = (group.from[i], group.to[i])
-  narrow: [F32; 8] = [from.x, from.y, from.z, 0.0, to.x, to.y, to.z, 0.0]
-  var pair: Pair = [0.0; 8]
-  for lane in 0..8 { pair[lane] = F64(narrow[lane]) }
-  pair
+inline fn transposed(pairs: [Pair; lanes.width]) -> Pairs {
+  var out: Pairs = [[0.0; lanes.width]; 8]
+  for k in 0..8 {
+    for lane in 0..lanes.width { out[k][lane] = pairs[lane][k] }
+  }
+
+  out
 }
 
-inline fn side(pair: Pair, first: Int) -> Wide {
-  vec3(pair[first], pair[first + 1], pair[first + 2])
+inline fn side(pairs: Pairs, first: Int, lane: Lane) -> Wide {
+  vec3(pairs[first][lane], pairs[first + 1][lane], pairs[first + 2][lane])
+}
+
+// Visits the matches in order. They're loaded two at a time, so the last but one may come twice.
+// The second time, it isn't new, and mustn't be counted.
+inline fn each_pair(group: Group, visit: fn(Pair, Bool)) {
+  (from, to) = (group.from, group.to)
+  if from.size < 3 {
+    for i, a in from {
+      b = to[i]
+      visit([F64(a.x), F64(a.y), F64(a.z), F64(b.x), F64(b.y), F64(b.z), F64(a.x), F64(b.x)], true)
+    }
+
+    return
+  }
+
+  for i in 0..from.size - 2 by 2 {
+    (a, b) = (eight(from[i..i + 3], 0), eight(to[i..i + 3], 0))
+    visit(paired(a, b, 0), true)
+    visit(paired(a, b, 3), true)
+  }
+
+  (a, b) = (eight(from[from.size - 3..], 1), eight(to[from.size - 3..], 1))
+  visit(paired(a, b, 2), from.size % 2 == 0)
+  visit(paired(a, b, 5), true)
+}
+
+// Returns eight coordinates in a row, from coordinate `first` of three points. It's one load.
+inline fn eight(points: [Vector], first: Int) -> [F64; 8] {
+  require points.size == 3, 0 <= first <= 1
+
+  var wide = nothing
+  for k in 0..8 {
+    wide[k] = F64(points[(first + k) / 3].component((first + k) % 3))
+  }
+
+  wide
+}
+
+inline fn paired(from: [F64; 8], to: [F64; 8], x: Int) -> Pair {
+  [from[x], from[x + 1], from[x + 2], to[x], to[x + 1], to[x + 2], from[x], to[x]]
 }
 
 inline fn sum_run(group: Group, centers: Pair) -> Products {
-  var sums: Products = [[0.0; 8]; 7]
-  for i in 0..group.from.size {
-    var pair = pair_at(group, i)
-    for lane in 0..8 { pair[lane] -= centers[lane] }
-    for row in 0..7 {
-      if row != 3 {
-        factor = pair[row]
-        for lane in 0..8 {
-          sums[row][lane] = pair[lane].mul_add(factor, sums[row][lane])
-        }
-      }
+  var squares = nothing, near = nothing, far = nothing
+  each_pair(group, (pair, is_new) => {
+    var offset = nothing
+    for k in 0..8 {
+      offset[k] = if is_new { pair[k] - centers[k] } else { 0.0 }
     }
-  }
 
-  sums
+    for k in 0..8 {
+      squares[k] = offset[k].mul_add(offset[k], squares[k])
+      near[k] = offset[k].mul_add(offset[near_lanes[k]], near[k])
+      far[k] = offset[k].mul_add(offset[far_lanes[k]], far[k])
+    }
+  })
+
+  Products { squares, near, far }
 }
 
 // A longer group is summed in halves. In one long run, rounding would add up until a line of a
@@ -105,8 +188,10 @@ simd fn sum_halves(group: Group, centers: Pair) -> Products {
 
   var sums = sum_halves(Group { from: group.from[..half], to: group.to[..half] }, centers)
   rest = sum_halves(Group { from: group.from[half..], to: group.to[half..] }, centers)
-  for row in 0..7 {
-    for lane in 0..8 { sums[row][lane] += rest[row][lane] }
+  for k in 0..8 {
+    sums.squares[k] += rest.squares[k]
+    sums.near[k] += rest.near[k]
+    sums.far[k] += rest.far[k]
   }
 
   sums
@@ -115,14 +200,13 @@ simd fn sum_halves(group: Group, centers: Pair) -> Products {
 // F32s are rounded no more finely below this than they are at it.
 const finest = F64(F32.smallest_normal())
 
-// Describes the side whose lanes start at `first`. If its scatter matrix has the eigenvalues
-// a >= b >= c, its squared width is b + c. That's estimated as (ab + bc + ca) / (a + b + c), which
-// needs no decomposition.
-inline fn cloud(sums: Products, centers: Pair, count: F64, first: Int) -> Cloud {
-  (x, y, z) = (side(sums[first], first), side(sums[first + 1], first), side(sums[first + 2], first))
-  spread = x.x + y.y + z.z
-  minors = x.cross(y).z + y.cross(z).x + z.cross(x).y
-  center = side(centers, first)
+// Describes a side from its scatter matrix, whose entries are xx, yy and zz, and xy, yz and zx. If
+// that has the eigenvalues a >= b >= c, the squared width is b + c. That's estimated as
+// (ab + bc + ca) / (a + b + c), which needs no decomposition.
+inline fn cloud(count: F64, center: Wide, on: Wide, off: Wide) -> Cloud {
+  spread = on.x + on.y + on.z
+  pairs = on.times(vec3(on.y, on.z, on.x)) - off.times(off)
+  minors = pairs.x + pairs.y + pairs.z
   Cloud {
     center,
     reach: (spread + count * (center.length_squared() + finest * finest)).sqrt(),

@@ -2,6 +2,7 @@ import jacobi3 { Alignment, Group, Matrix, Motion, Vector }
 import random { Rng }
 import vectors { Vec3, vec3 }
 import ./measure
+import ./plain_align
 import ./samples
 
 fn align_one(from: [Vector], to: [Vector]) -> Alignment { jacobi3.align([Group { from, to }])[0] }
@@ -172,6 +173,37 @@ test "a result doesn't depend on the other groups" {
   expect jacobi3.align(groups) == groups.map(group => align_one(group.from, group.to))
 }
 
+test "groups of every size and shape get the plain version's answers" (seed: Int) {
+  var rng = random.new(seed), from = List<List<Vector>>(), to = List<List<Vector>>()
+  for count in List.filled_by(20, n => n) + [rng.between(20, 256), rng.between(257, 600)] {
+    scale = F32(1.0).ldexp(rng.between(-140, 100))
+    offset = scale * F32(rng.below(3))
+    points = cloud(edit rng, count, samples.any_stretches(edit rng) * scale, offset)
+    noise = scale * samples.any_stretches(edit rng).x
+    shaken = points.map(point => point + samples.any_vector(edit rng) * noise)
+    to.push(moved(shaken, any_motion(edit rng, offset)))
+    from.push(points)
+  }
+
+  groups = List.filled_by(from.size, i => Group { from: from[i], to: to[i] })
+  expect jacobi3.align(groups) == groups.map(group => plain_align.align(group.from, group.to))
+}
+
+test "matches that don't agree along any axis are a tie" {
+  (x, y) = (triangle[1], triangle[2])
+  expect align_one([x, -x, y, -y, x, -x], [x, x, y, y, -x, -x]) == :ambiguous
+}
+
+test "a NaN or an infinity is found at any point of a short group" {
+  count = each(1..=6)
+  good = List.filled_by(count, i => triangle[i % 3])
+  var bad = copy good
+  value = each(F32.nan(), F32.infinity())
+  bad[each(0..count)] = each(vec3(value, 0.0, 0.0), vec3(0.0, value, 0.0), vec3(0.0, 0.0, value))
+  expect align_one(bad, good) fails :not_finite(0)
+  expect align_one(good, bad) fails :not_finite(0)
+}
+
 test "any points get a finite motion, a reason or a true refusal" (
   matches: List<(Vector, Vector)>,
 ) {
@@ -183,6 +215,7 @@ test "any points get a finite motion, a reason or a true refusal" (
   }
 
   expect is_finite
+  expect alignment == plain_align.align(from, to)
   if alignment is :aligned(motion) { check_is_best(motion, from, to) }
 }
 
