@@ -39,7 +39,9 @@ pub fn align(groups: [Group]) -> List<Alignment> fails Problem {
 simd fn align_into(offset: Size, groups: [Group], edit out: [Alignment]) fails Problem {
   require out.size == groups.size, groups.size <= part_size
 
-  var tile = [Block {}; part_blocks], summaries = [Summaries {}; part_blocks], sums = Sums.zero()
+  var tile = [sweeps.empty; part_blocks]
+  var summaries = [Summaries {}; part_blocks]
+  var sums = Sums.zero()
   edit blocks = tile[..groups.size.ceil_div(width)]
   for i, edit block in blocks {
     // Spare lanes keep an earlier group's sums, and their answers aren't used.
@@ -50,7 +52,7 @@ simd fn align_into(offset: Size, groups: [Group], edit out: [Alignment]) fails P
     })
   }
 
-  svd.factor(edit blocks)
+  sweeps.factor<svd.OneSided>(edit blocks, i => out.prefetch(i))
   for i, edit block in blocks {
     var verdicts = [u32(0); width]
     for lane in 0..width { block.matrix.set(lane, svd.directions(block, lane)) }

@@ -115,6 +115,10 @@ inline fn side(pairs: Pairs, first: Int, lane: Lane) -> Wide {
   vec3(pairs[first][lane], pairs[first + 1][lane], pairs[first + 2][lane])
 }
 
+// Points are fetched this far ahead. Past the end of a group, that finds the next ones, if they are
+// slices of one list.
+const ahead = 400
+
 // Visits the matches in order. They're loaded two at a time, so the last but one may come twice.
 // The second time, it isn't new, and mustn't be counted.
 inline fn each_pair(group: Group, visit: fn(Pair, Bool)) {
@@ -129,6 +133,8 @@ inline fn each_pair(group: Group, visit: fn(Pair, Bool)) {
   }
 
   for i in 0..from.size - 2 by 2 {
+    from.prefetch(i + ahead)
+    to.prefetch(i + ahead)
     (a, b) = (eight(from[i..i + 3], 0), eight(to[i..i + 3], 0))
     visit(paired(a, b, 0), true)
     visit(paired(a, b, 3), true)

@@ -5,7 +5,6 @@
 // are the stretches and their directions are U. Working on B, and not on its square, keeps small
 // stretches from being lost to rounding.
 
-import hint
 import vectors { vec3 }
 import ./batches
 import ./lanes { Lane, Matrices, Order, Scale, choose, dot, larger, turned, width }
@@ -48,86 +47,55 @@ pub fn nearest_rotations(matrices: [Matrix]) -> List<Matrix> fails Problem {
 simd fn decompose_into(offset: Size, matrices: [Matrix], edit out: [Decomposition]) fails Problem {
   require out.size == matrices.size
 
-  var tile = [Block {}; tile_blocks]
-  for start in 0..matrices.size by tile_size {
-    batch = matrices[start..].first_items(tile_size)
-    edit blocks = tile[..batch.size.ceil_div(width)]
-    for i, edit block in blocks { load(edit block, batch.chunk_up_to(i, width)) }
-    factor(edit blocks)
-    for i, edit block in blocks {
-      first = start + i * width
-      split(edit block)
-      block.check(offset + first)
-      edit answers = out[first..].first_items(width)
-      for lane, edit answer in answers {
-        answer.u = block.matrix.get(lane)
-        answer.stretches = block.values.get(lane)
-        answer.v = block.axes.get(lane)
-        answer.rank = u8(block.rank[lane])
-        answer.sweeps = u8(block.sweeps[lane])
-      }
-    }
-  }
+  sweeps.answer<OneSided, Matrix, Decomposition>(
+    offset,
+    matrices,
+    edit out,
+    put,
+    split,
+    (block, lane, edit found) => {
+      found.u = block.matrix.get(lane)
+      found.stretches = block.values.get(lane)
+      found.v = block.axes.get(lane)
+      found.rank = u8(block.rank[lane])
+      found.sweeps = u8(block.sweeps[lane])
+    },
+  )
 }
 
 simd fn nearest_into(offset: Size, matrices: [Matrix], edit out: [Matrix]) fails Problem {
   require out.size == matrices.size
 
-  var tile = [Block {}; tile_blocks]
-  for start in 0..matrices.size by tile_size {
-    batch = matrices[start..].first_items(tile_size)
-    edit blocks = tile[..batch.size.ceil_div(width)]
-    for i, edit block in blocks { load(edit block, batch.chunk_up_to(i, width)) }
-    factor(edit blocks)
-    for i, edit block in blocks {
-      first = start + i * width
-      block.check(offset + first)
-      for lane in 0..width {
-        block.matrix.set(lane, directions(block, lane).times(block.axes.get(lane).transposed()))
-      }
+  sweeps.answer<OneSided, Matrix, Matrix>(
+    offset,
+    matrices,
+    edit out,
+    put,
+    multiply,
+    (block, lane, edit found) => { found = block.matrix.get(lane) },
+  )
+}
 
-      for lane, edit answer in out[first..].first_items(width) { answer = block.matrix.get(lane) }
+inline fn put(edit block: Block, lane: Lane, m: Matrix) { block.matrix.set(lane, m) }
+
+// A block's `matrix` is B, and its `axes` are V.
+pub type OneSided {}
+
+pub OneSided is Method {
+  // The limit is the square of the length that's negligible beside the matrix.
+  inline fn prepare(edit block: Block) {
+    for lane in 0..width {
+      [x, y, z] = block.matrix.get(lane).columns
+      largest = larger(larger(lanes.largest(x), lanes.largest(y)), lanes.largest(z))
+      scale = Scale.for_largest(largest)
+      (a, b, c) = (scale.apply(x), scale.apply(y), scale.apply(z))
+      block.matrix.set(lane, Matrix { columns: [a, b, c] })
+      block.largest_entry[lane] = largest
+      block.limit[lane] = (dot(a, a) + dot(b, b) + dot(c, c)) * (lanes.settled * lanes.settled)
+      block.reset(lane)
     }
   }
-}
 
-// Spare lanes get a matrix of zeros, which has nothing to settle.
-inline fn load(edit block: Block, batch: [Matrix]) {
-  require batch.size <= width
-
-  if batch.size == width {
-    for lane in 0..width { block.matrix.set(lane, batch[lane]) }
-  } else {
-    block.matrix = Matrices.zero()
-    for lane, m in batch { block.matrix.set(lane, m) }
-  }
-}
-
-// Settles and sorts blocks whose `matrix` has been filled in. Their `axes` are then V.
-pub simd fn factor(edit blocks: [Block]) {
-  hint.no_inline()
-  for edit block in blocks { prepare(edit block) }
-  sweeps.settle<OneSided>(edit blocks)
-  for edit block in blocks { sort(edit block) }
-}
-
-// The limit is the square of the length that's negligible beside the matrix.
-inline fn prepare(edit block: Block) {
-  for lane in 0..width {
-    [x, y, z] = block.matrix.get(lane).columns
-    largest = larger(larger(lanes.largest(x), lanes.largest(y)), lanes.largest(z))
-    scale = Scale.for_largest(largest)
-    (a, b, c) = (scale.apply(x), scale.apply(y), scale.apply(z))
-    block.matrix.set(lane, Matrix { columns: [a, b, c] })
-    block.largest_entry[lane] = largest
-    block.limit[lane] = (dot(a, a) + dot(b, b) + dot(c, c)) * (lanes.settled * lanes.settled)
-    block.reset(lane)
-  }
-}
-
-type OneSided {}
-
-OneSided is Method {
   inline fn is_settled(block: Block) -> Bool {
     0 == lanes.mask(lane => {
       (cos, sin) = block.angle(lane)
@@ -151,6 +119,24 @@ OneSided is Method {
       block.axes.set_column(q, lane, v.columns[q])
     }
   }
+
+  // Applies the last rotation, and puts the longest column first. That becomes U's first direction,
+  // and `values` gets its length, and the squares of the others'.
+  inline fn sort(edit block: Block) {
+    for lane in 0..width {
+      (cos, sin) = block.angle(lane)
+      m = turned(block.matrix.get(lane), yz.p, yz.q, cos, sin)
+      [x, y, z] = m.columns
+      order = Order.of(vec3(dot(x, x), dot(y, y), dot(z, z)))
+      length = order.sorted.x.sqrt()
+      [a, b, c] = order.apply(m).columns
+      v = order.apply(turned(block.axes.get(lane), yz.p, yz.q, cos, sin))
+      block.axes.set(lane, v)
+      first = choose(order.sorted.x > vanishing, a * (1.0 / length), v.columns[0])
+      block.matrix.set(lane, Matrix { columns: [first, b, c] })
+      block.values.set(lane, Vector { ..order.sorted, x: length })
+    }
+  }
 }
 
 // Whether the shorter column reaches along the longer one by more than a negligible length.
@@ -160,24 +146,6 @@ inline fn leans(a: Vector, b: Vector, limit: F32) -> Bool {
 
 // A column whose squared length is below this is too near underflow to give a direction.
 const vanishing: F32 = 1e-30
-
-// Applies the last rotation, and puts the longest column first. That becomes U's first direction,
-// and `values` gets its length, and the squares of the others'.
-inline fn sort(edit block: Block) {
-  for lane in 0..width {
-    (cos, sin) = block.angle(lane)
-    m = turned(block.matrix.get(lane), yz.p, yz.q, cos, sin)
-    [x, y, z] = m.columns
-    order = Order.of(vec3(dot(x, x), dot(y, y), dot(z, z)))
-    length = order.sorted.x.sqrt()
-    [a, b, c] = order.apply(m).columns
-    v = order.apply(turned(block.axes.get(lane), yz.p, yz.q, cos, sin))
-    block.axes.set(lane, v)
-    first = choose(order.sorted.x > vanishing, a * (1.0 / length), v.columns[0])
-    block.matrix.set(lane, Matrix { columns: [first, b, c] })
-    block.values.set(lane, Vector { ..order.sorted, x: length })
-  }
-}
 
 // Returns U, from a sorted block. Its third direction is the cross product of the others, so it's
 // never a mirror image.
@@ -208,5 +176,12 @@ inline fn split(edit block: Block) {
     block.set_values(lane, vec3(values.x, values.y.sqrt(), if is_mirror { -last } else { last }))
     block.matrix.set_column(1, lane, u.columns[1])
     block.matrix.set_column(2, lane, u.columns[2])
+  }
+}
+
+// Replaces a sorted block's `matrix` with `u * transposed(v)`.
+inline fn multiply(edit block: Block) {
+  for lane in 0..width {
+    block.matrix.set(lane, directions(block, lane).times(block.axes.get(lane).transposed()))
   }
 }

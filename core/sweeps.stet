@@ -11,11 +11,11 @@ import ./matrix { Matrix, Vector }
 import ./problem { Problem }
 
 // A tile has to fit in the first-level cache.
-pub const tile_blocks = 16
+pub const tile_blocks = 8
 pub const tile_size = tile_blocks * width
 
 // A core takes this many matrices at a time.
-pub const part_size = 2 * tile_size
+pub const part_size = 512
 
 // The hardest of 100 million test matrices took 4 sweeps, so reaching this many is a bug.
 const max_sweeps = 30
@@ -40,6 +40,8 @@ pub data Block {
   sweeps: [u32; width] = [0; width],
 }
 
+pub const empty = Block {}
+
 // Starts a lane with no turns made, and one pending that changes nothing.
 pub inline fn Block.reset(edit self, lane: Lane) {
   @axes.set(lane, identity)
@@ -54,7 +56,7 @@ pub inline fn Block.angle(self, lane: Lane) -> (F32, F32) {
   (@run[lane] * @scale[lane], @rise[lane] * @scale[lane])
 }
 
-// Starts on the smaller turn that makes [[pp, pq], [pq, qq]] diagonal. If none is needed, the
+// Starts on the smaller turn that makes [[pp, pq], [pq, pp + gap]] diagonal. If none is needed, the
 // cosine will be exactly 1 and the sine 0, so a lane that has settled is left as it is.
 pub inline fn Block.aim(edit self, lane: Lane, gap: F32, pq: F32, is_needed: Bool, sweep: u32) {
   run = if is_needed { gap } else { 1.0 }
@@ -84,7 +86,7 @@ pub inline fn Block.set_values(edit self, lane: Lane, scaled: Vector) {
 }
 
 // Fails for the first lane whose matrix or values aren't finite. Lane 0 holds item `first`.
-pub inline fn Block.check(self, first: Size) fails Problem {
+inline fn Block.check(self, first: Size) fails Problem {
   faults = lanes.mask(lane => {
     not (@limit[lane].is_finite() & lanes.largest(@values.get(lane)).is_finite())
   })
@@ -105,24 +107,88 @@ pub const yz = Plane { p: 1, q: 2, r: 0 }
 
 // What differs between the two decompositions.
 pub trait Method {
+  // Scales the matrices that have been put in a block, sets their limits and resets their lanes.
+  prepare(edit block: Block)
+
   // Whether every lane will have settled once its pending rotation is applied.
   is_settled(block: Block) -> Bool
 
   // Applies the pending rotation, and calls `aim` for the next.
   advance(edit block: Block, pending: Plane, next: Plane, sweep: u32)
+
+  // Applies the last rotation, and puts the axes in order.
+  sort(edit block: Block)
 }
 
-// Sweeps until every block has settled.
-pub inline fn settle<M: Method>(edit tile: [Block]) {
-  var start = 0, end = tile.size
+// Answers a part of a batch, which begins at item `offset`. Each item is `put` in a lane. Once its
+// block has been factored, and `finish` has been called on that, the answer is taken by `get`.
+pub inline fn answer<M: Method, T: Any, A: Any>(
+  offset: Size,
+  items: [T],
+  edit out: [A],
+  put: fn(edit Block, Lane, T),
+  finish: fn(edit Block),
+  get: fn(Block, Lane, edit A),
+) fails Problem {
+  require out.size == items.size
+
+  var tile = [empty; tile_blocks]
+  for start in 0..items.size by tile_size {
+    batch = items[start..].first_items(tile_size)
+    edit blocks = tile[..batch.size.ceil_div(width)]
+    for i, edit block in blocks { block.load(batch.chunk_up_to(i, width), put) }
+    factor<M>(edit blocks, i => {
+      items.prefetch(start + tile_size + i)
+      out.prefetch(start + i)
+    })
+
+    for edit block in blocks { finish(edit block) }
+    for i, block in blocks {
+      first = start + i * width
+      block.check(offset + first)
+      for lane, edit place in out[first..].first_items(width) { get(block, lane, edit place) }
+    }
+  }
+}
+
+// Spare lanes get a matrix of zeros, which has nothing to settle.
+inline fn Block.load<T: Any>(edit self, batch: [T], put: fn(edit Block, Lane, T)) {
+  require batch.size <= width
+
+  // With a fixed count, the items are loaded whole and shuffled into their lanes.
+  if batch.size == width {
+    for lane in 0..width { put(edit self, lane, batch[lane]) }
+  } else {
+    @matrix = Matrices.zero()
+    for lane, item in batch { put(edit self, lane, item) }
+  }
+}
+
+// Factors the matrices that have been put in a tile. Memory would be idle during the sweeps, so
+// they call `prefetch` with 0, 1, 2 and so on. Three sweeps get a little past the number of lanes.
+pub inline fn factor<M: Method>(edit tile: [Block], prefetch: fn(Int)) {
+  for edit block in tile { M.prepare(edit block) }
+  settle<M>(edit tile, prefetch)
+  for edit block in tile { M.sort(edit block) }
+}
+
+// Sweeping a block that has settled changes nothing, so only those at the ends are left out.
+inline fn settle<M: Method>(edit tile: [Block], prefetch: fn(Int)) {
+  var start = 0, end = tile.size, fetched = 0
   for sweep in u32(1)..=max_sweeps {
     while start < end and M.is_settled(tile[start]) { start += 1 }
     if start == end { return }
     while end - 1 > start and M.is_settled(tile[end - 1]) { end -= 1 }
     edit blocks = tile[start..end]
-    rotate<M>(edit blocks, yz, xy, sweep)
-    rotate<M>(edit blocks, xy, xz, sweep)
-    rotate<M>(edit blocks, xz, yz, sweep)
+    for (pending, next) in [(yz, xy), (xy, xz), (xz, yz)] {
+      rotate(edit blocks, (i, edit block) => {
+        M.advance(edit block, pending, next, sweep)
+        prefetch(fetched + 2 * i)
+        prefetch(fetched + 2 * i + 1)
+      })
+
+      fetched += 2 * blocks.size
+    }
   }
 
   panic("the Jacobi sweeps didn't settle")
@@ -131,10 +197,10 @@ pub inline fn settle<M: Method>(edit tile: [Block]) {
 // Each stage runs this many blocks behind the one before, so that its input is ready.
 const lag = 2
 
-inline fn rotate<M: Method>(edit blocks: [Block], pending: Plane, next: Plane, sweep: u32) {
+inline fn rotate(edit blocks: [Block], advance: fn(Int, edit Block)) {
   for i in 0..blocks.size + 2 * lag {
     if lag <= i < blocks.size + lag { blocks[i - lag].halve_angles() }
     if 2 * lag <= i { blocks[i - 2 * lag].find_scales() }
-    if i < blocks.size { M.advance(edit blocks[i], pending, next, sweep) }
+    if i < blocks.size { advance(i, edit blocks[i]) }
   }
 }

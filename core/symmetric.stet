@@ -56,24 +56,19 @@ simd fn principal_axes_into(offset: Size, matrices: [Symmetric], edit out: [Prin
     fails Problem {
   require out.size == matrices.size
 
-  var tile = [Block {}; tile_blocks]
-  for start in 0..matrices.size by tile_size {
-    batch = matrices[start..].first_items(tile_size)
-    edit blocks = tile[..batch.size.ceil_div(width)]
-    for i, edit block in blocks { load(edit block, batch.chunk_up_to(i, width)) }
-    sweeps.settle<TwoSided>(edit blocks)
-    for edit block in blocks { finish(edit block) }
-    for i, block in blocks {
-      first = start + i * width
-      block.check(offset + first)
-      for lane, edit answer in out[first..].first_items(width) {
-        answer.axes = block.axes.get(lane)
-        answer.values = block.values.get(lane)
-        answer.rank = u8(block.rank[lane])
-        answer.sweeps = u8(block.sweeps[lane])
-      }
-    }
-  }
+  sweeps.answer<TwoSided, Symmetric, PrincipalAxes>(
+    offset,
+    matrices,
+    edit out,
+    put,
+    (edit _) => {},
+    (block, lane, edit found) => {
+      found.axes = block.axes.get(lane)
+      found.values = block.values.get(lane)
+      found.rank = u8(block.rank[lane])
+      found.sweeps = u8(block.sweeps[lane])
+    },
+  )
 }
 
 // A symmetric matrix, as a block holds it in its first two columns. `across[r]` is the entry
@@ -88,32 +83,6 @@ inline fn entries(block: Block, lane: Lane) -> Entries {
 inline fn put(edit block: Block, lane: Lane, m: Symmetric) {
   block.matrix.set_column(0, lane, vec3(m.xx, m.yy, m.zz))
   block.matrix.set_column(1, lane, vec3(m.yz, m.xz, m.xy))
-}
-
-// Spare lanes get a matrix of zeros, which has nothing to settle. The limit is the entry that's
-// negligible beside the matrix.
-inline fn load(edit block: Block, batch: [Symmetric]) {
-  require batch.size <= width
-
-  if batch.size == width {
-    for lane in 0..width { put(edit block, lane, batch[lane]) }
-  } else {
-    block.matrix = Matrices.zero()
-    for lane, m in batch { put(edit block, lane, m) }
-  }
-
-  for lane in 0..width {
-    (diagonal, across) = (block.matrix.column(0, lane), block.matrix.column(1, lane))
-    largest = larger(lanes.largest(diagonal), lanes.largest(across))
-    scale = Scale.for_largest(largest)
-    (on, off) = (scale.apply(diagonal), scale.apply(across))
-    block.matrix.set_column(0, lane, on)
-    block.matrix.set_column(1, lane, off)
-    block.largest_entry[lane] = largest
-    in_order = vec3(off.z, off.y, off.x)
-    block.limit[lane] = (dot(on, on) + 2.0 * dot(in_order, in_order)).sqrt() * lanes.settled
-    block.reset(lane)
-  }
 }
 
 // Returns a lane's matrix after its pending rotation, which cancels the entry in that plane.
@@ -135,6 +104,22 @@ inline fn rotated(block: Block, lane: Lane, plane: Plane) -> Entries {
 type TwoSided {}
 
 TwoSided is Method {
+  // The limit is the entry that's negligible beside the matrix.
+  inline fn prepare(edit block: Block) {
+    for lane in 0..width {
+      (diagonal, across) = (block.matrix.column(0, lane), block.matrix.column(1, lane))
+      largest = larger(lanes.largest(diagonal), lanes.largest(across))
+      scale = Scale.for_largest(largest)
+      (on, off) = (scale.apply(diagonal), scale.apply(across))
+      block.matrix.set_column(0, lane, on)
+      block.matrix.set_column(1, lane, off)
+      block.largest_entry[lane] = largest
+      in_order = vec3(off.z, off.y, off.x)
+      block.limit[lane] = (dot(on, on) + 2.0 * dot(in_order, in_order)).sqrt() * lanes.settled
+      block.reset(lane)
+    }
+  }
+
   inline fn is_settled(block: Block) -> Bool {
     0 == lanes.mask(lane => {
       [a, b, c] = rotated(block, lane, yz).across
@@ -157,15 +142,15 @@ TwoSided is Method {
       block.axes.set_column(q, lane, axes.columns[q])
     }
   }
-}
 
-// Applies the last rotation, and puts the greatest eigenvalue first.
-inline fn finish(edit block: Block) {
-  for lane in 0..width {
-    (cos, sin) = block.angle(lane)
-    [x, y, z] = rotated(block, lane, yz).diagonal
-    order = Order.of(vec3(x, y, z))
-    block.axes.set(lane, order.apply(turned(block.axes.get(lane), yz.p, yz.q, cos, sin)))
-    block.set_values(lane, order.sorted)
+  // Applies the last rotation, and puts the greatest eigenvalue first.
+  inline fn sort(edit block: Block) {
+    for lane in 0..width {
+      (cos, sin) = block.angle(lane)
+      [x, y, z] = rotated(block, lane, yz).diagonal
+      order = Order.of(vec3(x, y, z))
+      block.axes.set(lane, order.apply(turned(block.axes.get(lane), yz.p, yz.q, cos, sin)))
+      block.set_values(lane, order.sorted)
+    }
   }
 }
