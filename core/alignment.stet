@@ -8,7 +8,7 @@ import ./matrix { Matrix, Vector }
 import ./moments { Cloud, Group, Moments, Sums, Wide }
 import ./problem { Problem }
 import ./svd
-import ./sweeps { Block }
+import ./sweeps
 
 // A turn about the origin, and then a shift.
 pub data Motion { rotation: Matrix, translation: Vector }
@@ -29,7 +29,7 @@ pub type Alignment =
 const resolution = 1e-6
 
 // A core takes this many groups at a time. Their sums and factors stay in its cache.
-const part_blocks = 8
+const part_blocks = 4
 const part_size = part_blocks * width
 
 pub fn align(groups: [Group]) -> List<Alignment> fails Problem {

@@ -7,10 +7,10 @@
 
 import vectors { vec3 }
 import ./batches
-import ./lanes { Lane, Matrices, Order, Scale, choose, dot, larger, turned, width }
+import ./lanes { Lane, Order, Scale, choose, dot, larger, turned, width }
 import ./matrix { Matrix, Vector }
 import ./problem { Problem }
-import ./sweeps { Block, Method, Plane, part_size, tile_blocks, tile_size, yz }
+import ./sweeps { Block, Method, Plane, part_size, yz }
 
 // The matrix is `u * diagonal(stretches) * transposed(v)`.
 pub data Decomposition {

@@ -11,11 +11,11 @@ import ./matrix { Matrix, Vector }
 import ./problem { Problem }
 
 // A tile has to fit in the first-level cache.
-pub const tile_blocks = 8
-pub const tile_size = tile_blocks * width
+const tile_blocks = 8
+const tile_size = tile_blocks * width
 
-// A core takes this many matrices at a time.
-pub const part_size = 512
+// A core takes this many matrices at a time. Larger parts leave cores idle at the end of a batch.
+pub const part_size = 2 * tile_size
 
 // The hardest of 100 million test matrices took 4 sweeps, so reaching this many is a bug.
 const max_sweeps = 30

@@ -3,10 +3,10 @@
 
 import vectors { vec3 }
 import ./batches
-import ./lanes { Lane, Matrices, Order, Scale, dot, larger, turned, width }
+import ./lanes { Lane, Order, Scale, dot, larger, turned, width }
 import ./matrix { Matrix, Vector }
 import ./problem { Problem }
-import ./sweeps { Block, Method, Plane, part_size, tile_blocks, tile_size, yz }
+import ./sweeps { Block, Method, Plane, part_size, yz }
 
 pub data Symmetric { xx: F32, yy: F32, zz: F32, xy: F32, xz: F32, yz: F32 }
 
