@@ -29,7 +29,7 @@ pub const rank_tolerance: F32 = lanes.rank_tolerance
 
 // Breaks each matrix into a rotation, a stretch along the axes, and another rotation.
 pub fn decompose(matrices: [Matrix]) -> List<Decomposition> fails Problem {
-  tested claim if succeeds { result.size == matrices.size }
+  claim if succeeds { result.size == matrices.size }
   tested claim if succeeds {
     result.all(found => is_right_handed(found.u) and is_right_handed(found.v))
   }
@@ -41,7 +41,7 @@ pub fn decompose(matrices: [Matrix]) -> List<Decomposition> fails Problem {
 // their entries. It's never a mirror image, even if the matrix is. Where several are equally near,
 // as for a matrix of rank 0 or 1, it's one of them.
 pub fn nearest_rotations(matrices: [Matrix]) -> List<Matrix> fails Problem {
-  tested claim if succeeds { result.size == matrices.size }
+  claim if succeeds { result.size == matrices.size }
   tested claim if succeeds { result.all(rotation => is_right_handed(rotation)) }
 
   svd.nearest_rotations(matrices)
@@ -50,7 +50,7 @@ pub fn nearest_rotations(matrices: [Matrix]) -> List<Matrix> fails Problem {
 // Returns the eigenvectors and eigenvalues of each symmetric matrix, such as a covariance, an
 // inertia tensor or a stress. Unlike singular values, these keep their signs.
 pub fn principal_axes(matrices: [Symmetric]) -> List<PrincipalAxes> fails Problem {
-  tested claim if succeeds { result.size == matrices.size }
+  claim if succeeds { result.size == matrices.size }
   tested claim if succeeds { result.all(found => is_right_handed(found.axes)) }
 
   symmetric.principal_axes(matrices)
@@ -59,7 +59,7 @@ pub fn principal_axes(matrices: [Symmetric]) -> List<PrincipalAxes> fails Proble
 // Finds, for each group, the rotation and translation that bring its `from` points nearest to its
 // `to` points, by the sum of their squared distances. If no single motion is best, it says why.
 pub fn align(groups: [Group]) -> List<Alignment> fails Problem {
-  tested claim if succeeds { result.size == groups.size }
+  claim if succeeds { result.size == groups.size }
   tested claim if succeeds {
     every i, found in result {
       if found is :aligned(motion) {

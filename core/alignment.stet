@@ -33,6 +33,8 @@ const part_blocks = 4
 const part_size = part_blocks * width
 
 pub fn align(groups: [Group]) -> List<Alignment> fails Problem {
+  claim if succeeds { result.size == groups.size }
+
   batches.in_parts(groups, part_size, Alignment.collinear, align_into)
 }
 

@@ -37,10 +37,14 @@ const zero = Matrix.diagonal(Vector.zero())
 const blank = Decomposition { u: zero, stretches: Vector.zero(), v: zero, rank: 0, sweeps: 0 }
 
 pub fn decompose(matrices: [Matrix]) -> List<Decomposition> fails Problem {
+  claim if succeeds { result.size == matrices.size }
+
   batches.in_parts(matrices, part_size, blank, decompose_into)
 }
 
 pub fn nearest_rotations(matrices: [Matrix]) -> List<Matrix> fails Problem {
+  claim if succeeds { result.size == matrices.size }
+
   batches.in_parts(matrices, part_size, zero, nearest_into)
 }
 

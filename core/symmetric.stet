@@ -49,6 +49,8 @@ const blank = PrincipalAxes {
 }
 
 pub fn principal_axes(matrices: [Symmetric]) -> List<PrincipalAxes> fails Problem {
+  claim if succeeds { result.size == matrices.size }
+
   batches.in_parts(matrices, part_size, blank, principal_axes_into)
 }
 
