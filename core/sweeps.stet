@@ -165,7 +165,8 @@ inline fn Block.load<T: Any>(edit self, batch: [T], put: fn(edit Block, Lane, T)
 }
 
 // Factors the matrices that have been put in a tile. Memory would be idle during the sweeps, so
-// they call `prefetch` with 0, 1, 2 and so on. Three sweeps get a little past the number of lanes.
+// they call `prefetch` with 0, 2, 4 and so on. Three sweeps get a little past the number of lanes.
+// Items are small enough that fetching every other one brings in nearly all of their lines.
 pub inline fn factor<M: Method>(edit tile: [Block], prefetch: fn(Int)) {
   for edit block in tile { M.prepare(edit block) }
   settle<M>(edit tile, prefetch)
@@ -184,7 +185,6 @@ inline fn settle<M: Method>(edit tile: [Block], prefetch: fn(Int)) {
       rotate(edit blocks, (i, edit block) => {
         M.advance(edit block, pending, next, sweep)
         prefetch(fetched + 2 * i)
-        prefetch(fetched + 2 * i + 1)
       })
 
       fetched += 2 * blocks.size
