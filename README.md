@@ -1,6 +1,6 @@
 # jacobi3
 
-Breaks thousands of three-by-three matrices into rotations and stretches, and aligns groups of matched points. It runs Jacobi sweeps on 32 matrices at a time, one in each SIMD lane, until each has settled. Its numbers are F32s.
+Breaks thousands of three-by-three matrices into rotations and stretches, and aligns groups of matched points. It runs Jacobi sweeps side by side, with a matrix in each SIMD lane, until each has settled, and shares a large batch among the cores. Its numbers are F32s.
 
 Add it to a program with `stet add PATH/TO/THIS/FOLDER local/jacobi3`.
 
@@ -42,25 +42,30 @@ Pass all your matrices in one call, since one alone costs nearly as much as 32. 
 - **Bad input.** A call fails with `:not_finite(index)` for a NaN or an infinity, and with `:too_large(index)` if an answer won't fit in an F32. It panics to make a `Group` whose two sides differ in size.
 
 ## Speed
-These are the best times for each item in a batch of 10,000, on one core of a 2.1 GHz Xeon. bench/main.stet measures them. The plain version of `decompose` in the tests takes 370 ns.
+bench/frames.stet times the frames of a simulation. These are its mean times for a frame, on a shared 2.1 GHz Xeon, where they vary by a fifth or so.
 
-| Call | AVX-512 | AVX2 |
-|-|-:|-:|
-| `decompose` | 35 ns | 46 ns |
-| `nearest_rotations` | 28 ns | 39 ns |
-| `principal_axes` | 21 ns | 27 ns |
-| `align`, 8 points in a group | 200 ns | 200 ns |
-| `align`, 64 points in a group | 630 ns | 720 ns |
+| Call | Items | Four cores | One core | Four cores, without AVX-512 |
+|-|-|-:|-:|-:|
+| `decompose` | 20,000 | 0.38 ms | 0.8 ms | 0.45 ms |
+| `nearest_rotations` | 20,000 | 0.25 ms | 0.65 ms | 0.32 ms |
+| `principal_axes` | 20,000 | 0.26 ms | 0.6 ms | 0.30 ms |
+| `align` | 5,000 groups, of 113,000 points in all | 0.31 ms | 0.95 ms | 0.46 ms |
+
+bench/main.stet times each call alone. A call with one item takes 1 or 2 us.
+
+A batch of more than 256 matrices or 64 groups is shared among the cores, unless `STET_CORES` is 1. The answers are the same on any number. Each group is summed on one core, however large it is. Besides the list that it returns, a call only needs about 30 KB of stack on each core.
 
 Entries that are subnormal, or some twenty orders of magnitude apart within one matrix, can make a batch ten times slower.
 
 ## What's proved and what's tested
-**Proved:** only that the recursion which sums a large group ends. Nothing about the numerical results is proved.
+**Proved:** that a call which succeeds returns as many results as it was given items, and that the recursion which sums a large group ends. Nothing about the numerical results is proved.
 
 **Tested,** on generated matrices that favor ties, lost ranks and extreme scales, and on all 19,683 matrices of -1, 0 and 1:
 - The factors multiply back, and no rotation is a mirror image, as measured in F64.
 - Ranks and sweep counts equal those of the plain version in tests/plain.tests, wherever a matrix is in its batch. For the small whole matrices, ranks also equal the exact ones.
 - Nearest rotations and alignments meet the conditions for being the best, by a check that uses no decomposition.
+- Alignments equal those of the plain version in tests/plain_align.tests.
+- The built code gives a frame the same answers on one core and on four, with and without AVX-512 (test/frames.sh).
 - Rounded lines of up to a million points are reported as lines, and rods 100,000 times as long as they're wide are still aligned.
 
 **Checked on every call:** that the input is finite, that the answer fits, and that the sweeps settle. It would panic after 30, and no matrix has been seen to need more than 4.
