@@ -3,7 +3,6 @@
 //
 // It prints a digest of every answer, so two builds can be compared, and logs the times.
 
-import arrays
 import jacobi3 { Group, Matrix, Symmetric, Vector }
 import random { Rng }
 import vectors { vec3 }
@@ -131,6 +130,6 @@ fn main() {
     }
   }
 
-  [a, b, c, d] = arrays.map(times, time => time.micros() / frame_count)
+  [a, b, c, d] = times.map(time => time.micros() / frame_count) else panic("there are four calls")
   Log.line("us a frame: decompose {a}, nearest {b}, axes {c}, align {d}, all {a + b + c + d}")
 }

@@ -2,7 +2,6 @@
 // same places as the package, so their answers are equal. Its factors come from `decompose`, which
 // decompose.tests checks.
 
-import arrays
 import jacobi3 { Alignment, Matrix, Motion, Vector }
 import vectors { Vec3, vec3 }
 
@@ -48,7 +47,13 @@ fn products(from: [Wide], to: [Wide]) -> [Wide; 3] {
   sums
 }
 
-fn widen(m: Matrix) -> [Wide; 3] { arrays.map(m.columns, column => column.to_f64()) }
+fn widen(m: Matrix) -> [Wide; 3] {
+  [m.columns[0].to_f64(), m.columns[1].to_f64(), m.columns[2].to_f64()]
+}
+
+fn narrowed(columns: [Wide]) -> Matrix {
+  Matrix { columns: [columns[0].to_f32(), columns[1].to_f32(), columns[2].to_f32()] }
+}
 
 fn apply(m: [Wide; 3], v: Wide) -> Wide { m[0] * v.x + m[1] * v.y + m[2] * v.z }
 
@@ -63,7 +68,7 @@ pub fn align(from_points: [Vector], to_points: [Vector]) -> Alignment {
   covariance = products(from.offsets, to.offsets)
   size = covariance.sum(column => column.length_squared()).sqrt()
   if size == 0.0 { return :ambiguous }
-  narrow = Matrix { columns: arrays.map(covariance, column => (column * (1.0 / size)).to_f32()) }
+  narrow = narrowed(covariance.map(column => column * (1.0 / size)))
   factors = jacobi3.decompose([narrow])[0]
 
   (u, v) = (widen(factors.u), widen(factors.v))
@@ -78,7 +83,7 @@ pub fn align(from_points: [Vector], to_points: [Vector]) -> Alignment {
   (cos, sin) = (along / firmness, across / firmness)
   rolled = [u[0], u[1] * cos + u[2] * sin, u[2] * cos - u[1] * sin]
   rows = widen(factors.v.transposed())
-  rotation = Matrix { columns: arrays.map(rows, row => apply(rolled, row).to_f32()) }
+  rotation = narrowed(rows.map(row => apply(rolled, row)))
   translation = to.center - apply(widen(rotation), from.center)
   :aligned(Motion { rotation, translation: translation.to_f32() })
 }
