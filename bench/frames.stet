@@ -96,7 +96,7 @@ fn Frame.groups(self) -> List<Group> {
   })
 }
 
-// Numbers print exactly, so this changes if any bit of any answer does.
+// Numbers print exactly, so this changes if any answer does, but for the sign of a zero.
 fn digest<T: Shown>(answers: [T]) -> Text {
   var hash: u32 = 0x811c_9dc5
   for answer in answers {

@@ -78,14 +78,28 @@ pub inline fn mask(test: fn(Lane) -> Bool) -> u32 {
   bits
 }
 
-// Turns columns p and q in their plane.
-pub inline fn turned(m: Matrix, p: Axis, q: Axis, cos: F32, sin: F32) -> Matrix {
-  (a, b) = (m.columns[p], m.columns[q])
-  with_columns(m, p, q, blend(cos, a, -sin, b), blend(cos, b, sin, a))
+// A lane's rotation. If it isn't needed, its cosine is exactly 1.
+pub data Turn { is_needed: Bool, cos: F32, sin: F32 }
+
+// Returns `amount`, or 0 if the turn isn't needed. Taking that 0 from a number changes none of its
+// bits, where adding 0 would turn -0 into 0. This costs less than choosing between two results.
+pub inline fn Turn.only_if_needed(self, amount: F32) -> F32 {
+  if @is_needed { amount } else { 0.0 }
 }
 
-inline fn blend(s: F32, a: Vector, t: F32, b: Vector) -> Vector {
-  vec3(s.mul_add(a.x, t * b.x), s.mul_add(a.y, t * b.y), s.mul_add(a.z, t * b.z))
+// Turns columns p and q in their plane.
+pub inline fn turned(m: Matrix, p: Axis, q: Axis, turn: Turn) -> Matrix {
+  (a, b) = (m.columns[p], m.columns[q])
+  with_columns(m, p, q, turn.blend(a, b * turn.sin), turn.blend(b, a * -turn.sin))
+}
+
+// Returns `cos * v - less`.
+inline fn Turn.blend(self, v: Vector, less: Vector) -> Vector {
+  vec3(
+    @cos.mul_add(v.x, -@only_if_needed(less.x)),
+    @cos.mul_add(v.y, -@only_if_needed(less.y)),
+    @cos.mul_add(v.z, -@only_if_needed(less.z)),
+  )
 }
 
 inline fn with_columns(m: Matrix, p: Axis, q: Axis, a: Vector, b: Vector) -> Matrix {

@@ -102,8 +102,8 @@ pub OneSided is Method {
 
   inline fn is_settled(block: Block) -> Bool {
     0 == lanes.mask(lane => {
-      (cos, sin) = block.angle(lane)
-      [a, b, c] = turned(block.matrix.get(lane), yz.p, yz.q, cos, sin).columns
+      turn = block.turn(lane)
+      [a, b, c] = turned(block.matrix.get(lane), yz.p, yz.q, turn).columns
       limit = block.limit[lane]
       leans(a, b, limit) | leans(a, c, limit) | leans(b, c, limit)
     })
@@ -112,13 +112,13 @@ pub OneSided is Method {
   inline fn advance(edit block: Block, pending: Plane, next: Plane, sweep: u32) {
     (p, q) = (pending.p, pending.q)
     for lane in 0..width {
-      (cos, sin) = block.angle(lane)
-      m = turned(block.matrix.get(lane), p, q, cos, sin)
+      turn = block.turn(lane)
+      m = turned(block.matrix.get(lane), p, q, turn)
       (a, b) = (m.columns[next.p], m.columns[next.q])
       block.matrix.set_column(p, lane, m.columns[p])
       block.matrix.set_column(q, lane, m.columns[q])
       block.aim(lane, dot(b, b) - dot(a, a), dot(a, b), leans(a, b, block.limit[lane]), sweep)
-      v = turned(block.axes.get(lane), p, q, cos, sin)
+      v = turned(block.axes.get(lane), p, q, turn)
       block.axes.set_column(p, lane, v.columns[p])
       block.axes.set_column(q, lane, v.columns[q])
     }
@@ -128,13 +128,13 @@ pub OneSided is Method {
   // and `values` gets its length, and the squares of the others'.
   inline fn sort(edit block: Block) {
     for lane in 0..width {
-      (cos, sin) = block.angle(lane)
-      m = turned(block.matrix.get(lane), yz.p, yz.q, cos, sin)
+      turn = block.turn(lane)
+      m = turned(block.matrix.get(lane), yz.p, yz.q, turn)
       [x, y, z] = m.columns
       order = Order.of(vec3(dot(x, x), dot(y, y), dot(z, z)))
       length = order.sorted.x.sqrt()
       [a, b, c] = order.apply(m).columns
-      v = order.apply(turned(block.axes.get(lane), yz.p, yz.q, cos, sin))
+      v = order.apply(turned(block.axes.get(lane), yz.p, yz.q, turn))
       block.axes.set(lane, v)
       first = choose(order.sorted.x > vanishing, a * (1.0 / length), v.columns[0])
       block.matrix.set(lane, Matrix { columns: [first, b, c] })

@@ -6,7 +6,7 @@
 // the first stage of the next one. That's why a block always has a rotation pending.
 
 import vectors { Axis }
-import ./lanes { Lane, Matrices, Row, Scale, Vectors, width, zeros }
+import ./lanes { Lane, Matrices, Row, Scale, Turn, Vectors, width, zeros }
 import ./matrix { Matrix, Vector }
 import ./problem { Problem }
 
@@ -30,6 +30,8 @@ pub data Block {
   rise: Row = zeros,
   run: Row = zeros,
   scale: Row = zeros,
+  // 1 if the pending rotation is needed, and 0 if it has to leave the lane as it is.
+  is_needed: [u32; width] = [0; width],
   // What's negligible beside the matrix. A NaN or an infinity in any entry reaches the limit, and
   // then that lane is never turned.
   limit: Row = zeros,
@@ -46,14 +48,16 @@ pub const empty = Block {}
 pub inline fn Block.reset(edit self, lane: Lane) {
   @axes.set(lane, identity)
   (@rise[lane], @run[lane], @scale[lane]) = (0.0, 1.0, 1.0)
+  @is_needed[lane] = 0
   @sweeps[lane] = 0
 }
 
 const identity = Matrix.identity()
 
-// The cosine and sine of the pending rotation.
-pub inline fn Block.angle(self, lane: Lane) -> (F32, F32) {
-  (@run[lane] * @scale[lane], @rise[lane] * @scale[lane])
+// The pending rotation.
+pub inline fn Block.turn(self, lane: Lane) -> Turn {
+  scale = @scale[lane]
+  Turn { is_needed: @is_needed[lane] != 0, cos: @run[lane] * scale, sin: @rise[lane] * scale }
 }
 
 // Starts on the smaller turn that makes [[pp, pq], [pq, pp + gap]] diagonal. If none is needed, the
@@ -63,6 +67,7 @@ pub inline fn Block.aim(edit self, lane: Lane, gap: F32, pq: F32, is_needed: Boo
   twice = if is_needed { pq + pq } else { 0.0 }
   @run[lane] = run
   @rise[lane] = if run < 0.0 { -twice } else { twice }
+  @is_needed[lane] = u32(is_needed)
   @sweeps[lane] = if is_needed { sweep } else { @sweeps[lane] }
 }
 

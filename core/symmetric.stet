@@ -90,16 +90,17 @@ inline fn put(edit block: Block, lane: Lane, m: Symmetric) {
 // Returns a lane's matrix after its pending rotation, which cancels the entry in that plane.
 inline fn rotated(block: Block, lane: Lane, plane: Plane) -> Entries {
   (p, q, r) = (plane.p, plane.q, plane.r)
-  (cos, sin) = block.angle(lane)
+  turn = block.turn(lane)
   var m = entries(block, lane)
   (pp, qq) = (m.diagonal[p], m.diagonal[q])
   (pq, pr, qr) = (m.across[r], m.across[q], m.across[p])
+  (cos, sin) = (turn.cos, turn.sin)
   shift = sin * (2.0 * cos * pq - sin * (qq - pp))
-  m.diagonal[p] = pp - shift
-  m.diagonal[q] = qq + shift
-  m.across[r] = if sin != 0.0 { 0.0 } else { pq }
-  m.across[q] = cos * pr - sin * qr
-  m.across[p] = cos * qr + sin * pr
+  m.diagonal[p] = pp - turn.only_if_needed(shift)
+  m.diagonal[q] = qq - turn.only_if_needed(-shift)
+  m.across[r] = if turn.is_needed { 0.0 } else { pq }
+  m.across[q] = cos * pr - turn.only_if_needed(sin * qr)
+  m.across[p] = cos * qr - turn.only_if_needed(-sin * pr)
   m
 }
 
@@ -132,14 +133,14 @@ TwoSided is Method {
   inline fn advance(edit block: Block, pending: Plane, next: Plane, sweep: u32) {
     (p, q) = (pending.p, pending.q)
     for lane in 0..width {
-      (cos, sin) = block.angle(lane)
+      turn = block.turn(lane)
       m = rotated(block, lane, pending)
       block.matrix.set_entry(0, p, lane, m.diagonal[p])
       block.matrix.set_entry(0, q, lane, m.diagonal[q])
       block.matrix.set_column(1, lane, vec3(m.across[0], m.across[1], m.across[2]))
       (gap, pq) = (m.diagonal[next.q] - m.diagonal[next.p], m.across[next.r])
       block.aim(lane, gap, pq, pq.abs() > block.limit[lane], sweep)
-      axes = turned(block.axes.get(lane), p, q, cos, sin)
+      axes = turned(block.axes.get(lane), p, q, turn)
       block.axes.set_column(p, lane, axes.columns[p])
       block.axes.set_column(q, lane, axes.columns[q])
     }
@@ -148,10 +149,10 @@ TwoSided is Method {
   // Applies the last rotation, and puts the greatest eigenvalue first.
   inline fn sort(edit block: Block) {
     for lane in 0..width {
-      (cos, sin) = block.angle(lane)
+      turn = block.turn(lane)
       [x, y, z] = rotated(block, lane, yz).diagonal
       order = Order.of(vec3(x, y, z))
-      block.axes.set(lane, order.apply(turned(block.axes.get(lane), yz.p, yz.q, cos, sin)))
+      block.axes.set(lane, order.apply(turned(block.axes.get(lane), yz.p, yz.q, turn)))
       block.set_values(lane, order.sorted)
     }
   }

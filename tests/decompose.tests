@@ -1,6 +1,6 @@
 import jacobi3 { Decomposition, Matrix }
 import vectors { vec3 }
-import ./measure
+import ./measure { bits }
 import ./plain
 import ./samples
 
@@ -17,7 +17,8 @@ fn check_batch(matrices: [Matrix]) {
 
     wanted = plain.decompose(m)
     expect (Int(found.rank), Int(found.sweeps)) == (wanted.rank, wanted.sweeps)
-    expect found.singular_values() == wanted.stretches.abs() and found.v == wanted.v
+    expect bits([found.singular_values()]) == bits([wanted.stretches.abs()])
+    expect bits(found.v.columns) == bits(wanted.v.columns)
   }
 }
 
@@ -54,6 +55,19 @@ test "every matrix of -1, 0 and 1 gets its exact rank and handedness" {
 test "a result doesn't depend on its lane or its neighbors" {
   matrices = samples.matrices(7, each(0, 1, 15, 16, 17, 31, 32, 33, 64, 65, 256, 257))
   expect jacobi3.decompose(matrices) == matrices.map(m => decompose_one(m))
+}
+
+fn all_bits(found: Decomposition) -> List<u32> {
+  bits(found.u.columns) + bits([found.stretches]) + bits(found.v.columns)
+}
+
+test "not even the sign of a zero depends on how long a neighbor is swept" {
+  slow = Matrix.from_rows([1.0, 2.0, 3.0], [4.0, 5.0, 6.0], [7.0, 8.0, 10.0])
+  for m in samples.signed_zeros() {
+    expect all_bits(jacobi3.decompose([slow, m])[1]) == all_bits(decompose_one(m))
+    beside = jacobi3.nearest_rotations([slow, m])[1]
+    expect bits(beside.columns) == bits(jacobi3.nearest_rotations([m])[0].columns)
+  }
 }
 
 test "a matrix is still swept when the blocks on both sides of it have settled" {

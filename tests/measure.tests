@@ -79,3 +79,8 @@ pub fn exact_rank(m: Matrix) -> Int {
   if [0, 1, 2].any(j => column(m, j).cross(column(m, (j + 1) % 3)).length() != 0.0) { return 2 }
   if size(m) != 0.0 { 1 } else { 0 }
 }
+
+// The bits of each entry. Comparing these tells -0 from 0, which `==` and printing don't.
+pub fn bits(vectors: [Vector]) -> List<u32> {
+  vectors.flat_map(v => [v.x.bits(), v.y.bits(), v.z.bits()])
+}

@@ -81,3 +81,14 @@ pub fn sign_matrices() -> List<Matrix> {
     Matrix { columns: [columns[n % 27], columns[n / 27 % 27], columns[n / 729]] }
   })
 }
+
+// Matrices with each mix of 0 and -0 off the diagonal, or on it.
+pub fn signed_zeros() -> List<Matrix> {
+  List.filled_by(64, n => n).flat_map(n => {
+    z = List.filled_by(6, k => if (n >> k) % 2 == 0 { F32(0.0) } else { -0.0 })
+    [
+      Matrix.from_rows([2.0, z[0], z[1]], [z[2], -3.0, z[3]], [z[4], z[5], 1.0]),
+      Matrix.from_rows([z[0], 2.0, z[1]], [-1.0, z[2], z[3]], [z[4], z[4], z[5]]),
+    ]
+  })
+}

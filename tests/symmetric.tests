@@ -1,6 +1,6 @@
 import jacobi3 { Matrix, PrincipalAxes, Symmetric }
 import vectors { vec3 }
-import ./measure
+import ./measure { bits }
 import ./plain
 import ./samples
 
@@ -17,7 +17,8 @@ fn check_batch(matrices: [Symmetric]) {
 
     wanted = plain.principal_axes(m)
     expect (Int(found.rank), Int(found.sweeps)) == (wanted.rank, wanted.sweeps)
-    expect found.values == wanted.stretches and found.axes == wanted.v
+    expect bits([found.values]) == bits([wanted.stretches])
+    expect bits(found.axes.columns) == bits(wanted.v.columns)
   }
 }
 
@@ -47,6 +48,11 @@ test "every matrix of halves from -1 to 1 with a whole diagonal gets its exact r
   for i, found in jacobi3.principal_axes(matrices) {
     expect found.rank == measure.exact_rank(matrices[i].to_matrix())
   }
+}
+
+test "not even the sign of a zero depends on how long a neighbor is swept" {
+  slow = Symmetric { xx: 1.0, yy: 5.0, zz: 10.0, xy: 3.0, xz: 5.0, yz: 7.0 }
+  for m in samples.signed_zeros() { check_batch([slow, Symmetric.part_of(m)]) }
 }
 
 test "a pure shear has equal and opposite values, along the diagonals" {
