@@ -5,6 +5,8 @@
 
 pub module
 
+must only panic explicitly
+
 import ./core/alignment
 import ./core/lanes
 import ./core/matrix

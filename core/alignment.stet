@@ -6,7 +6,7 @@ import ./batches
 import ./lanes { Lane, width }
 import ./matrix { Matrix, Vector }
 import ./moments { Cloud, Group, Moments, Sums, Wide }
-import ./problem { Problem }
+import ./problem { Problem, most_items }
 import ./svd
 import ./sweeps
 
@@ -39,7 +39,7 @@ pub fn align(groups: [Group]) -> List<Alignment> fails Problem {
 }
 
 simd fn align_into(offset: Size, groups: [Group], edit out: [Alignment]) fails Problem {
-  require out.size == groups.size, groups.size <= part_size
+  require out.size == groups.size, groups.size <= part_size, offset + groups.size <= most_items
 
   var tile = [sweeps.empty; part_blocks]
   var summaries = [Summaries {}; part_blocks]

@@ -154,8 +154,10 @@ pub inline fn Scale.undo(self, v: Vector) -> Vector { v * reciprocal(@fine) * re
 // Inverts a power of two by negating its exponent.
 inline fn reciprocal(power: F32) -> F32 { F32.from_bits(0x7f00_0000 -% power.bits()) }
 
+pub type Rank = u32 where it <= 3
+
 // Counts the values that aren't negligible beside the largest.
-pub inline fn rank(values: Vector) -> u32 {
+pub inline fn rank(values: Vector) -> Rank {
   least = rank_tolerance * largest(values)
   u32(values.x.abs() > least) + u32(values.y.abs() > least) + u32(values.z.abs() > least)
 }

@@ -3,6 +3,9 @@ pub type Problem =
   | not_finite(Size)  // It has a NaN or an infinity.
   | too_large(Size)   // Its answer would be beyond the largest F32.
 
+// No list is longer than this, which is the largest Size.
+pub const most_items = 1 << 56
+
 pub Problem is Shown {
   fn text(self) -> Text {
     match self {

@@ -9,8 +9,8 @@ import vectors { vec3 }
 import ./batches
 import ./lanes { Lane, Order, Scale, choose, dot, larger, turned, width }
 import ./matrix { Matrix, Vector }
-import ./problem { Problem }
-import ./sweeps { Block, Method, Plane, part_size, yz }
+import ./problem { Problem, most_items }
+import ./sweeps { Block, Method, Plane, Sweep, part_size, yz }
 
 // The matrix is `u * diagonal(stretches) * transposed(v)`.
 pub data Decomposition {
@@ -49,7 +49,7 @@ pub fn nearest_rotations(matrices: [Matrix]) -> List<Matrix> fails Problem {
 }
 
 simd fn decompose_into(offset: Size, matrices: [Matrix], edit out: [Decomposition]) fails Problem {
-  require out.size == matrices.size
+  require out.size == matrices.size, offset + matrices.size <= most_items
 
   sweeps.answer<OneSided, Matrix, Decomposition>(
     offset,
@@ -68,7 +68,7 @@ simd fn decompose_into(offset: Size, matrices: [Matrix], edit out: [Decompositio
 }
 
 simd fn nearest_into(offset: Size, matrices: [Matrix], edit out: [Matrix]) fails Problem {
-  require out.size == matrices.size
+  require out.size == matrices.size, offset + matrices.size <= most_items
 
   sweeps.answer<OneSided, Matrix, Matrix>(
     offset,
@@ -109,7 +109,7 @@ pub OneSided is Method {
     })
   }
 
-  inline fn advance(edit block: Block, pending: Plane, next: Plane, sweep: u32) {
+  inline fn advance(edit block: Block, pending: Plane, next: Plane, sweep: Sweep) {
     (p, q) = (pending.p, pending.q)
     for lane in 0..width {
       turn = block.turn(lane)

@@ -6,9 +6,9 @@
 // the first stage of the next one. That's why a block always has a rotation pending.
 
 import vectors { Axis }
-import ./lanes { Lane, Matrices, Row, Scale, Turn, Vectors, width, zeros }
+import ./lanes { Lane, Matrices, Rank, Row, Scale, Turn, Vectors, width, zeros }
 import ./matrix { Matrix, Vector }
-import ./problem { Problem }
+import ./problem { Problem, most_items }
 
 // A tile has to fit in the first-level cache.
 const tile_blocks = 8
@@ -19,6 +19,8 @@ pub const part_size = 2 * tile_size
 
 // The hardest of 100 million test matrices took 4 sweeps, so reaching this many is a bug.
 const max_sweeps = 30
+
+pub type Sweep = u32 where it <= max_sweeps
 
 // A problem for each lane.
 pub data Block {
@@ -38,8 +40,8 @@ pub data Block {
   largest_entry: Row = zeros,
   // The stretches or eigenvalues, once the sweeps have ended.
   values: Vectors = Vectors {},
-  rank: [u32; width] = [0; width],
-  sweeps: [u32; width] = [0; width],
+  rank: [Rank; width] = [0; width],
+  sweeps: [Sweep; width] = [0; width],
 }
 
 pub const empty = Block {}
@@ -62,7 +64,7 @@ pub inline fn Block.turn(self, lane: Lane) -> Turn {
 
 // Starts on the smaller turn that makes [[pp, pq], [pq, pp + gap]] diagonal. If none is needed, the
 // cosine will be exactly 1 and the sine 0, so a lane that has settled is left as it is.
-pub inline fn Block.aim(edit self, lane: Lane, gap: F32, pq: F32, is_needed: Bool, sweep: u32) {
+pub inline fn Block.aim(edit self, lane: Lane, gap: F32, pq: F32, is_needed: Bool, sweep: Sweep) {
   run = if is_needed { gap } else { 1.0 }
   twice = if is_needed { pq + pq } else { 0.0 }
   @run[lane] = run
@@ -90,15 +92,20 @@ pub inline fn Block.set_values(edit self, lane: Lane, scaled: Vector) {
   @values.set(lane, Scale.for_largest(@largest_entry[lane]).undo(scaled))
 }
 
-// Fails for the first lane whose matrix or values aren't finite. Lane 0 holds item `first`.
-inline fn Block.check(self, first: Size) fails Problem {
+// Fails for the first of `count` lanes whose matrix or values aren't finite. Lane 0 holds item
+// `first`.
+inline fn Block.check(self, first: Size, count: Size) fails Problem {
+  require count <= width, first + count <= most_items
+
   faults = lanes.mask(lane => {
     not (@limit[lane].is_finite() & lanes.largest(@values.get(lane)).is_finite())
   })
 
   if faults == 0 { return }
-  lane = faults.trailing_zeros()
-  fail if @limit[lane].is_finite() { :too_large(first + lane) } else { :not_finite(first + lane) }
+  for lane in 0..count {
+    if not @limit[lane].is_finite() { fail :not_finite(first + lane) }
+    if not lanes.largest(@values.get(lane)).is_finite() { fail :too_large(first + lane) }
+  }
 }
 
 // The plane of axes p and q. A turn in it is about axis r.
@@ -119,7 +126,7 @@ pub trait Method {
   is_settled(block: Block) -> Bool
 
   // Applies the pending rotation, and calls `aim` for the next.
-  advance(edit block: Block, pending: Plane, next: Plane, sweep: u32)
+  advance(edit block: Block, pending: Plane, next: Plane, sweep: Sweep)
 
   // Applies the last rotation, and puts the axes in order.
   sort(edit block: Block)
@@ -135,7 +142,7 @@ pub inline fn answer<M: Method, T: Any, A: Any>(
   finish: fn(edit Block),
   get: fn(Block, Lane, edit A),
 ) fails Problem {
-  require out.size == items.size
+  require out.size == items.size, offset + items.size <= most_items
 
   var tile = [empty; tile_blocks]
   for start in 0..items.size by tile_size {
@@ -150,8 +157,9 @@ pub inline fn answer<M: Method, T: Any, A: Any>(
     for edit block in blocks { finish(edit block) }
     for i, block in blocks {
       first = start + i * width
-      block.check(offset + first)
-      for lane, edit place in out[first..].first_items(width) { get(block, lane, edit place) }
+      edit places = out[first..].first_items(width)
+      block.check(offset + first, places.size)
+      for lane, edit place in places { get(block, lane, edit place) }
     }
   }
 }

@@ -5,8 +5,8 @@ import vectors { vec3 }
 import ./batches
 import ./lanes { Lane, Order, Scale, dot, larger, turned, width }
 import ./matrix { Matrix, Vector }
-import ./problem { Problem }
-import ./sweeps { Block, Method, Plane, part_size, yz }
+import ./problem { Problem, most_items }
+import ./sweeps { Block, Method, Plane, Sweep, part_size, yz }
 
 pub data Symmetric { xx: F32, yy: F32, zz: F32, xy: F32, xz: F32, yz: F32 }
 
@@ -56,7 +56,7 @@ pub fn principal_axes(matrices: [Symmetric]) -> List<PrincipalAxes> fails Proble
 
 simd fn principal_axes_into(offset: Size, matrices: [Symmetric], edit out: [PrincipalAxes])
     fails Problem {
-  require out.size == matrices.size
+  require out.size == matrices.size, offset + matrices.size <= most_items
 
   sweeps.answer<TwoSided, Symmetric, PrincipalAxes>(
     offset,
@@ -130,7 +130,7 @@ TwoSided is Method {
     })
   }
 
-  inline fn advance(edit block: Block, pending: Plane, next: Plane, sweep: u32) {
+  inline fn advance(edit block: Block, pending: Plane, next: Plane, sweep: Sweep) {
     (p, q) = (pending.p, pending.q)
     for lane in 0..width {
       turn = block.turn(lane)
