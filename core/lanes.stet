@@ -166,6 +166,11 @@ pub inline fn dot(a: Vector, b: Vector) -> F32 { a.z.mul_add(b.z, a.y.mul_add(b.
 
 pub inline fn largest(v: Vector) -> F32 { larger(larger(v.x.abs(), v.y.abs()), v.z.abs()) }
 
+// Unlike the vector's own method, this has no branches.
+pub inline fn is_finite(v: Vector) -> Bool { fits(v.x) & fits(v.y) & fits(v.z) }
+
+inline fn fits(x: F32) -> Bool { x.abs() <= F32.max_value() }
+
 // Unlike `max`, this has no rule for NaN, and so is one instruction.
 pub inline fn larger(a: F32, b: F32) -> F32 {
   if a > b { a } else { b }

@@ -57,6 +57,7 @@ simd fn decompose_into(offset: Size, matrices: [Matrix], edit out: [Decompositio
     edit out,
     put,
     split,
+    (block, lane) => block.has_finite_values(lane),
     (block, lane, edit found) => {
       found.u = block.matrix.get(lane)
       found.stretches = block.values.get(lane)
@@ -76,6 +77,7 @@ simd fn nearest_into(offset: Size, matrices: [Matrix], edit out: [Matrix]) fails
     edit out,
     put,
     multiply,
+    (_, _) => true,
     (block, lane, edit found) => { found = block.matrix.get(lane) },
   )
 }
@@ -94,7 +96,8 @@ pub OneSided is Method {
       scale = Scale.for_largest(largest)
       (a, b, c) = (scale.apply(x), scale.apply(y), scale.apply(z))
       block.matrix.set(lane, Matrix { columns: [a, b, c] })
-      block.largest_entry[lane] = largest
+      is_finite = lanes.is_finite(x) & lanes.is_finite(y) & lanes.is_finite(z)
+      block.largest_entry[lane] = if is_finite { largest } else { F32.infinity() }
       block.limit[lane] = (dot(a, a) + dot(b, b) + dot(c, c)) * (lanes.settled * lanes.settled)
       block.reset(lane)
     }

@@ -37,6 +37,7 @@ pub data Block {
   // What's negligible beside the matrix. A NaN or an infinity in any entry reaches the limit, and
   // then that lane is never turned.
   limit: Row = zeros,
+  // It's infinite if any entry is a NaN or an infinity.
   largest_entry: Row = zeros,
   // The stretches or eigenvalues, once the sweeps have ended.
   values: Vectors = Vectors {},
@@ -92,19 +93,19 @@ pub inline fn Block.set_values(edit self, lane: Lane, scaled: Vector) {
   @values.set(lane, Scale.for_largest(@largest_entry[lane]).undo(scaled))
 }
 
-// Fails for the first of `count` lanes whose matrix or values aren't finite. Lane 0 holds item
-// `first`.
-inline fn Block.check(self, first: Size, count: Size) fails Problem {
+pub inline fn Block.has_finite_values(self, lane: Lane) -> Bool {
+  lanes.is_finite(@values.get(lane))
+}
+
+// Fails for the first of `count` lanes whose matrix isn't finite, or whose answer doesn't fit. Lane
+// 0 holds item `first`.
+inline fn Block.check(self, first: Size, count: Size, fits: fn(Block, Lane) -> Bool) fails Problem {
   require count <= width, first + count <= most_items
 
-  faults = lanes.mask(lane => {
-    not (@limit[lane].is_finite() & lanes.largest(@values.get(lane)).is_finite())
-  })
-
-  if faults == 0 { return }
+  if lanes.mask(lane => not (@largest_entry[lane].is_finite() & fits(self, lane))) == 0 { return }
   for lane in 0..count {
-    if not @limit[lane].is_finite() { fail :not_finite(first + lane) }
-    if not lanes.largest(@values.get(lane)).is_finite() { fail :too_large(first + lane) }
+    if not @largest_entry[lane].is_finite() { fail :not_finite(first + lane) }
+    if not fits(self, lane) { fail :too_large(first + lane) }
   }
 }
 
@@ -133,13 +134,15 @@ pub trait Method {
 }
 
 // Answers a part of a batch, which begins at item `offset`. Each item is `put` in a lane. Once its
-// block has been factored, and `finish` has been called on that, the answer is taken by `get`.
+// block has been factored, and `finish` has been called on that, the answer is taken by `get`, if
+// it `fits`.
 pub inline fn answer<M: Method, T: Any, A: Any>(
   offset: Size,
   items: [T],
   edit out: [A],
   put: fn(edit Block, Lane, T),
   finish: fn(edit Block),
+  fits: fn(Block, Lane) -> Bool,
   get: fn(Block, Lane, edit A),
 ) fails Problem {
   require out.size == items.size, offset + items.size <= most_items
@@ -158,7 +161,7 @@ pub inline fn answer<M: Method, T: Any, A: Any>(
     for i, block in blocks {
       first = start + i * width
       edit places = out[first..].first_items(width)
-      block.check(offset + first, places.size)
+      block.check(offset + first, places.size, fits)
       for lane, edit place in places { get(block, lane, edit place) }
     }
   }

@@ -64,6 +64,7 @@ simd fn principal_axes_into(offset: Size, matrices: [Symmetric], edit out: [Prin
     edit out,
     put,
     (edit _) => {},
+    (block, lane) => block.has_finite_values(lane),
     (block, lane, edit found) => {
       found.axes = block.axes.get(lane)
       found.values = block.values.get(lane)
@@ -116,7 +117,8 @@ TwoSided is Method {
       (on, off) = (scale.apply(diagonal), scale.apply(across))
       block.matrix.set_column(0, lane, on)
       block.matrix.set_column(1, lane, off)
-      block.largest_entry[lane] = largest
+      is_finite = lanes.is_finite(diagonal) & lanes.is_finite(across)
+      block.largest_entry[lane] = if is_finite { largest } else { F32.infinity() }
       in_order = vec3(off.z, off.y, off.x)
       block.limit[lane] = (dot(on, on) + 2.0 * dot(in_order, in_order)).sqrt() * lanes.settled
       block.reset(lane)
@@ -126,7 +128,8 @@ TwoSided is Method {
   inline fn is_settled(block: Block) -> Bool {
     0 == lanes.mask(lane => {
       [a, b, c] = rotated(block, lane, yz).across
-      lanes.largest(vec3(a, b, c)) > block.limit[lane]
+      limit = block.limit[lane]
+      (a.abs() > limit) | (b.abs() > limit) | (c.abs() > limit)
     })
   }
 
