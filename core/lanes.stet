@@ -5,7 +5,8 @@
 // tests/plain.tests has to round in the same places, or its sweep counts will differ.
 
 import vectors { Axis, vec3 }
-import ./matrix { Matrix, Vector }
+import ./matrix { Matrix, Plane, Vector }
+import ./plain
 
 // This many F32s fill the widest vector.
 pub const width = 16
@@ -81,25 +82,66 @@ pub inline fn mask(test: fn(Lane) -> Bool) -> u32 {
 // A lane's rotation. If it isn't needed, its cosine is exactly 1.
 pub data Turn { is_needed: Bool, cos: F32, sin: F32 }
 
+pub spec fn Turn.is_valid(self) -> Bool { @is_needed or identical(@cos, F32(1.0)) }
+
+// What the plain version does to a matrix's columns.
+pub spec fn Turn.of_columns(self, m: Matrix, plane: Plane) -> Matrix {
+  if @is_needed { plain.turn_columns(m, plane, @cos, @sin) } else { m }
+}
+
 // Returns `amount`, or 0 if the turn isn't needed. Taking that 0 from a number changes none of its
 // bits, where adding 0 would turn -0 into 0. This costs less than choosing between two results.
 pub inline fn Turn.only_if_needed(self, amount: F32) -> F32 {
   if @is_needed { amount } else { 0.0 }
 }
 
-// Turns columns p and q in their plane.
-pub inline fn turned(m: Matrix, p: Axis, q: Axis, turn: Turn) -> Matrix {
+// Turns two columns in their plane.
+pub inline fn turned(m: Matrix, plane: Plane, turn: Turn) -> Matrix {
+  claim if turn.is_valid() { identical(result, turn.of_columns(m, plane)) } by { cases plane.r }
+
+  (p, q) = (plane.p, plane.q)
   (a, b) = (m.columns[p], m.columns[q])
-  with_columns(m, p, q, turn.blend(a, b * turn.sin), turn.blend(b, a * -turn.sin))
+  with_columns(m, p, q, turn.blend(a, -turn.sin, b), turn.blend(b, turn.sin, a))
 }
 
-// Returns `cos * v - less`.
-inline fn Turn.blend(self, v: Vector, less: Vector) -> Vector {
+// Returns `cos * v + sin * other`.
+inline fn Turn.blend(self, v: Vector, sin: F32, other: Vector) -> Vector {
+  claim if @is_needed { identical(result, plain.blend(@cos, v, sin, other)) } by {
+    signs_cancel(sin, other.x)
+    signs_cancel(sin, other.y)
+    signs_cancel(sin, other.z)
+  }
+
+  claim if @is_valid() and not @is_needed { identical(result, v) } by {
+    one_changes_nothing(v.x)
+    one_changes_nothing(v.y)
+    one_changes_nothing(v.z)
+  }
+
   vec3(
-    @cos.mul_add(v.x, -@only_if_needed(less.x)),
-    @cos.mul_add(v.y, -@only_if_needed(less.y)),
-    @cos.mul_add(v.z, -@only_if_needed(less.z)),
+    @cos.mul_add(v.x, -@only_if_needed(-sin * other.x)),
+    @cos.mul_add(v.y, -@only_if_needed(-sin * other.y)),
+    @cos.mul_add(v.z, -@only_if_needed(-sin * other.z)),
   )
+}
+
+proof fn signs_cancel(a: F32, b: F32) { claim identical(-(-a * b), a * b) }
+
+// The prover works out `mul_add` for constants, and bounds it for finite numbers.
+proof fn one_changes_nothing(x: F32) {
+  claim identical(F32(1.0).mul_add(x, -0.0), x)
+
+  one: F32 = 1.0
+  infinity = F32.infinity()
+  prove identical(one.mul_add(F32.nan(), -0.0), F32.nan())
+  prove identical(one.mul_add(infinity, -0.0), infinity)
+  prove identical(one.mul_add(-infinity, -0.0), -infinity)
+  prove identical(one.mul_add(0.0, -0.0), F32(0.0))
+  prove identical(one.mul_add(-0.0, -0.0), F32(-0.0))
+  prove if x.is_nan() { identical(x, F32.nan()) }
+  prove x.is_finite() or x.is_nan() or identical(x, infinity) or identical(x, -infinity)
+  prove if x == 0.0 { identical(x, F32(0.0)) or identical(x, F32(-0.0)) }
+  prove if x.is_finite() { one.mul_add(x, -0.0) == x }
 }
 
 inline fn with_columns(m: Matrix, p: Axis, q: Axis, a: Vector, b: Vector) -> Matrix {

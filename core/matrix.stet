@@ -1,6 +1,6 @@
 // Three-by-three matrices, with the few operations that it takes to use their factors.
 
-import vectors { Vec3, vec3 }
+import vectors { Axis, Vec3, vec3 }
 
 pub type Vector = Vec3<F32>
 
@@ -39,3 +39,10 @@ pub inline fn Matrix.transposed(self) -> Matrix {
   [a, b, c] = @columns
   Matrix { columns: [vec3(a.x, b.x, c.x), vec3(a.y, b.y, c.y), vec3(a.z, b.z, c.z)] }
 }
+
+// The plane of axes p and q. A turn in it is about axis r.
+pub data Plane { p: Axis, q: Axis, r: Axis } where p < q, p + q + r == 3
+
+pub const xy = Plane { p: 0, q: 1, r: 2 }
+pub const xz = Plane { p: 0, q: 2, r: 1 }
+pub const yz = Plane { p: 1, q: 2, r: 0 }

@@ -8,9 +8,9 @@
 import vectors { vec3 }
 import ./batches
 import ./lanes { Lane, Order, Scale, choose, dot, larger, turned, width }
-import ./matrix { Matrix, Vector }
+import ./matrix { Matrix, Plane, Vector, yz }
 import ./problem { Problem, most_items }
-import ./sweeps { Block, Method, Plane, Sweep, part_size, yz }
+import ./sweeps { Block, Method, Sweep, part_size }
 
 // The matrix is `u * diagonal(stretches) * transposed(v)`.
 pub data Decomposition {
@@ -106,7 +106,7 @@ pub OneSided is Method {
   inline fn is_settled(block: Block) -> Bool {
     0 == lanes.mask(lane => {
       turn = block.turn(lane)
-      [a, b, c] = turned(block.matrix.get(lane), yz.p, yz.q, turn).columns
+      [a, b, c] = turned(block.matrix.get(lane), yz, turn).columns
       limit = block.limit[lane]
       leans(a, b, limit) | leans(a, c, limit) | leans(b, c, limit)
     })
@@ -116,12 +116,12 @@ pub OneSided is Method {
     (p, q) = (pending.p, pending.q)
     for lane in 0..width {
       turn = block.turn(lane)
-      m = turned(block.matrix.get(lane), p, q, turn)
+      m = turned(block.matrix.get(lane), pending, turn)
       (a, b) = (m.columns[next.p], m.columns[next.q])
       block.matrix.set_column(p, lane, m.columns[p])
       block.matrix.set_column(q, lane, m.columns[q])
       block.aim(lane, dot(b, b) - dot(a, a), dot(a, b), leans(a, b, block.limit[lane]), sweep)
-      v = turned(block.axes.get(lane), p, q, turn)
+      v = turned(block.axes.get(lane), pending, turn)
       block.axes.set_column(p, lane, v.columns[p])
       block.axes.set_column(q, lane, v.columns[q])
     }
@@ -132,12 +132,12 @@ pub OneSided is Method {
   inline fn sort(edit block: Block) {
     for lane in 0..width {
       turn = block.turn(lane)
-      m = turned(block.matrix.get(lane), yz.p, yz.q, turn)
+      m = turned(block.matrix.get(lane), yz, turn)
       [x, y, z] = m.columns
       order = Order.of(vec3(dot(x, x), dot(y, y), dot(z, z)))
       length = order.sorted.x.sqrt()
       [a, b, c] = order.apply(m).columns
-      v = order.apply(turned(block.axes.get(lane), yz.p, yz.q, turn))
+      v = order.apply(turned(block.axes.get(lane), yz, turn))
       block.axes.set(lane, v)
       first = choose(order.sorted.x > vanishing, a * (1.0 / length), v.columns[0])
       block.matrix.set(lane, Matrix { columns: [first, b, c] })

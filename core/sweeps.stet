@@ -3,11 +3,11 @@
 // A rotation is one long chain of two square roots and a division, and the processor can't look far
 // enough ahead to overlap many of those. So the chain is cut into stages, and each pass of a loop
 // runs every stage on a different block. The last stage, which applies the rotation, is joined to
-// the first stage of the next one. That's why a block always has a rotation pending.
+// the first stage of the next one. That's why a block always has a rotation pending. Between
+// sweeps, it's in the plane yz.
 
-import vectors { Axis }
 import ./lanes { Lane, Matrices, Rank, Row, Scale, Turn, Vectors, width, zeros }
-import ./matrix { Matrix, Vector }
+import ./matrix { Matrix, Plane, Vector, xy, xz, yz }
 import ./problem { Problem, most_items }
 
 // A tile has to fit in the first-level cache.
@@ -108,15 +108,6 @@ inline fn Block.check(self, first: Size, count: Size, fits: fn(Block, Lane) -> B
     if not fits(self, lane) { fail :too_large(first + lane) }
   }
 }
-
-// The plane of axes p and q. A turn in it is about axis r.
-pub data Plane { p: Axis, q: Axis, r: Axis }
-
-const xy = Plane { p: 0, q: 1, r: 2 }
-const xz = Plane { p: 0, q: 2, r: 1 }
-
-// A sweep ends in this plane, so between sweeps, it's that of the pending rotation.
-pub const yz = Plane { p: 1, q: 2, r: 0 }
 
 // What differs between the two decompositions.
 pub trait Method {

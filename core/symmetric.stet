@@ -4,9 +4,9 @@
 import vectors { vec3 }
 import ./batches
 import ./lanes { Lane, Order, Scale, dot, larger, turned, width }
-import ./matrix { Matrix, Vector }
+import ./matrix { Matrix, Plane, Vector, yz }
 import ./problem { Problem, most_items }
-import ./sweeps { Block, Method, Plane, Sweep, part_size, yz }
+import ./sweeps { Block, Method, Sweep, part_size }
 
 pub data Symmetric { xx: F32, yy: F32, zz: F32, xy: F32, xz: F32, yz: F32 }
 
@@ -143,7 +143,7 @@ TwoSided is Method {
       block.matrix.set_column(1, lane, vec3(m.across[0], m.across[1], m.across[2]))
       (gap, pq) = (m.diagonal[next.q] - m.diagonal[next.p], m.across[next.r])
       block.aim(lane, gap, pq, pq.abs() > block.limit[lane], sweep)
-      axes = turned(block.axes.get(lane), p, q, turn)
+      axes = turned(block.axes.get(lane), pending, turn)
       block.axes.set_column(p, lane, axes.columns[p])
       block.axes.set_column(q, lane, axes.columns[q])
     }
@@ -155,7 +155,7 @@ TwoSided is Method {
       turn = block.turn(lane)
       [x, y, z] = rotated(block, lane, yz).diagonal
       order = Order.of(vec3(x, y, z))
-      block.axes.set(lane, order.apply(turned(block.axes.get(lane), yz.p, yz.q, turn)))
+      block.axes.set(lane, order.apply(turned(block.axes.get(lane), yz, turn)))
       block.set_values(lane, order.sorted)
     }
   }
