@@ -84,6 +84,10 @@ pub data Turn { is_needed: Bool, cos: F32, sin: F32 }
 
 pub spec fn Turn.is_valid(self) -> Bool { @is_needed or identical(@cos, F32(1.0)) }
 
+pub spec fn Turn.follows(self, gap: F32, pq: F32) -> Bool {
+  if @is_needed { identical((@cos, @sin), plain.angle(gap, pq)) } else { @is_valid() }
+}
+
 // What the plain version does to a matrix's columns.
 pub spec fn Turn.of_columns(self, m: Matrix, plane: Plane) -> Matrix {
   if @is_needed { plain.turn_columns(m, plane, @cos, @sin) } else { m }
@@ -184,6 +188,8 @@ pub data Scale { coarse: F32, fine: F32 }
 const exponent_bits: u32 = 0x7f80_0000
 
 pub inline fn Scale.for_largest(entry: F32) -> Scale {
+  claim identical(result, Scale { coarse: plain.coarse(entry), fine: plain.fine(entry) })
+
   coarse: F32 = if entry < 1e30 { 16_777_216.0 } else { 0.5 }
   exponent = (entry * coarse).bits() & exponent_bits
   Scale { coarse, fine: reciprocal(F32.from_bits(exponent)) }
@@ -209,9 +215,17 @@ pub inline fn dot(a: Vector, b: Vector) -> F32 { a.z.mul_add(b.z, a.y.mul_add(b.
 pub inline fn largest(v: Vector) -> F32 { larger(larger(v.x.abs(), v.y.abs()), v.z.abs()) }
 
 // Unlike the vector's own method, this has no branches.
-pub inline fn is_finite(v: Vector) -> Bool { fits(v.x) & fits(v.y) & fits(v.z) }
+pub inline fn is_finite(v: Vector) -> Bool {
+  claim result == v.is_finite()
 
-inline fn fits(x: F32) -> Bool { x.abs() <= F32.max_value() }
+  fits(v.x) & fits(v.y) & fits(v.z)
+}
+
+inline fn fits(x: F32) -> Bool {
+  claim result == x.is_finite()
+
+  x.abs() <= F32.max_value()
+}
 
 // Unlike `max`, this has no rule for NaN, and so is one instruction.
 pub inline fn larger(a: F32, b: F32) -> F32 {

@@ -201,11 +201,11 @@ pub spec fn unscaled(v: Vector, most: F32) -> Vector {
   v * inverse(fine(most)) * inverse(coarse(most))
 }
 
-spec fn coarse(most: F32) -> F32 {
+pub spec fn coarse(most: F32) -> F32 {
   if most < 1e30 { 16_777_216.0 } else { 0.5 }
 }
 
-spec fn fine(most: F32) -> F32 {
+pub spec fn fine(most: F32) -> F32 {
   inverse(F32.from_bits((most * coarse(most)).bits() & 0x7f80_0000))
 }
 

@@ -9,8 +9,9 @@ import vectors { vec3 }
 import ./batches
 import ./lanes { Lane, Order, Scale, choose, dot, larger, turned, width }
 import ./matrix { Matrix, Plane, Vector, yz }
+import ./plain { Kind, State }
 import ./problem { Problem, most_items }
-import ./sweeps { Block, Method, Sweep, part_size }
+import ./sweeps { Block, Method, Slot, Sweep, part_size }
 
 // The matrix is `u * diagonal(stretches) * transposed(v)`.
 pub data Decomposition {
@@ -88,61 +89,71 @@ inline fn put(edit block: Block, lane: Lane, m: Matrix) { block.matrix.set(lane,
 pub type OneSided {}
 
 pub OneSided is Method {
+  spec fn kind() -> Kind { :one_sided }
+
+  spec fn start(entries: Matrix) -> State { plain.start_one_sided(entries) }
+
+  spec fn state(slot: Slot, pending: Plane) -> State {
+    slot.state(pending, slot.turn().of_columns(slot.matrix, pending))
+  }
+
+  spec fn is_sorted(slot: Slot, state: State) -> Bool {
+    sorted = plain.sort_one_sided(state)
+    (second, third) = (sorted.matrix.columns[1], sorted.matrix.columns[2])
+    identical(slot.matrix, Matrix { columns: [plain.first_direction(sorted), second, third] })
+      and identical(slot.axes, sorted.axes)
+      and identical(slot.values, Vector { ..sorted.keys, x: sorted.keys.x.sqrt() })
+      and identical(slot.largest_entry, state.largest_entry)
+      and slot.sweeps == state.sweeps
+  }
+
   // The limit is the square of the length that's negligible beside the matrix.
-  inline fn prepare(edit block: Block) {
-    for lane in 0..width {
-      [x, y, z] = block.matrix.get(lane).columns
-      largest = larger(larger(lanes.largest(x), lanes.largest(y)), lanes.largest(z))
-      scale = Scale.for_largest(largest)
-      (a, b, c) = (scale.apply(x), scale.apply(y), scale.apply(z))
-      block.matrix.set(lane, Matrix { columns: [a, b, c] })
-      is_finite = lanes.is_finite(x) & lanes.is_finite(y) & lanes.is_finite(z)
-      block.largest_entry[lane] = if is_finite { largest } else { F32.infinity() }
-      block.limit[lane] = (dot(a, a) + dot(b, b) + dot(c, c)) * (lanes.settled * lanes.settled)
-      block.reset(lane)
-    }
+  inline fn prepare(edit block: Block, lane: Lane) {
+    [x, y, z] = block.matrix.get(lane).columns
+    largest = larger(larger(lanes.largest(x), lanes.largest(y)), lanes.largest(z))
+    scale = Scale.for_largest(largest)
+    (a, b, c) = (scale.apply(x), scale.apply(y), scale.apply(z))
+    block.matrix.set(lane, Matrix { columns: [a, b, c] })
+    is_finite = lanes.is_finite(x) & lanes.is_finite(y) & lanes.is_finite(z)
+    block.largest_entry[lane] = if is_finite { largest } else { F32.infinity() }
+    block.limit[lane] = (dot(a, a) + dot(b, b) + dot(c, c)) * (lanes.settled * lanes.settled)
+    block.reset(lane)
   }
 
-  inline fn is_settled(block: Block) -> Bool {
-    0 == lanes.mask(lane => {
-      turn = block.turn(lane)
-      [a, b, c] = turned(block.matrix.get(lane), yz, turn).columns
-      limit = block.limit[lane]
-      leans(a, b, limit) | leans(a, c, limit) | leans(b, c, limit)
-    })
+  inline fn needs_sweep(block: Block, lane: Lane) -> Bool {
+    turn = block.turn(lane)
+    [a, b, c] = turned(block.matrix.get(lane), yz, turn).columns
+    limit = block.limit[lane]
+    leans(a, b, limit) | leans(a, c, limit) | leans(b, c, limit)
   }
 
-  inline fn advance(edit block: Block, pending: Plane, next: Plane, sweep: Sweep) {
+  inline fn advance(edit block: Block, lane: Lane, pending: Plane, next: Plane, sweep: Sweep) {
     (p, q) = (pending.p, pending.q)
-    for lane in 0..width {
-      turn = block.turn(lane)
-      m = turned(block.matrix.get(lane), pending, turn)
-      (a, b) = (m.columns[next.p], m.columns[next.q])
-      block.matrix.set_column(p, lane, m.columns[p])
-      block.matrix.set_column(q, lane, m.columns[q])
-      block.aim(lane, dot(b, b) - dot(a, a), dot(a, b), leans(a, b, block.limit[lane]), sweep)
-      v = turned(block.axes.get(lane), pending, turn)
-      block.axes.set_column(p, lane, v.columns[p])
-      block.axes.set_column(q, lane, v.columns[q])
-    }
+    turn = block.turn(lane)
+    m = turned(block.matrix.get(lane), pending, turn)
+    (a, b) = (m.columns[next.p], m.columns[next.q])
+    block.matrix.set_column(p, lane, m.columns[p])
+    block.matrix.set_column(q, lane, m.columns[q])
+    block.aim(lane, dot(b, b) - dot(a, a), dot(a, b), leans(a, b, block.limit[lane]), sweep)
+    v = turned(block.axes.get(lane), pending, turn)
+    block.axes.set_column(p, lane, v.columns[p])
+    block.axes.set_column(q, lane, v.columns[q])
   }
 
   // Applies the last rotation, and puts the longest column first. That becomes U's first direction,
   // and `values` gets its length, and the squares of the others'.
-  inline fn sort(edit block: Block) {
-    for lane in 0..width {
-      turn = block.turn(lane)
-      m = turned(block.matrix.get(lane), yz, turn)
-      [x, y, z] = m.columns
-      order = Order.of(vec3(dot(x, x), dot(y, y), dot(z, z)))
-      length = order.sorted.x.sqrt()
-      [a, b, c] = order.apply(m).columns
-      v = order.apply(turned(block.axes.get(lane), yz, turn))
-      block.axes.set(lane, v)
-      first = choose(order.sorted.x > vanishing, a * (1.0 / length), v.columns[0])
-      block.matrix.set(lane, Matrix { columns: [first, b, c] })
-      block.values.set(lane, Vector { ..order.sorted, x: length })
-    }
+  inline fn sort(edit block: Block, lane: Lane) {
+    turn = block.turn(lane)
+    m = turned(block.matrix.get(lane), yz, turn)
+    [x, y, z] = m.columns
+    order = Order.of(vec3(dot(x, x), dot(y, y), dot(z, z)))
+    length = order.sorted.x.sqrt()
+    [a, b, c] = order.apply(m).columns
+    v = order.apply(turned(block.axes.get(lane), yz, turn))
+    block.axes.set(lane, v)
+    first = choose(order.sorted.x > vanishing, a * (1.0 / length), v.columns[0])
+    block.matrix.set(lane, Matrix { columns: [first, b, c] })
+    block.values.set(lane, Vector { ..order.sorted, x: length })
   }
 }
 

@@ -8,6 +8,7 @@
 
 import ./lanes { Lane, Matrices, Rank, Row, Scale, Turn, Vectors, width, zeros }
 import ./matrix { Matrix, Plane, Vector, xy, xz, yz }
+import ./plain { Kind, State }
 import ./problem { Problem, most_items }
 
 // A tile has to fit in the first-level cache.
@@ -47,12 +48,78 @@ pub data Block {
 
 pub const empty = Block {}
 
+// All that a block holds in one lane.
+pub spec data Slot {
+  matrix: Matrix,
+  axes: Matrix,
+  rise: F32,
+  run: F32,
+  scale: F32,
+  is_needed: Bool,
+  limit: F32,
+  largest_entry: F32,
+  values: Vector,
+  rank: Int,
+  sweeps: Int,
+}
+
+pub spec fn Block.slot(self, lane: Lane) -> Slot {
+  Slot {
+    matrix: @matrix.get(lane),
+    axes: @axes.get(lane),
+    rise: @rise[lane],
+    run: @run[lane],
+    scale: @scale[lane],
+    is_needed: @is_needed[lane] != 0,
+    limit: @limit[lane],
+    largest_entry: @largest_entry[lane],
+    values: @values.get(lane),
+    rank: @rank[lane],
+    sweeps: @sweeps[lane],
+  }
+}
+
+pub spec fn changes_only(lane: Lane, before: Block, now: Block) -> Bool {
+  every other in 0..width {
+    other == lane or identical(now.slot(other), before.slot(other))
+  }
+}
+
+pub spec fn Slot.turn(self) -> Turn {
+  Turn { is_needed: @is_needed, cos: @run * @scale, sin: @rise * @scale }
+}
+
+// The plain version's state, given what the pending rotation will make of the matrix.
+pub spec fn Slot.state(self, pending: Plane, turned: Matrix) -> State {
+  axes = @turn().of_columns(@axes, pending)
+  State { matrix: turned, axes, limit: @limit, largest_entry: @largest_entry, sweeps: @sweeps }
+}
+
+// The two stages that follow `aim`.
+pub spec fn Slot.halved(self) -> Slot { Slot { ..self, run: @run.abs() + @hypotenuse() } }
+pub spec fn Slot.scaled(self) -> Slot { Slot { ..self, scale: 1.0 / @hypotenuse() } }
+
+spec fn Slot.hypotenuse(self) -> F32 { @run.mul_add(@run, @rise * @rise).sqrt() }
+
+// Whether a lane will be in this state once its pending rotation is applied.
+pub spec fn holds<M: Method>(slot: Slot, pending: Plane, state: State) -> Bool {
+  slot.turn().is_valid() and identical(M.state(slot, pending), state)
+}
+
 // Starts a lane with no turns made, and one pending that changes nothing.
 pub inline fn Block.reset(edit self, lane: Lane) {
+  spec was = (old self).slot(lane)
+  spec started = Slot { ..was, axes: Matrix.identity(), is_needed: false, sweeps: 0 }
+
+  claim changes_only(lane, old self, self)
+  claim identical(@slot(lane), Slot { ..started, rise: 0.0, run: 1.0, scale: 1.0 })
+  claim @slot(lane).turn().is_valid()
+
   @axes.set(lane, identity)
   (@rise[lane], @run[lane], @scale[lane]) = (0.0, 1.0, 1.0)
   @is_needed[lane] = 0
   @sweeps[lane] = 0
+  prove @slot(lane).turn().cos == 1.0
 }
 
 const identity = Matrix.identity()
@@ -66,12 +133,37 @@ pub inline fn Block.turn(self, lane: Lane) -> Turn {
 // Starts on the smaller turn that makes [[pp, pq], [pq, pp + gap]] diagonal. If none is needed, the
 // cosine will be exactly 1 and the sine 0, so a lane that has settled is left as it is.
 pub inline fn Block.aim(edit self, lane: Lane, gap: F32, pq: F32, is_needed: Bool, sweep: Sweep) {
+  spec was = (old self).slot(lane)
+  spec counted = Slot { ..was, is_needed, sweeps: if is_needed { sweep } else { was.sweeps } }
+
+  claim changes_only(lane, old self, self)
+  claim identical(@slot(lane), Slot { ..counted, rise: @rise[lane], run: @run[lane] })
+  claim @slot(lane).halved().scaled().turn().follows(gap, pq)
+
   run = if is_needed { gap } else { 1.0 }
   twice = if is_needed { pq + pq } else { 0.0 }
   @run[lane] = run
   @rise[lane] = if run < 0.0 { -twice } else { twice }
   @is_needed[lane] = u32(is_needed)
   @sweeps[lane] = if is_needed { sweep } else { @sweeps[lane] }
+  proof no_turn_is_valid(@slot(lane))
+}
+
+proof fn no_turn_is_valid(slot: Slot) {
+  spec ready = slot.halved().scaled()
+
+  claim if slot.run == 1.0 and slot.rise == 0.0 { identical(ready.turn().cos, F32(1.0)) }
+
+  if slot.run == 1.0 and slot.rise == 0.0 {
+    prove slot.rise * slot.rise == 0.0
+    prove slot.run.mul_add(slot.run, slot.rise * slot.rise) == 1.0
+    prove slot.hypotenuse() == 1.0
+    prove ready.run == 2.0
+    prove ready.run.mul_add(ready.run, slot.rise * slot.rise) == 4.0
+    prove slot.halved().hypotenuse() == 2.0
+    prove ready.scale == 0.5
+    prove ready.turn().cos == 1.0
+  }
 }
 
 // `aim` leaves twice the angle.
@@ -109,19 +201,47 @@ inline fn Block.check(self, first: Size, count: Size, fits: fn(Block, Lane) -> B
   }
 }
 
-// What differs between the two decompositions.
+// What differs between the two decompositions. Each function does one lane's share of a loop.
 pub trait Method {
-  // Scales the matrices that have been put in a block, sets their limits and resets their lanes.
-  prepare(edit block: Block)
+  spec kind() -> Kind
 
-  // Whether every lane will have settled once its pending rotation is applied.
-  is_settled(block: Block) -> Bool
+  // The plain version's first state, for a matrix as it was put in a lane.
+  spec start(entries: Matrix) -> State
+
+  // The plain version's state, once a lane's pending rotation is applied.
+  spec state(slot: Slot, pending: Plane) -> State
+
+  // Whether a lane has this last state, with its axes in order.
+  spec is_sorted(slot: Slot, state: State) -> Bool
+
+  // Scales the matrix that has been put in a lane, sets its limit and resets the lane.
+  prepare(edit block: Block, lane: Lane)
+    claim changes_only(lane, old block, block)
+    claim holds<Self>(block.slot(lane), yz, Self.start((old block).slot(lane).matrix))
+
+  // Whether a lane will need another sweep once its pending rotation is applied.
+  needs_sweep(block: Block, lane: Lane) -> Bool
+    claim if block.slot(lane).turn().is_valid() {
+      result == not plain.is_settled(Self.kind(), Self.state(block.slot(lane), yz))
+    }
 
   // Applies the pending rotation, and calls `aim` for the next.
-  advance(edit block: Block, pending: Plane, next: Plane, sweep: Sweep)
+  advance(edit block: Block, lane: Lane, pending: Plane, next: Plane, sweep: Sweep)
+    claim changes_only(lane, old block, block)
+    claim if (old block).slot(lane).turn().is_valid() {
+      holds<Self>(
+        block.slot(lane).halved().scaled(),
+        next,
+        plain.step(Self.kind(), Self.state((old block).slot(lane), pending), next, sweep),
+      )
+    }
 
   // Applies the last rotation, and puts the axes in order.
-  sort(edit block: Block)
+  sort(edit block: Block, lane: Lane)
+    claim changes_only(lane, old block, block)
+    claim if (old block).slot(lane).turn().is_valid() {
+      Self.is_sorted(block.slot(lane), Self.state((old block).slot(lane), yz))
+    }
 }
 
 // Answers a part of a batch, which begins at item `offset`. Each item is `put` in a lane. Once its
@@ -175,22 +295,27 @@ inline fn Block.load<T: Any>(edit self, batch: [T], put: fn(edit Block, Lane, T)
 // they call `prefetch` with 0, 2, 4 and so on. Three sweeps get a little past the number of lanes.
 // Items are small enough that fetching every other one brings in nearly all of their lines.
 pub inline fn factor<M: Method>(edit tile: [Block], prefetch: fn(Int)) {
-  for edit block in tile { M.prepare(edit block) }
+  for edit block in tile {
+    for lane in 0..width { M.prepare(edit block, lane) }
+  }
+
   settle<M>(edit tile, prefetch)
-  for edit block in tile { M.sort(edit block) }
+  for edit block in tile {
+    for lane in 0..width { M.sort(edit block, lane) }
+  }
 }
 
 // Sweeping a block that has settled changes nothing, so only those at the ends are left out.
 inline fn settle<M: Method>(edit tile: [Block], prefetch: fn(Int)) {
   var start = 0, end = tile.size, fetched = 0
   for sweep in u32(1)..=max_sweeps {
-    while start < end and M.is_settled(tile[start]) { start += 1 }
+    while start < end and is_settled<M>(tile[start]) { start += 1 }
     if start == end { return }
-    while end - 1 > start and M.is_settled(tile[end - 1]) { end -= 1 }
+    while end - 1 > start and is_settled<M>(tile[end - 1]) { end -= 1 }
     edit blocks = tile[start..end]
     for (pending, next) in [(yz, xy), (xy, xz), (xz, yz)] {
       rotate(edit blocks, (i, edit block) => {
-        M.advance(edit block, pending, next, sweep)
+        for lane in 0..width { M.advance(edit block, lane, pending, next, sweep) }
         prefetch(fetched + 2 * i)
       })
 
@@ -199,6 +324,10 @@ inline fn settle<M: Method>(edit tile: [Block], prefetch: fn(Int)) {
   }
 
   panic("the Jacobi sweeps didn't settle")
+}
+
+inline fn is_settled<M: Method>(block: Block) -> Bool {
+  lanes.mask(lane => M.needs_sweep(block, lane)) == 0
 }
 
 // Each stage runs this many blocks behind the one before, so that its input is ready.

@@ -3,10 +3,11 @@
 
 import vectors { vec3 }
 import ./batches
-import ./lanes { Lane, Order, Scale, dot, larger, turned, width }
+import ./lanes { Lane, Order, Scale, dot, larger, turned }
 import ./matrix { Matrix, Plane, Vector, yz }
+import ./plain { Kind, State }
 import ./problem { Problem, most_items }
-import ./sweeps { Block, Method, Sweep, part_size }
+import ./sweeps { Block, Method, Slot, Sweep, part_size }
 
 pub data Symmetric { xx: F32, yy: F32, zz: F32, xy: F32, xz: F32, yz: F32 }
 
@@ -88,8 +89,26 @@ inline fn put(edit block: Block, lane: Lane, m: Symmetric) {
   block.matrix.set_column(1, lane, vec3(m.yz, m.xz, m.xy))
 }
 
+spec fn unpacked(held: Matrix) -> Matrix { plain.symmetric(held.columns[0], held.columns[1]) }
+
+spec fn Entries.to_matrix(self) -> Matrix {
+  (on, off) = (@diagonal, @across)
+  plain.symmetric(vec3(on[0], on[1], on[2]), vec3(off[0], off[1], off[2]))
+}
+
+spec fn turned_both_sides(slot: Slot, plane: Plane) -> Matrix {
+  (m, turn) = (unpacked(slot.matrix), slot.turn())
+  if turn.is_needed { plain.turn_both_sides(m, plane, turn.cos, turn.sin) } else { m }
+}
+
 // Returns a lane's matrix after its pending rotation, which cancels the entry in that plane.
 inline fn rotated(block: Block, lane: Lane, plane: Plane) -> Entries {
+  claim if block.slot(lane).turn().is_valid() {
+    identical(result.to_matrix(), turned_both_sides(block.slot(lane), plane))
+  } by {
+    cases plane.r
+  }
+
   (p, q, r) = (plane.p, plane.q, plane.r)
   turn = block.turn(lane)
   var m = entries(block, lane)
@@ -97,6 +116,9 @@ inline fn rotated(block: Block, lane: Lane, plane: Plane) -> Entries {
   (pq, pr, qr) = (m.across[r], m.across[q], m.across[p])
   (cos, sin) = (turn.cos, turn.sin)
   shift = sin * (2.0 * cos * pq - sin * (qq - pp))
+  prove identical(qq - -shift, qq + shift)
+  prove identical(cos * qr - -sin * pr, cos * qr + sin * pr)
+  prove every x: F32 { identical(x - 0.0, x) and identical(1.0 * x, x) }
   m.diagonal[p] = pp - turn.only_if_needed(shift)
   m.diagonal[q] = qq - turn.only_if_needed(-shift)
   m.across[r] = if turn.is_needed { 0.0 } else { pq }
@@ -108,55 +130,64 @@ inline fn rotated(block: Block, lane: Lane, plane: Plane) -> Entries {
 type TwoSided {}
 
 TwoSided is Method {
+  spec fn kind() -> Kind { :two_sided }
+
+  spec fn start(held: Matrix) -> State { plain.start_two_sided(unpacked(held)) }
+
+  spec fn state(slot: Slot, pending: Plane) -> State {
+    slot.state(pending, turned_both_sides(slot, pending))
+  }
+
+  spec fn is_sorted(slot: Slot, state: State) -> Bool {
+    sorted = plain.sort_two_sided(state)
+    identical(slot.axes, sorted.axes)
+      and identical(slot.values, plain.unscaled(sorted.keys, state.largest_entry))
+      and identical(slot.largest_entry, state.largest_entry)
+      and slot.rank == plain.rank(sorted.keys)
+      and slot.sweeps == state.sweeps
+  }
+
   // The limit is the entry that's negligible beside the matrix.
-  inline fn prepare(edit block: Block) {
-    for lane in 0..width {
-      (diagonal, across) = (block.matrix.column(0, lane), block.matrix.column(1, lane))
-      largest = larger(lanes.largest(diagonal), lanes.largest(across))
-      scale = Scale.for_largest(largest)
-      (on, off) = (scale.apply(diagonal), scale.apply(across))
-      block.matrix.set_column(0, lane, on)
-      block.matrix.set_column(1, lane, off)
-      is_finite = lanes.is_finite(diagonal) & lanes.is_finite(across)
-      block.largest_entry[lane] = if is_finite { largest } else { F32.infinity() }
-      in_order = vec3(off.z, off.y, off.x)
-      block.limit[lane] = (dot(on, on) + 2.0 * dot(in_order, in_order)).sqrt() * lanes.settled
-      block.reset(lane)
-    }
+  inline fn prepare(edit block: Block, lane: Lane) {
+    (diagonal, across) = (block.matrix.column(0, lane), block.matrix.column(1, lane))
+    largest = larger(lanes.largest(diagonal), lanes.largest(across))
+    scale = Scale.for_largest(largest)
+    (on, off) = (scale.apply(diagonal), scale.apply(across))
+    block.matrix.set_column(0, lane, on)
+    block.matrix.set_column(1, lane, off)
+    is_finite = lanes.is_finite(diagonal) & lanes.is_finite(across)
+    block.largest_entry[lane] = if is_finite { largest } else { F32.infinity() }
+    in_order = vec3(off.z, off.y, off.x)
+    block.limit[lane] = (dot(on, on) + 2.0 * dot(in_order, in_order)).sqrt() * lanes.settled
+    block.reset(lane)
   }
 
-  inline fn is_settled(block: Block) -> Bool {
-    0 == lanes.mask(lane => {
-      [a, b, c] = rotated(block, lane, yz).across
-      limit = block.limit[lane]
-      (a.abs() > limit) | (b.abs() > limit) | (c.abs() > limit)
-    })
+  inline fn needs_sweep(block: Block, lane: Lane) -> Bool {
+    [a, b, c] = rotated(block, lane, yz).across
+    limit = block.limit[lane]
+    (a.abs() > limit) | (b.abs() > limit) | (c.abs() > limit)
   }
 
-  inline fn advance(edit block: Block, pending: Plane, next: Plane, sweep: Sweep) {
+  inline fn advance(edit block: Block, lane: Lane, pending: Plane, next: Plane, sweep: Sweep) {
     (p, q) = (pending.p, pending.q)
-    for lane in 0..width {
-      turn = block.turn(lane)
-      m = rotated(block, lane, pending)
-      block.matrix.set_entry(0, p, lane, m.diagonal[p])
-      block.matrix.set_entry(0, q, lane, m.diagonal[q])
-      block.matrix.set_column(1, lane, vec3(m.across[0], m.across[1], m.across[2]))
-      (gap, pq) = (m.diagonal[next.q] - m.diagonal[next.p], m.across[next.r])
-      block.aim(lane, gap, pq, pq.abs() > block.limit[lane], sweep)
-      axes = turned(block.axes.get(lane), pending, turn)
-      block.axes.set_column(p, lane, axes.columns[p])
-      block.axes.set_column(q, lane, axes.columns[q])
-    }
+    turn = block.turn(lane)
+    m = rotated(block, lane, pending)
+    block.matrix.set_entry(0, p, lane, m.diagonal[p])
+    block.matrix.set_entry(0, q, lane, m.diagonal[q])
+    block.matrix.set_column(1, lane, vec3(m.across[0], m.across[1], m.across[2]))
+    (gap, pq) = (m.diagonal[next.q] - m.diagonal[next.p], m.across[next.r])
+    block.aim(lane, gap, pq, pq.abs() > block.limit[lane], sweep)
+    axes = turned(block.axes.get(lane), pending, turn)
+    block.axes.set_column(p, lane, axes.columns[p])
+    block.axes.set_column(q, lane, axes.columns[q])
   }
 
   // Applies the last rotation, and puts the greatest eigenvalue first.
-  inline fn sort(edit block: Block) {
-    for lane in 0..width {
-      turn = block.turn(lane)
-      [x, y, z] = rotated(block, lane, yz).diagonal
-      order = Order.of(vec3(x, y, z))
-      block.axes.set(lane, order.apply(turned(block.axes.get(lane), yz, turn)))
-      block.set_values(lane, order.sorted)
-    }
+  inline fn sort(edit block: Block, lane: Lane) {
+    turn = block.turn(lane)
+    [x, y, z] = rotated(block, lane, yz).diagonal
+    order = Order.of(vec3(x, y, z))
+    block.axes.set(lane, order.apply(turned(block.axes.get(lane), yz, turn)))
+    block.set_values(lane, order.sorted)
   }
 }
