@@ -69,14 +69,18 @@ pub inline fn Matrices.set(edit self, lane: Lane, m: Matrix) {
   @set_column(2, lane, m.columns[2])
 }
 
-// Returns a bit for each lane that passes the test.
-pub inline fn mask(test: fn(Lane) -> Bool) -> u32 {
+// Tests all the lanes at once.
+pub inline fn any_lane(test: fn(Lane) -> Bool) -> Bool {
+  claim result == any lane in 0..width { test(lane) }
+
   var bits: u32 = 0
   for lane in 0..width {
+    invariant (bits != 0) == any k in 0..lane { test(k) }
+
     bits |= if test(lane) { u32(1) << lane } else { 0 }
   }
 
-  bits
+  bits != 0
 }
 
 // A lane's rotation. If it isn't needed, its cosine is exactly 1.

@@ -89,6 +89,14 @@ pub spec fn sweep(kind: Kind, state: State, number: Int) -> State {
   step(kind, step(kind, step(kind, state, xy, number), xz, number), yz, number)
 }
 
+// A sweep leaves a settled matrix as it is, and counts for any other.
+pub proof fn what_a_sweep_does(kind: Kind, state: State, number: Int) {
+  spec after = sweep(kind, state, number)
+
+  claim if is_settled(kind, state) { identical(after, state) } else { after.sweeps == number }
+  claim identical(after.largest_entry, state.largest_entry)
+}
+
 // Turns the matrix in one plane if it needs that, which makes sweep `number` count.
 pub spec fn step(kind: Kind, state: State, plane: Plane, number: Int) -> State {
   if not needs_turn(kind, state, plane) { return state }

@@ -64,6 +64,7 @@ pub spec data Slot {
 }
 
 pub spec fn Block.slot(self, lane: Lane) -> Slot {
+  opaque
   Slot {
     matrix: @matrix.get(lane),
     axes: @axes.get(lane),
@@ -85,6 +86,12 @@ pub spec fn changes_only(lane: Lane, before: Block, now: Block) -> Bool {
   }
 }
 
+pub spec fn is_untouched_from(lane: Int, before: Block, now: Block) -> Bool {
+  every later in 0..width {
+    later < lane or identical(now.slot(later), before.slot(later))
+  }
+}
+
 pub spec fn Slot.turn(self) -> Turn {
   Turn { is_needed: @is_needed, cos: @run * @scale, sin: @rise * @scale }
 }
@@ -96,14 +103,37 @@ pub spec fn Slot.state(self, pending: Plane, turned: Matrix) -> State {
 }
 
 // The two stages that follow `aim`.
-pub spec fn Slot.halved(self) -> Slot { Slot { ..self, run: @run.abs() + @hypotenuse() } }
-pub spec fn Slot.scaled(self) -> Slot { Slot { ..self, scale: 1.0 / @hypotenuse() } }
+pub spec fn Slot.halved(self) -> Slot {
+  opaque
+  Slot { ..self, run: @run.abs() + @hypotenuse() }
+}
+
+pub spec fn Slot.scaled(self) -> Slot {
+  opaque
+  Slot { ..self, scale: 1.0 / @hypotenuse() }
+}
 
 spec fn Slot.hypotenuse(self) -> F32 { @run.mul_add(@run, @rise * @rise).sqrt() }
 
 // Whether a lane will be in this state once its pending rotation is applied.
 pub spec fn holds<M: Method>(slot: Slot, pending: Plane, state: State) -> Bool {
   slot.turn().is_valid() and identical(M.state(slot, pending), state)
+}
+
+// Whether a lane has made one of the plain version's steps.
+pub spec fn steps<M: Method>(
+  before: Slot,
+  now: Slot,
+  pending: Plane,
+  next: Plane,
+  sweep: Int,
+) -> Bool {
+  opaque
+  if before.turn().is_valid() {
+    holds<M>(now, next, plain.step(M.kind(), M.state(before, pending), next, sweep))
+  } else {
+    true
+  }
 }
 
 // Starts a lane with no turns made, and one pending that changes nothing.
@@ -168,11 +198,25 @@ proof fn no_turn_is_valid(slot: Slot) {
 
 // `aim` leaves twice the angle.
 inline fn Block.halve_angles(edit self) {
-  for lane in 0..width { @run[lane] = @run[lane].abs() + @hypotenuse(lane) }
+  claim every lane in 0..width { identical(@slot(lane), (old self).slot(lane).halved()) }
+
+  for lane in 0..width {
+    invariant every k in 0..lane { identical(@slot(k), (old self).slot(k).halved()) }
+    invariant is_untouched_from(lane, old self, self)
+
+    @run[lane] = @run[lane].abs() + @hypotenuse(lane)
+  }
 }
 
 inline fn Block.find_scales(edit self) {
-  for lane in 0..width { @scale[lane] = 1.0 / @hypotenuse(lane) }
+  claim every lane in 0..width { identical(@slot(lane), (old self).slot(lane).scaled()) }
+
+  for lane in 0..width {
+    invariant every k in 0..lane { identical(@slot(k), (old self).slot(k).scaled()) }
+    invariant is_untouched_from(lane, old self, self)
+
+    @scale[lane] = 1.0 / @hypotenuse(lane)
+  }
 }
 
 inline fn Block.hypotenuse(self, lane: Lane) -> F32 {
@@ -194,7 +238,10 @@ pub inline fn Block.has_finite_values(self, lane: Lane) -> Bool {
 inline fn Block.check(self, first: Size, count: Size, fits: fn(Block, Lane) -> Bool) fails Problem {
   require count <= width, first + count <= most_items
 
-  if lanes.mask(lane => not (@largest_entry[lane].is_finite() & fits(self, lane))) == 0 { return }
+  if not lanes.any_lane(lane => not (@largest_entry[lane].is_finite() & fits(self, lane))) {
+    return
+  }
+
   for lane in 0..count {
     if not @largest_entry[lane].is_finite() { fail :not_finite(first + lane) }
     if not fits(self, lane) { fail :too_large(first + lane) }
@@ -207,6 +254,7 @@ pub trait Method {
 
   // The plain version's first state, for a matrix as it was put in a lane.
   spec start(entries: Matrix) -> State
+    claim result.sweeps == 0
 
   // The plain version's state, once a lane's pending rotation is applied.
   spec state(slot: Slot, pending: Plane) -> State
@@ -228,13 +276,13 @@ pub trait Method {
   // Applies the pending rotation, and calls `aim` for the next.
   advance(edit block: Block, lane: Lane, pending: Plane, next: Plane, sweep: Sweep)
     claim changes_only(lane, old block, block)
-    claim if (old block).slot(lane).turn().is_valid() {
-      holds<Self>(
-        block.slot(lane).halved().scaled(),
-        next,
-        plain.step(Self.kind(), Self.state((old block).slot(lane), pending), next, sweep),
-      )
-    }
+    claim steps<Self>(
+      (old block).slot(lane),
+      block.slot(lane).halved().scaled(),
+      pending,
+      next,
+      sweep,
+    )
 
   // Applies the last rotation, and puts the axes in order.
   sort(edit block: Block, lane: Lane)
@@ -295,48 +343,245 @@ inline fn Block.load<T: Any>(edit self, batch: [T], put: fn(edit Block, Lane, T)
 // they call `prefetch` with 0, 2, 4 and so on. Three sweeps get a little past the number of lanes.
 // Items are small enough that fetching every other one brings in nearly all of their lines.
 pub inline fn factor<M: Method>(edit tile: [Block], prefetch: fn(Int)) {
-  for edit block in tile {
-    for lane in 0..width { M.prepare(edit block, lane) }
+  claim every i in 0..tile.size {
+    every lane in 0..width {
+      is_factored<M>(tile[i].slot(lane), (old tile)[i].slot(lane).matrix)
+    }
+  }
+
+  for i, edit block in tile {
+    invariant every j in 0..i { is_prepared<M>((old tile)[j], tile[j]) }
+    invariant every j in i..tile.size { identical(tile[j], (old tile)[j]) }
+
+    prepare<M>(edit block)
   }
 
   settle<M>(edit tile, prefetch)
-  for edit block in tile {
-    for lane in 0..width { M.sort(edit block, lane) }
+
+  spec settled = tile
+  for i, edit block in tile {
+    invariant every j in 0..i { is_sorted<M>(settled[j], tile[j]) }
+    invariant every j in i..tile.size { identical(tile[j], settled[j]) }
+
+    sort<M>(edit block)
+  }
+}
+
+// Whether a lane has what the plain version makes of the matrix that was put in it.
+pub spec fn is_factored<M: Method>(slot: Slot, entries: Matrix) -> Bool {
+  M.is_sorted(slot, plain.settle(M.kind(), M.start(entries)))
+}
+
+spec fn is_prepared<M: Method>(before: Block, now: Block) -> Bool {
+  every lane in 0..width {
+    holds<M>(now.slot(lane), yz, M.start(before.slot(lane).matrix))
+  }
+}
+
+inline fn prepare<M: Method>(edit block: Block) {
+  claim is_prepared<M>(old block, block)
+
+  for lane in 0..width {
+    invariant every k in 0..lane {
+      holds<M>(block.slot(k), yz, M.start((old block).slot(k).matrix))
+    }
+
+    invariant is_untouched_from(lane, old block, block)
+
+    M.prepare(edit block, lane)
+  }
+}
+
+spec fn sorts<M: Method>(before: Slot, now: Slot) -> Bool {
+  not before.turn().is_valid() or M.is_sorted(now, M.state(before, yz))
+}
+
+spec fn is_sorted<M: Method>(before: Block, now: Block) -> Bool {
+  every lane in 0..width { sorts<M>(before.slot(lane), now.slot(lane)) }
+}
+
+inline fn sort<M: Method>(edit block: Block) {
+  claim is_sorted<M>(old block, block)
+
+  for lane in 0..width {
+    invariant every k in 0..lane { sorts<M>((old block).slot(k), block.slot(k)) }
+    invariant is_untouched_from(lane, old block, block)
+
+    M.sort(edit block, lane)
   }
 }
 
 // Sweeping a block that has settled changes nothing, so only those at the ends are left out.
 inline fn settle<M: Method>(edit tile: [Block], prefetch: fn(Int)) {
+  proved require every i in 0..tile.size {
+    every lane in 0..width {
+      tile[i].slot(lane).turn().is_valid() and M.state(tile[i].slot(lane), yz).sweeps == 0
+    }
+  }
+
+  claim every i in 0..tile.size {
+    every lane in 0..width {
+      holds<M>(
+        tile[i].slot(lane),
+        yz,
+        plain.settle(M.kind(), M.state((old tile)[i].slot(lane), yz)),
+      )
+    }
+  }
+
   var start = 0, end = tile.size, fetched = 0
   for sweep in u32(1)..=max_sweeps {
-    while start < end and is_settled<M>(tile[start]) { start += 1 }
-    if start == end { return }
-    while end - 1 > start and is_settled<M>(tile[end - 1]) { end -= 1 }
-    edit blocks = tile[start..end]
-    for (pending, next) in [(yz, xy), (xy, xz), (xz, yz)] {
-      rotate(edit blocks, (i, edit block) => {
-        for lane in 0..width { M.advance(edit block, lane, pending, next, sweep) }
-        prefetch(fetched + 2 * i)
-      })
+    invariant 0 <= start <= end <= tile.size
+    invariant every i in 0..tile.size {
+      every lane in 0..width {
+        is_on_course<M>((old tile)[i].slot(lane), tile[i].slot(lane), sweep - 1)
+      }
+    }
 
-      fetched += 2 * blocks.size
+    invariant every i in 0..tile.size { start <= i < end or has_settled<M>(tile[i]) }
+
+    while start < end and is_settled<M>(tile[start]) {
+      invariant every i in 0..tile.size { start <= i < end or has_settled<M>(tile[i]) }
+
+      start += 1
+    }
+
+    if start == end { return }
+    while end - 1 > start and is_settled<M>(tile[end - 1]) {
+      invariant every i in 0..tile.size { start <= i < end or has_settled<M>(tile[i]) }
+
+      end -= 1
+    }
+
+    spec before = tile
+    sweep_once<M>(edit tile[start..end], sweep, n => prefetch(fetched + 2 * n))
+    fetched += 6 * (end - start)
+    prove every i in 0..tile.size {
+      every lane in 0..width {
+        is_on_course<M>((old tile)[i].slot(lane), tile[i].slot(lane), sweep)
+      }
+    } by {
+      stays_on_course<M>((old tile)[i].slot(lane), before[i].slot(lane), tile[i].slot(lane), sweep)
     }
   }
 
   panic("the Jacobi sweeps didn't settle")
 }
 
+// Whether a lane that began as `first` is where the plain version is after `done` sweeps.
+spec fn is_on_course<M: Method>(first: Slot, now: Slot, done: Int) -> Bool {
+  (kind, state) = (M.kind(), M.state(now, yz))
+  last = plain.settle(kind, M.state(first, yz))
+  now.turn().is_valid()
+    and identical(plain.settle_within(kind, state, max_sweeps - done), last)
+    and (state.sweeps == done or plain.is_settled(kind, state))
+}
+
+proof fn stays_on_course<M: Method>(first: Slot, before: Slot, now: Slot, sweep: Int) {
+  spec state = M.state(before, yz)
+
+  require 1 <= sweep <= max_sweeps, is_on_course<M>(first, before, sweep - 1)
+  require is_swept<M>(before, now, sweep)
+    or (identical(before, now) and plain.is_settled(M.kind(), state))
+
+  claim is_on_course<M>(first, now, sweep)
+
+  plain.what_a_sweep_does(M.kind(), state, sweep)
+}
+
+spec fn has_settled<M: Method>(block: Block) -> Bool {
+  every lane in 0..width { plain.is_settled(M.kind(), M.state(block.slot(lane), yz)) }
+}
+
 inline fn is_settled<M: Method>(block: Block) -> Bool {
-  lanes.mask(lane => M.needs_sweep(block, lane)) == 0
+  claim if every lane in 0..width { block.slot(lane).turn().is_valid() } {
+    result == has_settled<M>(block)
+  }
+
+  not lanes.any_lane(lane => M.needs_sweep(block, lane))
+}
+
+spec fn is_swept<M: Method>(before: Slot, now: Slot, sweep: Int) -> Bool {
+  not before.turn().is_valid()
+    or holds<M>(now, yz, plain.sweep(M.kind(), M.state(before, yz), sweep))
+}
+
+// Calls `prefetch` with 0, 1, 2 and so on, once for each block in each plane.
+inline fn sweep_once<M: Method>(edit blocks: [Block], sweep: Sweep, prefetch: fn(Int)) {
+  claim every i in 0..blocks.size {
+    every lane in 0..width {
+      is_swept<M>((old blocks)[i].slot(lane), blocks[i].slot(lane), sweep)
+    }
+  }
+
+  count = blocks.size
+  rotate<M>(edit blocks, yz, xy, sweep, i => prefetch(i))
+  rotate<M>(edit blocks, xy, xz, sweep, i => prefetch(count + i))
+  rotate<M>(edit blocks, xz, yz, sweep, i => prefetch(2 * count + i))
 }
 
 // Each stage runs this many blocks behind the one before, so that its input is ready.
 const lag = 2
 
-inline fn rotate(edit blocks: [Block], advance: fn(Int, edit Block)) {
+// What's left of a rotation for a block that the first stage passed this many blocks ago.
+spec fn finished(slot: Slot, behind: Int) -> Slot {
+  if behind <= lag {
+    slot.halved().scaled()
+  } else if behind <= 2 * lag {
+    slot.scaled()
+  } else {
+    slot
+  }
+}
+
+inline fn rotate<M: Method>(
+  edit blocks: [Block],
+  pending: Plane,
+  next: Plane,
+  sweep: Sweep,
+  prefetch: fn(Int),
+) {
+  claim every i in 0..blocks.size {
+    every lane in 0..width {
+      steps<M>((old blocks)[i].slot(lane), blocks[i].slot(lane), pending, next, sweep)
+    }
+  }
+
   for i in 0..blocks.size + 2 * lag {
+    invariant every j in i..blocks.size { identical(blocks[j], (old blocks)[j]) }
+    invariant every j in 0..min(i, blocks.size) {
+      every lane in 0..width {
+        steps<M>(
+          (old blocks)[j].slot(lane),
+          finished(blocks[j].slot(lane), i - j),
+          pending,
+          next,
+          sweep,
+        )
+      }
+    }
+
     if lag <= i < blocks.size + lag { blocks[i - lag].halve_angles() }
     if 2 * lag <= i { blocks[i - 2 * lag].find_scales() }
-    if i < blocks.size { advance(i, edit blocks[i]) }
+    if i < blocks.size {
+      advance<M>(edit blocks[i], pending, next, sweep)
+      prefetch(i)
+    }
+  }
+}
+
+inline fn advance<M: Method>(edit block: Block, pending: Plane, next: Plane, sweep: Sweep) {
+  claim every lane in 0..width {
+    steps<M>((old block).slot(lane), block.slot(lane).halved().scaled(), pending, next, sweep)
+  }
+
+  for lane in 0..width {
+    invariant every k in 0..lane {
+      steps<M>((old block).slot(k), block.slot(k).halved().scaled(), pending, next, sweep)
+    }
+
+    invariant is_untouched_from(lane, old block, block)
+
+    M.advance(edit block, lane, pending, next, sweep)
   }
 }
