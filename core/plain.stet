@@ -47,6 +47,8 @@ pub spec type Kind = one_sided | two_sided
 pub spec data State { matrix: Matrix, axes: Matrix, limit: F32, largest_entry: F32, sweeps: Int }
 
 pub spec fn start_one_sided(m: Matrix) -> State {
+  claim result.largest_entry.is_finite() == is_finite(m)
+
   most = larger(larger(largest(m.columns[0]), largest(m.columns[1])), largest(m.columns[2]))
   (a, b, c) = (scaled(m.columns[0], most), scaled(m.columns[1], most), scaled(m.columns[2], most))
   State {
@@ -59,6 +61,8 @@ pub spec fn start_one_sided(m: Matrix) -> State {
 }
 
 pub spec fn start_two_sided(m: Matrix) -> State {
+  claim result.largest_entry.is_finite() == is_finite(m)
+
   most = larger(largest(diagonal(m)), largest(across(m)))
   (on, off) = (scaled(diagonal(m), most), scaled(across(m), most))
   in_order = vec3(off.z, off.y, off.x)
@@ -75,6 +79,7 @@ pub spec fn start_two_sided(m: Matrix) -> State {
 pub spec fn settle(kind: Kind, state: State) -> State { settle_within(kind, state, 30) }
 
 pub spec fn settle_within(kind: Kind, state: State, most: Int) -> State {
+  claim identical(result.largest_entry, state.largest_entry)
   decreases most
 
   if most <= 0 or is_settled(kind, state) { return state }

@@ -3,6 +3,12 @@ pub type Problem =
   | not_finite(Size)  // It has a NaN or an infinity.
   | too_large(Size)   // Its answer would be beyond the largest F32.
 
+pub spec fn Problem.index(self) -> Int {
+  match self {
+    :not_finite(index) | :too_large(index) => index
+  }
+}
+
 // No list is longer than this, which is the largest Size.
 pub const most_items = 1 << 56
 

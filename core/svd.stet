@@ -6,12 +6,13 @@
 // stretches from being lost to rounding.
 
 import vectors { vec3 }
-import ./batches
-import ./lanes { Lane, Order, Scale, choose, dot, larger, turned, width }
+import ./batches { Job, are_answered, is_first_fault }
+import ./lanes { Lane, Order, Scale, choose, dot, larger, turned }
 import ./matrix { Matrix, Plane, Vector, yz }
-import ./plain { Kind, State }
+import ./plain { Factors, Kind, State }
 import ./problem { Problem, most_items }
-import ./sweeps { Block, Method, Slot, Sweep, part_size }
+import ./sweeps { Block, Method, Slot, Sweep }
+import ./tiles { Call, part_size }
 
 // The matrix is `u * diagonal(stretches) * transposed(v)`.
 pub data Decomposition {
@@ -51,39 +52,113 @@ pub fn nearest_rotations(matrices: [Matrix]) -> List<Matrix> fails Problem {
 
 simd fn decompose_into(offset: Size, matrices: [Matrix], edit out: [Decomposition]) fails Problem {
   require out.size == matrices.size, offset + matrices.size <= most_items
+  claim if succeeds { are_answered<Decompose>(matrices, out, 0, matrices.size) }
+  claim if fails problem { is_first_fault<Decompose>(matrices, offset, problem) }
 
-  sweeps.answer<OneSided, Matrix, Decomposition>(
-    offset,
-    matrices,
-    edit out,
-    put,
-    split,
-    (block, lane) => block.has_finite_values(lane),
-    (block, lane, edit found) => {
-      found.u = block.matrix.get(lane)
-      found.stretches = block.values.get(lane)
-      found.v = block.axes.get(lane)
-      found.rank = u8(block.rank[lane])
-      found.sweeps = u8(block.sweeps[lane])
-    },
-  )
+  tiles.answer<OneSided, Decompose>(offset, matrices, edit out)
 }
 
 simd fn nearest_into(offset: Size, matrices: [Matrix], edit out: [Matrix]) fails Problem {
   require out.size == matrices.size, offset + matrices.size <= most_items
+  claim if succeeds { are_answered<Nearest>(matrices, out, 0, matrices.size) }
+  claim if fails problem { is_first_fault<Nearest>(matrices, offset, problem) }
 
-  sweeps.answer<OneSided, Matrix, Matrix>(
-    offset,
-    matrices,
-    edit out,
-    put,
-    multiply,
-    (_, _) => true,
-    (block, lane, edit found) => { found = block.matrix.get(lane) },
-  )
+  tiles.answer<OneSided, Nearest>(offset, matrices, edit out)
 }
 
-inline fn put(edit block: Block, lane: Lane, m: Matrix) { block.matrix.set(lane, m) }
+pub spec fn factors_of(found: Decomposition) -> Factors {
+  Factors {
+    u: found.u,
+    values: found.stretches,
+    v: found.v,
+    rank: found.rank,
+    sweeps: found.sweeps,
+  }
+}
+
+pub type Decompose {}
+
+pub Decompose is Job {
+  Item = Matrix
+  Answer = Decomposition
+
+  spec fn is_finite(m: Matrix) -> Bool { plain.is_finite(m) }
+  spec fn is_too_large(m: Matrix) -> Bool { not plain.decompose(m).values.is_finite() }
+  spec fn is_answer(m: Matrix, found: Decomposition) -> Bool {
+    identical(factors_of(found), plain.decompose(m))
+  }
+}
+
+Decompose is Call<OneSided> {
+  spec fn start(m: Matrix) -> State { plain.start_one_sided(m) }
+
+  spec fn is_finished(slot: Slot, m: Matrix) -> Bool {
+    factors = Factors {
+      u: slot.matrix,
+      values: slot.values,
+      v: slot.axes,
+      rank: slot.rank,
+      sweeps: slot.sweeps,
+    }
+
+    identical(factors, plain.decompose(m)) and slot.largest_entry.is_finite() == plain.is_finite(m)
+  }
+
+  inline fn put(edit block: Block, lane: Lane, m: Matrix) { block.matrix.set(lane, m) }
+
+  // Splits the columns into U and the stretches. Any mirroring goes to the last stretch.
+  inline fn finish(edit block: Block, lane: Lane) {
+    (u, values) = (directions(block, lane), block.values.get(lane))
+    is_mirror = dot(u.columns[2], block.matrix.column(2, lane)) < 0.0
+    last = values.z.sqrt()
+    block.set_values(lane, vec3(values.x, values.y.sqrt(), if is_mirror { -last } else { last }))
+    block.matrix.set_column(1, lane, u.columns[1])
+    block.matrix.set_column(2, lane, u.columns[2])
+  }
+
+  inline fn fits(block: Block, lane: Lane) -> Bool { lanes.is_finite(block.values.get(lane)) }
+
+  inline fn get(block: Block, lane: Lane, edit found: Decomposition) {
+    found.u = block.matrix.get(lane)
+    found.stretches = block.values.get(lane)
+    found.v = block.axes.get(lane)
+    found.rank = u8(block.rank[lane])
+    found.sweeps = u8(block.sweeps[lane])
+  }
+}
+
+pub type Nearest {}
+
+pub Nearest is Job {
+  Item = Matrix
+  Answer = Matrix
+
+  spec fn is_finite(m: Matrix) -> Bool { plain.is_finite(m) }
+  spec fn is_too_large(_m: Matrix) -> Bool { false }
+  spec fn is_answer(m: Matrix, found: Matrix) -> Bool {
+    identical(found, plain.nearest_rotation(m))
+  }
+}
+
+Nearest is Call<OneSided> {
+  spec fn start(m: Matrix) -> State { plain.start_one_sided(m) }
+
+  spec fn is_finished(slot: Slot, m: Matrix) -> Bool {
+    identical(slot.matrix, plain.nearest_rotation(m))
+      and slot.largest_entry.is_finite() == plain.is_finite(m)
+  }
+
+  inline fn put(edit block: Block, lane: Lane, m: Matrix) { block.matrix.set(lane, m) }
+
+  // Replaces the matrix with `u * transposed(v)`.
+  inline fn finish(edit block: Block, lane: Lane) {
+    block.matrix.set(lane, directions(block, lane).times(block.axes.get(lane).transposed()))
+  }
+
+  inline fn fits(_block: Block, _lane: Lane) -> Bool { true }
+
+  inline fn get(block: Block, lane: Lane, edit found: Matrix) { found = block.matrix.get(lane) }
+}
 
 // A block's `matrix` is B, and its `axes` are V.
 pub type OneSided {}
@@ -168,6 +243,12 @@ const vanishing: F32 = 1e-30
 // Returns U, from a sorted block. Its third direction is the cross product of the others, so it's
 // never a mirror image.
 pub inline fn directions(block: Block, lane: Lane) -> Matrix {
+  claim every state: State {
+    if OneSided.is_sorted(block.slot(lane), state) {
+      identical(result, plain.directions(plain.sort_one_sided(state)))
+    }
+  }
+
   [first, b, _] = block.matrix.get(lane).columns
   [_, v1, v2] = block.axes.get(lane).columns
 
@@ -184,22 +265,3 @@ inline fn unit(v: Vector) -> Vector { v * (1.0 / dot(v, v).sqrt()) }
 
 // Removes the part of v that lies along a unit vector.
 inline fn without(v: Vector, direction: Vector) -> Vector { v - direction * dot(v, direction) }
-
-// Splits a sorted block's columns into U and the stretches. Any mirroring goes to the last stretch.
-inline fn split(edit block: Block) {
-  for lane in 0..width {
-    (u, values) = (directions(block, lane), block.values.get(lane))
-    is_mirror = dot(u.columns[2], block.matrix.column(2, lane)) < 0.0
-    last = values.z.sqrt()
-    block.set_values(lane, vec3(values.x, values.y.sqrt(), if is_mirror { -last } else { last }))
-    block.matrix.set_column(1, lane, u.columns[1])
-    block.matrix.set_column(2, lane, u.columns[2])
-  }
-}
-
-// Replaces a sorted block's `matrix` with `u * transposed(v)`.
-inline fn multiply(edit block: Block) {
-  for lane in 0..width {
-    block.matrix.set(lane, directions(block, lane).times(block.axes.get(lane).transposed()))
-  }
-}

@@ -9,14 +9,6 @@
 import ./lanes { Lane, Matrices, Rank, Row, Scale, Turn, Vectors, width, zeros }
 import ./matrix { Matrix, Plane, Vector, xy, xz, yz }
 import ./plain { Kind, State }
-import ./problem { Problem, most_items }
-
-// A tile has to fit in the first-level cache.
-const tile_blocks = 8
-const tile_size = tile_blocks * width
-
-// A core takes this many matrices at a time. Larger parts leave cores idle at the end of a batch.
-pub const part_size = 2 * tile_size
 
 // The hardest of 100 million test matrices took 4 sweeps, so reaching this many is a bug.
 const max_sweeps = 30
@@ -229,25 +221,6 @@ pub inline fn Block.set_values(edit self, lane: Lane, scaled: Vector) {
   @values.set(lane, Scale.for_largest(@largest_entry[lane]).undo(scaled))
 }
 
-pub inline fn Block.has_finite_values(self, lane: Lane) -> Bool {
-  lanes.is_finite(@values.get(lane))
-}
-
-// Fails for the first of `count` lanes whose matrix isn't finite, or whose answer doesn't fit. Lane
-// 0 holds item `first`.
-inline fn Block.check(self, first: Size, count: Size, fits: fn(Block, Lane) -> Bool) fails Problem {
-  require count <= width, first + count <= most_items
-
-  if not lanes.any_lane(lane => not (@largest_entry[lane].is_finite() & fits(self, lane))) {
-    return
-  }
-
-  for lane in 0..count {
-    if not @largest_entry[lane].is_finite() { fail :not_finite(first + lane) }
-    if not fits(self, lane) { fail :too_large(first + lane) }
-  }
-}
-
 // What differs between the two decompositions. Each function does one lane's share of a loop.
 pub trait Method {
   spec kind() -> Kind
@@ -290,53 +263,6 @@ pub trait Method {
     claim if (old block).slot(lane).turn().is_valid() {
       Self.is_sorted(block.slot(lane), Self.state((old block).slot(lane), yz))
     }
-}
-
-// Answers a part of a batch, which begins at item `offset`. Each item is `put` in a lane. Once its
-// block has been factored, and `finish` has been called on that, the answer is taken by `get`, if
-// it `fits`.
-pub inline fn answer<M: Method, T: Any, A: Any>(
-  offset: Size,
-  items: [T],
-  edit out: [A],
-  put: fn(edit Block, Lane, T),
-  finish: fn(edit Block),
-  fits: fn(Block, Lane) -> Bool,
-  get: fn(Block, Lane, edit A),
-) fails Problem {
-  require out.size == items.size, offset + items.size <= most_items
-
-  var tile = [empty; tile_blocks]
-  for start in 0..items.size by tile_size {
-    batch = items[start..].first_items(tile_size)
-    edit blocks = tile[..batch.size.ceil_div(width)]
-    for i, edit block in blocks { block.load(batch.chunk_up_to(i, width), put) }
-    factor<M>(edit blocks, i => {
-      items.prefetch(start + tile_size + i)
-      out.prefetch(start + i)
-    })
-
-    for edit block in blocks { finish(edit block) }
-    for i, block in blocks {
-      first = start + i * width
-      edit places = out[first..].first_items(width)
-      block.check(offset + first, places.size, fits)
-      for lane, edit place in places { get(block, lane, edit place) }
-    }
-  }
-}
-
-// Spare lanes get a matrix of zeros, which has nothing to settle.
-inline fn Block.load<T: Any>(edit self, batch: [T], put: fn(edit Block, Lane, T)) {
-  require batch.size <= width
-
-  // With a fixed count, the items are loaded whole and shuffled into their lanes.
-  if batch.size == width {
-    for lane in 0..width { put(edit self, lane, batch[lane]) }
-  } else {
-    @matrix = Matrices.zero()
-    for lane, item in batch { put(edit self, lane, item) }
-  }
 }
 
 // Factors the matrices that have been put in a tile. Memory would be idle during the sweeps, so

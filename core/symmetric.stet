@@ -2,12 +2,13 @@
 // both the rows and the columns, and cancels one off-diagonal entry of the matrix itself.
 
 import vectors { vec3 }
-import ./batches
+import ./batches { Job, are_answered, is_first_fault }
 import ./lanes { Lane, Order, Scale, dot, larger, turned }
 import ./matrix { Matrix, Plane, Vector, yz }
-import ./plain { Kind, State }
+import ./plain { Factors, Kind, State }
 import ./problem { Problem, most_items }
-import ./sweeps { Block, Method, Slot, Sweep, part_size }
+import ./sweeps { Block, Method, Slot, Sweep }
+import ./tiles { Call, part_size }
 
 pub data Symmetric { xx: F32, yy: F32, zz: F32, xy: F32, xz: F32, yz: F32 }
 
@@ -58,21 +59,70 @@ pub fn principal_axes(matrices: [Symmetric]) -> List<PrincipalAxes> fails Proble
 simd fn principal_axes_into(offset: Size, matrices: [Symmetric], edit out: [PrincipalAxes])
     fails Problem {
   require out.size == matrices.size, offset + matrices.size <= most_items
+  claim if succeeds { are_answered<Axes>(matrices, out, 0, matrices.size) }
+  claim if fails problem { is_first_fault<Axes>(matrices, offset, problem) }
 
-  sweeps.answer<TwoSided, Symmetric, PrincipalAxes>(
-    offset,
-    matrices,
-    edit out,
-    put,
-    (edit _) => {},
-    (block, lane) => block.has_finite_values(lane),
-    (block, lane, edit found) => {
-      found.axes = block.axes.get(lane)
-      found.values = block.values.get(lane)
-      found.rank = u8(block.rank[lane])
-      found.sweeps = u8(block.sweeps[lane])
-    },
-  )
+  tiles.answer<TwoSided, Axes>(offset, matrices, edit out)
+}
+
+pub spec fn factors_of(found: PrincipalAxes) -> Factors {
+  Factors {
+    u: found.axes,
+    values: found.values,
+    v: found.axes,
+    rank: found.rank,
+    sweeps: found.sweeps,
+  }
+}
+
+pub type Axes {}
+
+pub Axes is Job {
+  Item = Symmetric
+  Answer = PrincipalAxes
+
+  spec fn is_finite(m: Symmetric) -> Bool { plain.is_finite(m.to_matrix()) }
+
+  spec fn is_too_large(m: Symmetric) -> Bool {
+    not plain.principal_axes(m.to_matrix()).values.is_finite()
+  }
+
+  spec fn is_answer(m: Symmetric, found: PrincipalAxes) -> Bool {
+    identical(factors_of(found), plain.principal_axes(m.to_matrix()))
+  }
+}
+
+Axes is Call<TwoSided> {
+  spec fn start(m: Symmetric) -> State { plain.start_two_sided(m.to_matrix()) }
+
+  spec fn is_finished(slot: Slot, m: Symmetric) -> Bool {
+    factors = Factors {
+      u: slot.axes,
+      values: slot.values,
+      v: slot.axes,
+      rank: slot.rank,
+      sweeps: slot.sweeps,
+    }
+
+    identical(factors, plain.principal_axes(m.to_matrix()))
+      and slot.largest_entry.is_finite() == plain.is_finite(m.to_matrix())
+  }
+
+  inline fn put(edit block: Block, lane: Lane, m: Symmetric) {
+    block.matrix.set_column(0, lane, vec3(m.xx, m.yy, m.zz))
+    block.matrix.set_column(1, lane, vec3(m.yz, m.xz, m.xy))
+  }
+
+  inline fn finish(edit _block: Block, _lane: Lane) {}
+
+  inline fn fits(block: Block, lane: Lane) -> Bool { lanes.is_finite(block.values.get(lane)) }
+
+  inline fn get(block: Block, lane: Lane, edit found: PrincipalAxes) {
+    found.axes = block.axes.get(lane)
+    found.values = block.values.get(lane)
+    found.rank = u8(block.rank[lane])
+    found.sweeps = u8(block.sweeps[lane])
+  }
 }
 
 // A symmetric matrix, as a block holds it in its first two columns. `across[r]` is the entry
@@ -82,11 +132,6 @@ data Entries { diagonal: [F32; 3], across: [F32; 3] }
 inline fn entries(block: Block, lane: Lane) -> Entries {
   (on, off) = (block.matrix.column(0, lane), block.matrix.column(1, lane))
   Entries { diagonal: [on.x, on.y, on.z], across: [off.x, off.y, off.z] }
-}
-
-inline fn put(edit block: Block, lane: Lane, m: Symmetric) {
-  block.matrix.set_column(0, lane, vec3(m.xx, m.yy, m.zz))
-  block.matrix.set_column(1, lane, vec3(m.yz, m.xz, m.xy))
 }
 
 spec fn unpacked(held: Matrix) -> Matrix { plain.symmetric(held.columns[0], held.columns[1]) }
