@@ -2,13 +2,14 @@
 // one that's nearest to the points' covariance.
 
 import vectors { vec3 }
-import ./batches
+import ./batches { Job, are_answered, is_first_fault }
 import ./lanes { Lane, width }
 import ./matrix { Matrix, Vector }
-import ./moments { Cloud, Group, Moments, Sums, Wide }
+import ./moments { Cloud, Group, Moments, Sums, Totals, Wide }
+import ./plain
 import ./problem { Problem, most_items }
-import ./svd
-import ./sweeps
+import ./svd { OneSided }
+import ./sweeps { Block }
 
 // A turn about the origin, and then a shift.
 pub data Motion { rotation: Matrix, translation: Vector }
@@ -38,56 +39,231 @@ pub fn align(groups: [Group]) -> List<Alignment> fails Problem {
   batches.in_parts(groups, part_size, Alignment.collinear, align_into)
 }
 
+// What a group would get by itself. This shares its sums and `solve` with the tuned code, and takes
+// its factors from the plain version.
+pub spec fn alone(group: Group) -> Alignment {
+  totals = Totals.of(group)
+  factors = plain.decompose(narrow_covariance(totals.moments()))
+  summary = summarize(totals)
+  verdict(summary, solve(summary, factors.u, factors.v))
+}
+
+spec fn verdict(summary: Summary, solved: (Motion, Bool)) -> Alignment {
+  if summary.is_line { :collinear } else if solved.1 { :aligned(solved.0) } else { :ambiguous }
+}
+
+pub type Align {}
+
+pub Align is Job {
+  Item = Group
+  Answer = Alignment
+
+  spec fn is_finite(group: Group) -> Bool { group.is_finite_before(group.from.size) }
+
+  spec fn is_too_large(group: Group) -> Bool {
+    alone(group) is :aligned(motion) and not motion.translation.is_finite()
+  }
+
+  spec fn is_answer(group: Group, found: Alignment) -> Bool {
+    identical(found, alone(group)) and (group.from.size >= 3 or found is :collinear)
+  }
+}
+
 simd fn align_into(offset: Size, groups: [Group], edit out: [Alignment]) fails Problem {
   require out.size == groups.size, groups.size <= part_size, offset + groups.size <= most_items
+  claim if succeeds { are_answered<Align>(groups, out, 0, groups.size) }
+  claim if fails problem { is_first_fault<Align>(groups, offset, problem) }
 
   var tile = [sweeps.empty; part_blocks]
   var summaries = [Summaries {}; part_blocks]
   var sums = Sums.zero()
   edit blocks = tile[..groups.size.ceil_div(width)]
   for i, edit block in blocks {
-    // Spare lanes keep an earlier group's sums, and their answers aren't used.
-    for lane, group in groups.chunk_up_to(i, width) { sums.set(lane, group) }
-    sums.each((lane, moments) => {
-      summaries[i].set(lane, moments)
-      block.matrix.set(lane, narrow_covariance(moments))
-    })
-  }
-
-  sweeps.factor<svd.OneSided>(edit blocks, i => out.prefetch(i))
-  for i, edit block in blocks {
-    var verdicts = [u32(0); width]
-    for lane in 0..width { block.matrix.set(lane, svd.directions(block, lane)) }
-    for lane in 0..width {
-      (motion, is_firm) = solve(summaries[i], lane, block.matrix.get(lane), block.axes.get(lane))
-      block.matrix.set(lane, motion.rotation)
-      block.values.set(lane, motion.translation)
-      verdicts[lane] = u32(is_firm)
+    invariant every j in 0..i {
+      is_loaded(blocks[j], summaries[j], groups.chunk_up_to(j, width))
     }
 
-    for lane, edit answer in out.chunk_up_to(i, width) {
-      index = offset + i * width + lane
-      if not summaries[i].tie[lane].is_finite() { fail :not_finite(index) }
-      if summaries[i].is_line[lane] != 0 {
-        answer = :collinear
-      } else if verdicts[lane] == 0 {
-        answer = :ambiguous
-      } else {
-        translation = block.values.get(lane)
-        if not translation.is_finite() { fail :too_large(index) }
-        answer = :aligned(Motion { rotation: block.matrix.get(lane), translation })
-      }
+    load(edit block, edit summaries[i], edit sums, groups.chunk_up_to(i, width))
+  }
+
+  sweeps.factor<OneSided>(edit blocks, i => out.prefetch(i))
+
+  spec factored = blocks
+  prove every j in 0..blocks.size {
+    is_factored(factored[j], summaries[j], groups.chunk_up_to(j, width))
+  }
+
+  for i, edit block in blocks {
+    invariant are_answered<Align>(groups, out, 0, min(i * width, groups.size))
+    invariant every j in i..blocks.size { identical(blocks[j], factored[j]) }
+
+    unload(
+      edit block,
+      summaries[i],
+      offset + i * width,
+      groups.chunk_up_to(i, width),
+      edit out.chunk_up_to(i, width),
+    )
+  }
+}
+
+spec fn is_summary(summary: Summary, group: Group) -> Bool {
+  identical(summary, summarize(Totals.of(group)))
+    and summary.is_finite == Align.is_finite(group)
+    and (group.from.size >= 3 or summary.is_line)
+}
+
+spec fn covariance_of(group: Group) -> Matrix { narrow_covariance(Totals.of(group).moments()) }
+
+spec fn is_loaded(block: Block, summaries: Summaries, groups: [Group]) -> Bool {
+  every lane in 0..min(width, groups.size) {
+    is_summary(summaries.get(lane), groups[lane])
+      and identical(block.slot(lane).matrix, covariance_of(groups[lane]))
+  }
+}
+
+spec fn is_factored(block: Block, summaries: Summaries, groups: [Group]) -> Bool {
+  every lane in 0..min(width, groups.size) {
+    is_summary(summaries.get(lane), groups[lane])
+      and sweeps.is_factored<OneSided>(block.slot(lane), covariance_of(groups[lane]))
+  }
+}
+
+// Spare lanes keep an earlier group's sums, and their answers aren't used.
+inline fn load(edit block: Block, edit summaries: Summaries, edit sums: Sums, groups: [Group]) {
+  require groups.size <= width
+  claim is_loaded(block, summaries, groups)
+
+  for lane, group in groups {
+    invariant every k in 0..lane {
+      identical(sums.at(k), Totals.of(groups[k])) and is_summary(summarize(sums.at(k)), groups[k])
+    }
+
+    sums.set(lane, Totals.of(group))
+  }
+
+  side_by_side = sums.side_by_side()
+  for lane in 0..width {
+    invariant every k in 0..lane {
+      identical(summaries.get(k), summarize(sums.at(k)))
+        and identical(block.matrix.get(k), narrow_covariance(sums.at(k).moments()))
+    }
+
+    totals = side_by_side.get(lane)
+    summaries.set(lane, summarize(totals))
+    block.matrix.set(lane, narrow_covariance(totals.moments()))
+  }
+}
+
+// Takes a factored block's answers, or fails for its first bad group. Lane 0 holds group `first`.
+inline fn unload(
+  edit block: Block,
+  summaries: Summaries,
+  first: Size,
+  groups: [Group],
+  edit out: [Alignment],
+) fails Problem {
+  require out.size == groups.size <= width, first + out.size <= most_items
+  proved require is_factored(block, summaries, groups)
+  claim if succeeds { are_answered<Align>(groups, out, 0, groups.size) }
+  claim if fails problem { is_first_fault<Align>(groups, first, problem) }
+
+  verdicts = find_motions(edit block, summaries)
+  for lane, edit answer in out {
+    invariant are_answered<Align>(groups, out, 0, lane)
+
+    if summaries.is_finite[lane] == 0 { fail :not_finite(first + lane) }
+    if summaries.is_line[lane] != 0 {
+      answer = :collinear
+    } else if verdicts[lane] == 0 {
+      answer = :ambiguous
+    } else {
+      translation = block.values.get(lane)
+      if not translation.is_finite() { fail :too_large(first + lane) }
+      answer = :aligned(Motion { rotation: block.matrix.get(lane), translation })
     }
   }
 }
 
-// What `solve` needs of each lane's moments.
+spec fn solution(block: Block, verdicts: [u32; width], lane: Lane) -> (Motion, Bool) {
+  (
+    Motion { rotation: block.matrix.get(lane), translation: block.values.get(lane) },
+    verdicts[lane] != 0,
+  )
+}
+
+// Leaves each lane's motion in its matrix and values. Returns 1 for each that isn't a tie.
+inline fn find_motions(edit block: Block, summaries: Summaries) -> [u32; width] {
+  claim every lane in 0..width {
+    identical(
+      solution(block, result, lane),
+      solve(summaries.get(lane), svd.directions(old block, lane), (old block).axes.get(lane)),
+    )
+  }
+
+  for lane in 0..width {
+    invariant every k in 0..lane { identical(block.matrix.get(k), svd.directions(old block, k)) }
+    invariant every k in lane..width { identical(block.matrix.get(k), (old block).matrix.get(k)) }
+
+    block.matrix.set(lane, svd.directions(block, lane))
+  }
+
+  spec turned = block
+  var verdicts = [u32(0); width]
+  for lane in 0..width {
+    invariant every k in 0..lane {
+      identical(
+        solution(block, verdicts, k),
+        solve(summaries.get(k), turned.matrix.get(k), turned.axes.get(k)),
+      )
+    }
+
+    invariant every k in lane..width { identical(block.matrix.get(k), turned.matrix.get(k)) }
+
+    (motion, is_firm) = solve(summaries.get(lane), block.matrix.get(lane), block.axes.get(lane))
+    block.matrix.set(lane, motion.rotation)
+    block.values.set(lane, motion.translation)
+    verdicts[lane] = u32(is_firm)
+  }
+
+  verdicts
+}
+
+// What's kept of a group's moments while its covariance is factored.
+data Summary {
+  covariance: [Wide; 3],
+  from_center: Wide,
+  to_center: Wide,
+  // How firm a roll could seem from rounding alone.
+  tie: F64,
+  is_line: Bool,
+  is_finite: Bool,
+}
+
+inline fn summarize(totals: Totals) -> Summary {
+  claim result.is_finite == moments.is_finite(totals.centers)
+  claim if totals.count < 3.0 { result.is_line }
+
+  Moments { from, to, covariance } = totals.moments()
+  Summary {
+    covariance,
+    from_center: from.center,
+    to_center: to.center,
+    tie: resolution * (from.reach * to.width + to.reach * from.width) * 0.5,
+    is_line: (totals.count < 3.0) | is_line(from) | is_line(to),
+    is_finite: is_finite(from.center) & is_finite(to.center),
+  }
+}
+
+inline fn is_finite(v: Wide) -> Bool { v.x.is_finite() & v.y.is_finite() & v.z.is_finite() }
+
+// A summary for each lane.
 type Summaries {
   // Five vectors: the covariance's columns, and the centers of `from` and `to`.
   vectors: [F64; 15 * width] = [0.0; 15 * width],
-  // How firm a roll could seem from rounding alone. It's finite just when all the points are.
   tie: [F64; width] = [0.0; width],
   is_line: [u32; width] = [0; width],
+  is_finite: [u32; width] = [0; width],
 }
 
 inline fn Summaries.vector(self, n: Int, lane: Lane) -> Wide {
@@ -102,15 +278,31 @@ inline fn Summaries.set_vector(edit self, n: Int, lane: Lane, v: Wide) {
   @vectors[at + 2 * width] = v.z
 }
 
-inline fn Summaries.set(edit self, lane: Lane, moments: Moments) {
-  (from, to) = (moments.from, moments.to)
-  @set_vector(0, lane, moments.covariance[0])
-  @set_vector(1, lane, moments.covariance[1])
-  @set_vector(2, lane, moments.covariance[2])
-  @set_vector(3, lane, from.center)
-  @set_vector(4, lane, to.center)
-  @tie[lane] = resolution * (from.reach * to.width + to.reach * from.width) * 0.5
-  @is_line[lane] = u32(is_line(from) | is_line(to))
+inline fn Summaries.get(self, lane: Lane) -> Summary {
+  Summary {
+    covariance: [@vector(0, lane), @vector(1, lane), @vector(2, lane)],
+    from_center: @vector(3, lane),
+    to_center: @vector(4, lane),
+    tie: @tie[lane],
+    is_line: @is_line[lane] != 0,
+    is_finite: @is_finite[lane] != 0,
+  }
+}
+
+inline fn Summaries.set(edit self, lane: Lane, summary: Summary) {
+  claim identical(@get(lane), summary)
+  claim every other in 0..width {
+    other == lane or identical(@get(other), (old self).get(other))
+  }
+
+  @set_vector(0, lane, summary.covariance[0])
+  @set_vector(1, lane, summary.covariance[1])
+  @set_vector(2, lane, summary.covariance[2])
+  @set_vector(3, lane, summary.from_center)
+  @set_vector(4, lane, summary.to_center)
+  @tie[lane] = summary.tie
+  @is_line[lane] = u32(summary.is_line)
+  @is_finite[lane] = u32(summary.is_finite)
 }
 
 inline fn is_line(cloud: Cloud) -> Bool { cloud.width <= resolution * cloud.reach }
@@ -125,8 +317,8 @@ inline fn narrow_covariance(moments: Moments) -> Matrix {
 }
 
 // Returns the best motion, given the covariance's factors, and whether no other is as good.
-inline fn solve(summaries: Summaries, lane: Lane, left: Matrix, right: Matrix) -> (Motion, Bool) {
-  covariance = [summaries.vector(0, lane), summaries.vector(1, lane), summaries.vector(2, lane)]
+inline fn solve(summary: Summary, left: Matrix, right: Matrix) -> (Motion, Bool) {
+  covariance = summary.covariance
 
   // The covariance holds squares of lengths, so for a shape that's a thousand times as long as it
   // is wide, F32s give only its long axis. The roll about that axis is found again from the F64s.
@@ -144,11 +336,11 @@ inline fn solve(summaries: Summaries, lane: Lane, left: Matrix, right: Matrix) -
   }
 
   // This uses the rotation as it was rounded, so that the centers meet even far from the origin.
-  translation = summaries.vector(4, lane) - apply(widen(rotation), summaries.vector(3, lane))
+  translation = summary.to_center - apply(widen(rotation), summary.from_center)
 
   // No turn matters less than the roll. If rounding the points could account for all that it
   // matters, then there's a tie.
-  (Motion { rotation, translation: translation.to_f32() }, firmness > summaries.tie[lane])
+  (Motion { rotation, translation: translation.to_f32() }, firmness > summary.tie)
 }
 
 inline fn widen(m: Matrix) -> [Wide; 3] {

@@ -64,6 +64,11 @@ pub inline fn Matrices.get(self, lane: Lane) -> Matrix {
 }
 
 pub inline fn Matrices.set(edit self, lane: Lane, m: Matrix) {
+  claim identical(@get(lane), m)
+  claim every other in 0..width {
+    other == lane or identical(@get(other), (old self).get(other))
+  }
+
   @set_column(0, lane, m.columns[0])
   @set_column(1, lane, m.columns[1])
   @set_column(2, lane, m.columns[2])

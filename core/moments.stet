@@ -57,45 +57,183 @@ pub type Sums {
 
 pub inline fn Sums.zero() -> Sums { Sums {} }
 
-pub inline fn Sums.set(edit self, lane: Lane, group: Group) {
-  count = F64(group.from.size)
-  share = if count > 0.0 { 1.0 / count } else { 0.0 }
-  var centers = nothing
-  each_pair(group, (pair, is_new) => {
-    for k in 0..8 {
-      centers[k] += if is_new { pair[k] } else { 0.0 }
-    }
-  })
+// The sums for one group.
+pub data Totals { count: F64, centers: Pair, products: Products }
 
-  for k in 0..8 { centers[k] *= share }
-  @counts[lane] = count
-  @centers[lane] = centers
+pub inline fn Totals.of(group: Group) -> Totals {
+  claim result.count == F64(group.from.size)
+  claim is_finite(result.centers) == group.is_finite_before(group.from.size)
+
+  centers = find_centers(group)
   products = if group.from.size <= longest_run {
     sum_run(group, centers)
   } else {
     sum_halves(group, centers)
   }
 
-  @squares[lane] = products.squares
-  @near[lane] = products.near
-  @far[lane] = products.far
+  Totals { count: F64(group.from.size), centers, products }
 }
 
-// Visits each lane's moments.
-pub inline fn Sums.each(self, visit: fn(Lane, Moments)) {
-  (centers, squares) = (transposed(@centers), transposed(@squares))
-  (near, far) = (transposed(@near), transposed(@far))
-  for lane in 0..lanes.width {
-    count = @counts[lane]
-    visit(lane, Moments {
-      from: cloud(count, side(centers, 0, lane), side(squares, 0, lane), side(near, 0, lane)),
-      to: cloud(count, side(centers, 3, lane), side(squares, 3, lane), side(near, 3, lane)),
-      covariance: [
-        vec3(far[0][lane], near[6][lane], far[6][lane]),
-        vec3(near[7][lane], far[1][lane], far[5][lane]),
-        vec3(far[3][lane], far[4][lane], far[2][lane]),
-      ],
-    })
+pub spec fn Group.is_finite_before(self, end: Int) -> Bool {
+  every i in 0..min(end, @from.size) { @from[i].is_finite() and @to[i].is_finite() }
+}
+
+spec fn Group.has_match(self, i: Int, pair: Pair) -> Bool {
+  0 <= i < @from.size
+    and identical(side(pair, 0), @from[i].to_f64())
+    and identical(side(pair, 3), @to[i].to_f64())
+}
+
+pub spec fn is_finite(pair: Pair) -> Bool {
+  every k in 0..6 { pair[k].is_finite() }
+}
+
+// A sum of F32s never passes this, since adding one to it changes nothing.
+spec fn is_bounded(sum: F64) -> Bool { not sum.is_finite() or sum.abs() <= 1e56 }
+
+// What's known of the sums of a group's first matches.
+spec fn are_sums(sums: Pair, group: Group, count: Int) -> Bool {
+  opaque
+  (every k in 0..6 { is_bounded(sums[k]) }) and is_finite(sums) == group.is_finite_before(count)
+}
+
+// The centers are finite just when all the points are.
+inline fn find_centers(group: Group) -> Pair {
+  claim is_finite(result) == group.is_finite_before(group.from.size)
+
+  var sums = nothing
+  spec var seen = 0
+  each_pair(group, (pair, is_new) => {
+    invariant are_sums(sums, group, seen)
+
+    spec before = sums
+    sums = added(sums, pair, is_new)
+    prove if is_new { group.has_match(seen, pair) }
+    proof stay_sums(group, seen, before, pair, is_new)
+    spec seen += Int(is_new)
+  })
+
+  prove are_sums(sums, group, group.from.size)
+  mean(sums, group.from.size)
+}
+
+inline fn added(sums: Pair, pair: Pair, is_new: Bool) -> Pair {
+  claim every k in 0..8 {
+    identical(result[k], sums[k] + if is_new { pair[k] } else { 0.0 })
+  }
+
+  var out = sums
+  for k in 0..8 {
+    out[k] += if is_new { pair[k] } else { 0.0 }
+  }
+
+  out
+}
+
+proof fn stay_sums(group: Group, count: Int, sums: Pair, pair: Pair, is_new: Bool) {
+  require are_sums(sums, group, count), not is_new or group.has_match(count, pair)
+  claim are_sums(added(sums, pair, is_new), group, count + Int(is_new))
+
+  (a, b) = if is_new {
+    (group.from[count], group.to[count])
+  } else {
+    (Vector.zero(), Vector.zero())
+  }
+
+  adding(sums[0], a.x)
+  adding(sums[1], a.y)
+  adding(sums[2], a.z)
+  adding(sums[3], b.x)
+  adding(sums[4], b.y)
+  adding(sums[5], b.z)
+  prove is_finite(added(sums, pair, is_new))
+    == (is_finite(sums) and a.is_finite() and b.is_finite())
+  prove group.is_finite_before(count + Int(is_new))
+    == (group.is_finite_before(count) and a.is_finite() and b.is_finite())
+}
+
+proof fn adding(sum: F64, x: F32) {
+  require is_bounded(sum)
+  claim is_bounded(sum + F64(x))
+  claim (sum + F64(x)).is_finite() == (sum.is_finite() and x.is_finite())
+
+  if sum.is_finite() and x.is_finite() {
+    prove F64(x).abs() <= 1e39
+    prove (sum + F64(x)).abs() <= 1e56
+  }
+}
+
+inline fn mean(sums: Pair, size: Size) -> Pair {
+  claim every k in 0..8 {
+    not is_bounded(sums[k]) or result[k].is_finite() == sums[k].is_finite()
+  }
+
+  count = F64(size)
+  share = if count > 0.0 { 1.0 / count } else { 0.0 }
+  var out = sums
+  for k in 0..8 { out[k] *= share }
+  out
+}
+
+pub spec fn Sums.at(self, lane: Lane) -> Totals {
+  products = Products { squares: @squares[lane], near: @near[lane], far: @far[lane] }
+  Totals { count: @counts[lane], centers: @centers[lane], products }
+}
+
+pub inline fn Sums.set(edit self, lane: Lane, totals: Totals) {
+  claim identical(@at(lane), totals)
+  claim every other in 0..lanes.width {
+    other == lane or identical(@at(other), (old self).at(other))
+  }
+
+  @counts[lane] = totals.count
+  @centers[lane] = totals.centers
+  @squares[lane] = totals.products.squares
+  @near[lane] = totals.products.near
+  @far[lane] = totals.products.far
+}
+
+// The same sums, laid out so that a vector holds one of them for every group.
+pub type SideBySide {
+  counts: [F64; lanes.width],
+  centers: Pairs,
+  squares: Pairs,
+  near: Pairs,
+  far: Pairs,
+}
+
+pub inline fn Sums.side_by_side(self) -> SideBySide {
+  claim every lane in 0..lanes.width { identical(result.get(lane), @at(lane)) }
+
+  SideBySide {
+    counts: @counts,
+    centers: transposed(@centers),
+    squares: transposed(@squares),
+    near: transposed(@near),
+    far: transposed(@far),
+  }
+}
+
+pub inline fn SideBySide.get(self, lane: Lane) -> Totals {
+  products = Products {
+    squares: pair_in(@squares, lane),
+    near: pair_in(@near, lane),
+    far: pair_in(@far, lane),
+  }
+
+  Totals { count: @counts[lane], centers: pair_in(@centers, lane), products }
+}
+
+pub inline fn Totals.moments(self) -> Moments {
+  (squares, near, far) = (@products.squares, @products.near, @products.far)
+  Moments {
+    from: cloud(@count, side(@centers, 0), side(squares, 0), side(near, 0)),
+    to: cloud(@count, side(@centers, 3), side(squares, 3), side(near, 3)),
+    covariance: [
+      vec3(far[0], near[6], far[6]),
+      vec3(near[7], far[1], far[5]),
+      vec3(far[3], far[4], far[2]),
+    ],
   }
 }
 
@@ -103,16 +241,43 @@ pub inline fn Sums.each(self, visit: fn(Lane, Moments)) {
 type Pairs = [[F64; lanes.width]; 8]
 
 inline fn transposed(pairs: [Pair; lanes.width]) -> Pairs {
+  claim every lane in 0..lanes.width { identical(pair_in(result, lane), pairs[lane]) }
+
   var out: Pairs = [[0.0; lanes.width]; 8]
   for k in 0..8 {
-    for lane in 0..lanes.width { out[k][lane] = pairs[lane][k] }
+    invariant every j in 0..k {
+      every lane in 0..lanes.width { identical(out[j][lane], pairs[lane][j]) }
+    }
+
+    for lane in 0..lanes.width {
+      invariant every j in 0..k {
+        every any_lane in 0..lanes.width { identical(out[j][any_lane], pairs[any_lane][j]) }
+      }
+
+      invariant every done in 0..lane { identical(out[k][done], pairs[done][k]) }
+
+      out[k][lane] = pairs[lane][k]
+    }
   }
 
   out
 }
 
-inline fn side(pairs: Pairs, first: Int, lane: Lane) -> Wide {
-  vec3(pairs[first][lane], pairs[first + 1][lane], pairs[first + 2][lane])
+inline fn pair_in(rows: Pairs, lane: Lane) -> Pair {
+  [
+    rows[0][lane],
+    rows[1][lane],
+    rows[2][lane],
+    rows[3][lane],
+    rows[4][lane],
+    rows[5][lane],
+    rows[6][lane],
+    rows[7][lane],
+  ]
+}
+
+inline fn side(pair: Pair, first: Int) -> Wide {
+  vec3(pair[first], pair[first + 1], pair[first + 2])
 }
 
 // Points are fetched this far ahead. Past the end of a group, that finds the next ones, if they are
@@ -148,6 +313,9 @@ inline fn each_pair(group: Group, visit: fn(Pair, Bool)) {
 // Returns eight coordinates in a row, from coordinate `first` of three points. It's one load.
 inline fn eight(points: [Vector], first: Int) -> [F64; 8] {
   require points.size == 3, 0 <= first <= 1
+  claim every k in 0..8 {
+    identical(result[k], F64(points[(first + k) / 3].component((first + k) % 3)))
+  }
 
   var wide = nothing
   for k in 0..8 {
