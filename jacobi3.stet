@@ -1,16 +1,18 @@
 // Breaks batches of three-by-three matrices into rotations and stretches.
 //
 // Each call returns one result for each item, in order, and a result doesn't depend on what else is
-// in the batch.
+// in the batch. A call that fails names the first item that's at fault.
 
 pub module
 
 must only panic explicitly
 
-import ./core/alignment
+import ./core/alignment { Align }
+import ./core/batches
 import ./core/lanes
 import ./core/matrix
 import ./core/moments
+import ./core/plain
 import ./core/problem
 import ./core/svd
 import ./core/symmetric
@@ -31,7 +33,25 @@ pub const rank_tolerance: F32 = lanes.rank_tolerance
 
 // Breaks each matrix into a rotation, a stretch along the axes, and another rotation.
 pub fn decompose(matrices: [Matrix]) -> List<Decomposition> fails Problem {
+  claim succeeds == every m in matrices { can_decompose(m) }
   claim if succeeds { result.size == matrices.size }
+  claim if succeeds {
+    every i, found in result {
+      identical(svd.factors_of(found), plain.decompose(matrices[i]))
+        and found.stretches.is_finite()
+        and found.rank <= 3
+    }
+  }
+
+  claim if fails :not_finite(i) { i < matrices.size and not is_finite(matrices[i]) }
+  claim if fails :too_large(i) {
+    i < matrices.size and is_finite(matrices[i]) and not can_decompose(matrices[i])
+  }
+
+  claim if fails why {
+    every m in matrices.first_items(why.index()) { can_decompose(m) }
+  }
+
   tested claim if succeeds {
     result.all(found => is_right_handed(found.u) and is_right_handed(found.v))
   }
@@ -43,7 +63,16 @@ pub fn decompose(matrices: [Matrix]) -> List<Decomposition> fails Problem {
 // their entries. It's never a mirror image, even if the matrix is. Where several are equally near,
 // as for a matrix of rank 0 or 1, it's one of them.
 pub fn nearest_rotations(matrices: [Matrix]) -> List<Matrix> fails Problem {
+  claim succeeds == every m in matrices { is_finite(m) }
   claim if succeeds { result.size == matrices.size }
+  claim if succeeds {
+    every i, rotation in result { identical(rotation, plain.nearest_rotation(matrices[i])) }
+  }
+
+  claim if fails why {
+    why is :not_finite(i) and i == matrices.find_where(m => not is_finite(m))
+  }
+
   tested claim if succeeds { result.all(rotation => is_right_handed(rotation)) }
 
   svd.nearest_rotations(matrices)
@@ -52,7 +81,25 @@ pub fn nearest_rotations(matrices: [Matrix]) -> List<Matrix> fails Problem {
 // Returns the eigenvectors and eigenvalues of each symmetric matrix, such as a covariance, an
 // inertia tensor or a stress. Unlike singular values, these keep their signs.
 pub fn principal_axes(matrices: [Symmetric]) -> List<PrincipalAxes> fails Problem {
+  claim succeeds == every m in matrices { has_axes(m) }
   claim if succeeds { result.size == matrices.size }
+  claim if succeeds {
+    every i, found in result {
+      identical(symmetric.factors_of(found), plain.principal_axes(matrices[i].to_matrix()))
+        and found.values.is_finite()
+        and found.rank <= 3
+    }
+  }
+
+  claim if fails :not_finite(i) { i < matrices.size and not is_finite(matrices[i].to_matrix()) }
+  claim if fails :too_large(i) {
+    i < matrices.size and is_finite(matrices[i].to_matrix()) and not has_axes(matrices[i])
+  }
+
+  claim if fails why {
+    every m in matrices.first_items(why.index()) { has_axes(m) }
+  }
+
   tested claim if succeeds { result.all(found => is_right_handed(found.axes)) }
 
   symmetric.principal_axes(matrices)
@@ -61,7 +108,25 @@ pub fn principal_axes(matrices: [Symmetric]) -> List<PrincipalAxes> fails Proble
 // Finds, for each group, the rotation and translation that bring its `from` points nearest to its
 // `to` points, by the sum of their squared distances. If no single motion is best, it says why.
 pub fn align(groups: [Group]) -> List<Alignment> fails Problem {
+  claim succeeds == every group in groups { can_align(group) }
   claim if succeeds { result.size == groups.size }
+  claim if succeeds {
+    every i, found in result {
+      identical(found, alignment.alone(groups[i]))
+        and (groups[i].from.size >= 3 or found is :collinear)
+        and if found is :aligned(motion) { motion.translation.is_finite() }
+    }
+  }
+
+  claim if fails :not_finite(i) { i < groups.size and not has_finite_points(groups[i]) }
+  claim if fails :too_large(i) {
+    i < groups.size and has_finite_points(groups[i]) and not can_align(groups[i])
+  }
+
+  claim if fails why {
+    every group in groups.first_items(why.index()) { can_align(group) }
+  }
+
   tested claim if succeeds {
     every i, found in result {
       if found is :aligned(motion) {
@@ -70,7 +135,29 @@ pub fn align(groups: [Group]) -> List<Alignment> fails Problem {
     }
   }
 
+  prove every group in groups { has_finite_points(group) == Align.is_finite(group) }
+  prove every group in groups { can_align(group) == batches.is_good<Align>(group) }
   alignment.align(groups)
+}
+
+spec fn is_finite(m: Matrix) -> Bool {
+  every column in m.columns { column.is_finite() }
+}
+
+spec fn can_decompose(m: Matrix) -> Bool { is_finite(m) and plain.decompose(m).values.is_finite() }
+
+spec fn has_axes(m: Symmetric) -> Bool {
+  is_finite(m.to_matrix()) and plain.principal_axes(m.to_matrix()).values.is_finite()
+}
+
+spec fn has_finite_points(group: Group) -> Bool {
+  (every point in group.from { point.is_finite() })
+    and every point in group.to { point.is_finite() }
+}
+
+spec fn can_align(group: Group) -> Bool {
+  has_finite_points(group)
+    and not (alignment.alone(group) is :aligned(motion) and not motion.translation.is_finite())
 }
 
 // A rotation's determinant is 1, and a mirror image's is -1.

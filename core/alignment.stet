@@ -2,7 +2,7 @@
 // one that's nearest to the points' covariance.
 
 import vectors { vec3 }
-import ./batches { Job, are_answered, is_first_fault }
+import ./batches { Job, are_answered, is_each_answered, is_first_fault }
 import ./lanes { Lane, width }
 import ./matrix { Matrix, Vector }
 import ./moments { Cloud, Group, Moments, Sums, Totals, Wide }
@@ -34,14 +34,16 @@ const part_blocks = 4
 const part_size = part_blocks * width
 
 pub fn align(groups: [Group]) -> List<Alignment> fails Problem {
-  claim if succeeds { result.size == groups.size }
+  claim if succeeds { is_each_answered<Align>(groups, result) }
+  claim if fails problem { is_first_fault<Align>(groups, 0, problem) }
 
-  batches.in_parts(groups, part_size, Alignment.collinear, align_into)
+  batches.in_parts<Align>(groups, part_size, Alignment.collinear, align_into)
 }
 
 // What a group would get by itself. This shares its sums and `solve` with the tuned code, and takes
 // its factors from the plain version.
 pub spec fn alone(group: Group) -> Alignment {
+  opaque
   totals = Totals.of(group)
   factors = plain.decompose(narrow_covariance(totals.moments()))
   summary = summarize(totals)

@@ -1,5 +1,6 @@
 // Shares a batch among the processor's cores.
 
+import parallel
 import ./problem { Problem }
 
 // What a call owes for each item, whatever else is in the batch.
@@ -22,6 +23,10 @@ pub spec fn are_answered<J: Job>(items: [J.Item], out: [J.Answer], start: Int, e
     and every i in start..end { is_good<J>(items[i]) and J.is_answer(items[i], out[i]) }
 }
 
+pub spec fn is_each_answered<J: Job>(items: [J.Item], out: [J.Answer]) -> Bool {
+  out.size == items.size and are_answered<J>(items, out, 0, items.size)
+}
+
 // Whether a problem names the first bad one of some items that begin at `offset`, and says truly
 // what's wrong with it.
 pub spec fn is_first_fault<J: Job>(items: [J.Item], offset: Int, problem: Problem) -> Bool {
@@ -34,18 +39,43 @@ pub spec fn is_first_fault<J: Job>(items: [J.Item], offset: Int, problem: Proble
 
 // Returns an answer for each item. `fill(start, part, answers)` overwrites the blank answers for
 // one part of the items, which begins at `start`. If several parts fail, the first failure is used.
-pub inline fn in_parts<T: Any, A: Plain>(
-  items: [T],
+pub inline fn in_parts<J: Job>(
+  items: [J.Item],
   part_size: Size,
-  blank: A,
-  fill: pure fn(Size, [T], edit [A]) fails Problem,
-) -> List<A> fails Problem {
+  blank: J.Answer,
+  fill: pure fn(Size, [J.Item], edit [J.Answer]) fails Problem,
+) -> List<J.Answer> fails Problem {
   require part_size > 0
+  claim if succeeds { is_each_answered<J>(items, result) }
+  claim if fails problem { is_first_fault<J>(items, 0, problem) }
 
+  // A proof can't follow a parallel loop whose passes fail, so each notes its problem instead.
   var out = List.filled(items.size, blank)
-  out.parallel_chunks(part_size, (start, edit answers) => {
-    fill(start, items[start..start + answers.size], edit answers)
+  var problems = List<Problem?>.filled(items.size.ceil_div(part_size), none)
+  parallel.each_index(problems.size, k => {
+    invariant every j in 0..k {
+      match problems[j] {
+        none =>
+          are_answered<J>(items, out, j * part_size, min(j * part_size + part_size, items.size))
+        some(problem) => is_first_fault<J>(items[j * part_size..], j * part_size, problem)
+      }
+    }
+
+    problems[k] = none
+    fill(
+      k * part_size,
+      items.chunk_up_to(k, part_size),
+      edit out.chunk_up_to(k, part_size),
+    ) catch problem {
+      problems[k] = problem
+    }
   })
+
+  for k, found in problems {
+    invariant are_answered<J>(items, out, 0, min(k * part_size, items.size))
+
+    if found is some(problem) { fail problem }
+  }
 
   out
 }

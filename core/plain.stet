@@ -14,6 +14,10 @@ const vanishing: F32 = 1e-30
 pub spec data Factors { u: Matrix, values: Vector, v: Matrix, rank: Int, sweeps: Int }
 
 pub spec fn decompose(m: Matrix) -> Factors {
+  opaque
+
+  claim 0 <= result.rank <= 3
+
   state = settle(:one_sided, start_one_sided(m))
   sorted = sort_one_sided(state)
   u = directions(sorted)
@@ -30,6 +34,10 @@ pub spec fn nearest_rotation(m: Matrix) -> Matrix {
 
 // The matrix has to be symmetric.
 pub spec fn principal_axes(m: Matrix) -> Factors {
+  opaque
+
+  claim 0 <= result.rank <= 3
+
   state = settle(:two_sided, start_two_sided(m))
   sorted = sort_two_sided(state)
   values = unscaled(sorted.keys, state.largest_entry)

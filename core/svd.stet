@@ -6,7 +6,7 @@
 // stretches from being lost to rounding.
 
 import vectors { vec3 }
-import ./batches { Job, are_answered, is_first_fault }
+import ./batches { Job, are_answered, is_each_answered, is_first_fault }
 import ./lanes { Lane, Order, Scale, choose, dot, larger, turned }
 import ./matrix { Matrix, Plane, Vector, yz }
 import ./plain { Factors, Kind, State }
@@ -39,15 +39,17 @@ const zero = Matrix.diagonal(Vector.zero())
 const blank = Decomposition { u: zero, stretches: Vector.zero(), v: zero, rank: 0, sweeps: 0 }
 
 pub fn decompose(matrices: [Matrix]) -> List<Decomposition> fails Problem {
-  claim if succeeds { result.size == matrices.size }
+  claim if succeeds { is_each_answered<Decompose>(matrices, result) }
+  claim if fails problem { is_first_fault<Decompose>(matrices, 0, problem) }
 
-  batches.in_parts(matrices, part_size, blank, decompose_into)
+  batches.in_parts<Decompose>(matrices, part_size, blank, decompose_into)
 }
 
 pub fn nearest_rotations(matrices: [Matrix]) -> List<Matrix> fails Problem {
-  claim if succeeds { result.size == matrices.size }
+  claim if succeeds { is_each_answered<Nearest>(matrices, result) }
+  claim if fails problem { is_first_fault<Nearest>(matrices, 0, problem) }
 
-  batches.in_parts(matrices, part_size, zero, nearest_into)
+  batches.in_parts<Nearest>(matrices, part_size, zero, nearest_into)
 }
 
 simd fn decompose_into(offset: Size, matrices: [Matrix], edit out: [Decomposition]) fails Problem {

@@ -2,7 +2,7 @@
 // both the rows and the columns, and cancels one off-diagonal entry of the matrix itself.
 
 import vectors { vec3 }
-import ./batches { Job, are_answered, is_first_fault }
+import ./batches { Job, are_answered, is_each_answered, is_first_fault }
 import ./lanes { Lane, Order, Scale, dot, larger, turned }
 import ./matrix { Matrix, Plane, Vector, yz }
 import ./plain { Factors, Kind, State }
@@ -51,9 +51,10 @@ const blank = PrincipalAxes {
 }
 
 pub fn principal_axes(matrices: [Symmetric]) -> List<PrincipalAxes> fails Problem {
-  claim if succeeds { result.size == matrices.size }
+  claim if succeeds { is_each_answered<Axes>(matrices, result) }
+  claim if fails problem { is_first_fault<Axes>(matrices, 0, problem) }
 
-  batches.in_parts(matrices, part_size, blank, principal_axes_into)
+  batches.in_parts<Axes>(matrices, part_size, blank, principal_axes_into)
 }
 
 simd fn principal_axes_into(offset: Size, matrices: [Symmetric], edit out: [PrincipalAxes])
