@@ -231,16 +231,8 @@ inline fn find_motions(edit block: Block, summaries: Summaries) -> [u32; width] 
   verdicts
 }
 
-// What's kept of a group's moments while its covariance is factored.
-data Summary {
-  covariance: [Wide; 3],
-  from_center: Wide,
-  to_center: Wide,
-  // How firm a roll could seem from rounding alone.
-  tie: F64,
-  is_line: Bool,
-  is_finite: Bool,
-}
+// What's kept of a group while its covariance is factored.
+data Summary { covariance: [Wide; 3], from: Cloud, to: Cloud, is_line: Bool, is_finite: Bool }
 
 inline fn summarize(totals: Totals) -> Summary {
   claim result.is_finite == moments.is_finite(totals.centers)
@@ -249,9 +241,8 @@ inline fn summarize(totals: Totals) -> Summary {
   Moments { from, to, covariance } = totals.moments()
   Summary {
     covariance,
-    from_center: from.center,
-    to_center: to.center,
-    tie: resolution * (from.reach * to.width + to.reach * from.width) * 0.5,
+    from,
+    to,
     is_line: (totals.count < 3.0) | is_line(from) | is_line(to),
     is_finite: is_finite(from.center) & is_finite(to.center),
   }
@@ -261,9 +252,10 @@ inline fn is_finite(v: Wide) -> Bool { v.x.is_finite() & v.y.is_finite() & v.z.i
 
 // A summary for each lane.
 type Summaries {
-  // Five vectors: the covariance's columns, and the centers of `from` and `to`.
-  vectors: [F64; 15 * width] = [0.0; 15 * width],
-  tie: [F64; width] = [0.0; width],
+  // Nine vectors: the covariance's columns, and three for each cloud.
+  vectors: [F64; 27 * width] = [0.0; 27 * width],
+  from_reach: [F64; width] = [0.0; width],
+  to_reach: [F64; width] = [0.0; width],
   is_line: [u32; width] = [0; width],
   is_finite: [u32; width] = [0; width],
 }
@@ -280,12 +272,21 @@ inline fn Summaries.set_vector(edit self, n: Int, lane: Lane, v: Wide) {
   @vectors[at + 2 * width] = v.z
 }
 
+inline fn Summaries.cloud(self, n: Int, lane: Lane, reach: F64) -> Cloud {
+  Cloud { center: @vector(n, lane), reach, on: @vector(n + 1, lane), off: @vector(n + 2, lane) }
+}
+
+inline fn Summaries.set_cloud(edit self, n: Int, lane: Lane, cloud: Cloud) {
+  @set_vector(n, lane, cloud.center)
+  @set_vector(n + 1, lane, cloud.on)
+  @set_vector(n + 2, lane, cloud.off)
+}
+
 inline fn Summaries.get(self, lane: Lane) -> Summary {
   Summary {
     covariance: [@vector(0, lane), @vector(1, lane), @vector(2, lane)],
-    from_center: @vector(3, lane),
-    to_center: @vector(4, lane),
-    tie: @tie[lane],
+    from: @cloud(3, lane, @from_reach[lane]),
+    to: @cloud(6, lane, @to_reach[lane]),
     is_line: @is_line[lane] != 0,
     is_finite: @is_finite[lane] != 0,
   }
@@ -300,14 +301,14 @@ inline fn Summaries.set(edit self, lane: Lane, summary: Summary) {
   @set_vector(0, lane, summary.covariance[0])
   @set_vector(1, lane, summary.covariance[1])
   @set_vector(2, lane, summary.covariance[2])
-  @set_vector(3, lane, summary.from_center)
-  @set_vector(4, lane, summary.to_center)
-  @tie[lane] = summary.tie
+  @set_cloud(3, lane, summary.from)
+  @set_cloud(6, lane, summary.to)
+  (@from_reach[lane], @to_reach[lane]) = (summary.from.reach, summary.to.reach)
   @is_line[lane] = u32(summary.is_line)
   @is_finite[lane] = u32(summary.is_finite)
 }
 
-inline fn is_line(cloud: Cloud) -> Bool { cloud.width <= resolution * cloud.reach }
+inline fn is_line(cloud: Cloud) -> Bool { cloud.width() <= resolution * cloud.reach }
 
 // Scales the covariance to fit in F32s, which doesn't change its nearest rotation. If it's zero or
 // isn't finite, this has NaNs, and so is never turned. Its group is then a tie, a line or refused.
@@ -320,7 +321,7 @@ inline fn narrow_covariance(moments: Moments) -> Matrix {
 
 // Returns the best motion, given the covariance's factors, and whether no other is as good.
 inline fn solve(summary: Summary, left: Matrix, right: Matrix) -> (Motion, Bool) {
-  covariance = summary.covariance
+  (covariance, from, to) = (summary.covariance, summary.from, summary.to)
 
   // The covariance holds squares of lengths, so for a shape that's a thousand times as long as it
   // is wide, F32s give only its long axis. The roll about that axis is found again from the F64s.
@@ -338,11 +339,21 @@ inline fn solve(summary: Summary, left: Matrix, right: Matrix) -> (Motion, Bool)
   }
 
   // This uses the rotation as it was rounded, so that the centers meet even far from the origin.
-  translation = summary.to_center - apply(widen(rotation), summary.from_center)
+  translation = to.center - apply(widen(rotation), from.center)
 
-  // No turn matters less than the roll. If rounding the points could account for all that it
-  // matters, then there's a tie.
-  (Motion { rotation, translation: translation.to_f32() }, firmness > summary.tie)
+  // There's a tie if rounding the points could account for all that some turn matters. No turn
+  // matters less than the roll, and `tilt` is the least that one across it does. But a shape can be
+  // long in a direction that its match ignores, and then that turn may be the noisier one.
+  tilt = u[0].dot(apply(covariance, v[0])) + rolled[2].dot(third)
+  is_firm = (firmness > noise(summary, from.distance_from(v[0]), to.distance_from(u[0])))
+    & (tilt > noise(summary, from.spread(), to.spread()))
+  (Motion { rotation, translation: translation.to_f32() }, is_firm)
+}
+
+// How much a turn could seem to matter from rounding alone, given each side's distance from its
+// axis.
+inline fn noise(summary: Summary, from_distance: F64, to_distance: F64) -> F64 {
+  resolution * (summary.from.reach * to_distance + summary.to.reach * from_distance) * 0.5
 }
 
 inline fn widen(m: Matrix) -> [Wide; 3] {

@@ -16,9 +16,30 @@ pub data Cloud {
   center: Wide,
   // The distance from the origin, which sets how much the coordinates have been rounded.
   reach: F64,
-  // The distance from the line that fits best. It's exact in the limit of a thin cloud, and never
-  // too low by more than a factor of the root of 2.
-  width: F64,
+  // The scatter matrix's entries xx, yy and zz, and xy, yz and zx.
+  on: Wide,
+  off: Wide,
+}
+
+// The distance from the center.
+pub inline fn Cloud.spread(self) -> F64 { (@on.x + @on.y + @on.z).sqrt() }
+
+// The distance from the line that fits best. If the scatter matrix has the eigenvalues a >= b >= c,
+// its square is b + c. That's estimated as (ab + bc + ca) / (a + b + c), which needs no
+// decomposition. It's exact in the limit of a thin cloud, and never too low by more than a factor
+// of the root of 2.
+pub inline fn Cloud.width(self) -> F64 {
+  pairs = @on.times(vec3(@on.y, @on.z, @on.x)) - @off.times(@off)
+  minors = pairs.x + pairs.y + pairs.z
+  if minors > 0.0 { (minors / (@on.x + @on.y + @on.z)).sqrt() } else { 0.0 }
+}
+
+// The distance from a line through the center. The axis's length only has to be near 1.
+pub inline fn Cloud.distance_from(self, axis: Wide) -> F64 {
+  (x, y, z) = (axis.x, axis.y, axis.z)
+  squares = @on.dot(vec3(y * y + z * z, z * z + x * x, x * x + y * y))
+  square = squares - 2.0 * @off.dot(vec3(x * y, y * z, z * x))
+  if square > 0.0 { square.sqrt() } else { 0.0 }
 }
 
 pub data Moments {
@@ -374,16 +395,7 @@ simd fn sum_halves(group: Group, centers: Pair) -> Products {
 // F32s are rounded no more finely below this than they are at it.
 const finest = F64(F32.smallest_normal())
 
-// Describes a side from its scatter matrix, whose entries are xx, yy and zz, and xy, yz and zx. If
-// that has the eigenvalues a >= b >= c, the squared width is b + c. That's estimated as
-// (ab + bc + ca) / (a + b + c), which needs no decomposition.
 inline fn cloud(count: F64, center: Wide, on: Wide, off: Wide) -> Cloud {
-  spread = on.x + on.y + on.z
-  pairs = on.times(vec3(on.y, on.z, on.x)) - off.times(off)
-  minors = pairs.x + pairs.y + pairs.z
-  Cloud {
-    center,
-    reach: (spread + count * (center.length_squared() + finest * finest)).sqrt(),
-    width: if minors > 0.0 { (minors / spread).sqrt() } else { 0.0 },
-  }
+  reach = (on.x + on.y + on.z + count * (center.length_squared() + finest * finest)).sqrt()
+  Cloud { center, reach, on, off }
 }

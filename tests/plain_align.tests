@@ -1,6 +1,6 @@
-// The plain version of `align`: one group at a time, and one number at a time. It rounds in the
-// same places as the package, so their answers are equal. Its factors come from `decompose`, which
-// decompose.tests checks.
+// The plain version of `align`: one group at a time, and one number at a time. It rounds a motion
+// in the same places as the package, so their answers are equal. Its factors come from `decompose`,
+// which decompose.tests checks, and ties.tests checks both versions' limits without either.
 
 import jacobi3 { Alignment, Matrix, Motion, Vector }
 import vectors { Vec3, vec3 }
@@ -9,7 +9,7 @@ type Wide = Vec3<F64>
 
 const resolution = 1e-6
 
-data Side { center: Wide, offsets: List<Wide>, reach: F64, width: F64 }
+data Side { center: Wide, offsets: List<Wide>, reach: F64, width: F64, spread: F64 }
 
 fn describe(points: [Vector]) -> Side {
   count = F64(points.size)
@@ -22,7 +22,12 @@ fn describe(points: [Vector]) -> Side {
   minors = x.cross(y).z + y.cross(z).x + z.cross(x).y
   finest = F64(F32.smallest_normal())
   reach = (spread + count * (center.length_squared() + finest * finest)).sqrt()
-  Side { center, offsets, reach, width: if minors > 0.0 { (minors / spread).sqrt() } else { 0.0 } }
+  width = if minors > 0.0 { (minors / spread).sqrt() } else { 0.0 }
+  Side { center, offsets, reach, width, spread: spread.sqrt() }
+}
+
+fn Side.distance_from(self, axis: Wide) -> F64 {
+  @offsets.sum(offset => offset.cross(axis).length_squared()).sqrt()
 }
 
 // The columns of the sum of `to[i] * transposed(from[i])`.
@@ -76,12 +81,16 @@ pub fn align(from_points: [Vector], to_points: [Vector]) -> Alignment {
   along = u[1].dot(second) + u[2].dot(third)
   across = u[2].dot(second) - u[1].dot(third)
   firmness = (along * along + across * across).sqrt()
-  if firmness <= resolution * (from.reach * to.width + to.reach * from.width) / 2.0 {
-    return :ambiguous
-  }
+  levers = from.reach * to.distance_from(u[0]) + to.reach * from.distance_from(v[0])
+  if firmness <= resolution * levers / 2.0 { return :ambiguous }
 
   (cos, sin) = (along / firmness, across / firmness)
   rolled = [u[0], u[1] * cos + u[2] * sin, u[2] * cos - u[1] * sin]
+  tilt = u[0].dot(apply(covariance, v[0])) + rolled[2].dot(third)
+  if tilt <= resolution * (from.reach * to.spread + to.reach * from.spread) / 2.0 {
+    return :ambiguous
+  }
+
   rows = widen(factors.v.transposed())
   rotation = narrowed(rows.map(row => apply(rolled, row)))
   translation = to.center - apply(widen(rotation), from.center)

@@ -2,7 +2,7 @@
 // rounding. Everything comes from the greatest eigenvalues of symmetric matrices, found by
 // bisection.
 
-import jacobi3 { Matrix }
+import jacobi3 { Matrix, Vector }
 import vectors { Vec3, vec3 }
 
 pub type Wide = Vec3<F64>
@@ -79,6 +79,44 @@ pub fn is_rank(rank: Int, values: Wide) -> Bool {
   (sizes, limit) =
     ([values.x.abs(), values.y.abs(), values.z.abs()], 2e-6 * values.max_abs_component())
   sizes.count(size => size > 1.25 * limit) <= rank <= sizes.count(size => size > 0.75 * limit)
+}
+
+fn centered(points: [Vector]) -> List<Wide> {
+  var total = Wide.zero()
+  for point in points { total += point.to_f64() }
+  points.map(point => point.to_f64() - total / F64(points.size))
+}
+
+pub fn covariance(from: [Vector], to: [Vector]) -> Columns {
+  var sums = [Wide.zero(); 3]
+  ends = centered(to)
+  for i, start in centered(from) {
+    for j in 0..3 { sums[j] += ends[i] * start.component(j) }
+  }
+
+  sums
+}
+
+// The root of the sum of the squared distances from the origin.
+pub fn reach(points: [Vector]) -> F64 {
+  points.sum(point => point.to_f64().length_squared()).sqrt()
+}
+
+// The same, from the points' center.
+pub fn spread(points: [Vector]) -> F64 {
+  centered(points).sum(point => point.length_squared()).sqrt()
+}
+
+// The same, from the line that fits best.
+pub fn width(points: [Vector]) -> F64 {
+  values = eigenvalues(covariance(points, points))
+  max(values.y + values.z, 0.0).sqrt()
+}
+
+// How much the fit suffers from the turn that matters least. It's 0 just when rotations tie.
+pub fn firmness(from: [Vector], to: [Vector]) -> F64 {
+  values = stretches(covariance(from, to))
+  values.y + values.z
 }
 
 test "the reference finds values that are known" {
