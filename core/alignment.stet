@@ -47,11 +47,11 @@ pub spec fn alone(group: Group) -> Alignment {
   totals = Totals.of(group)
   factors = plain.decompose(narrow_covariance(totals.moments()))
   summary = summarize(totals)
-  verdict(summary, solve(summary, factors.u, factors.v))
+  verdict(summary.is_line, solve(summary, factors.u, factors.v))
 }
 
-spec fn verdict(summary: Summary, solved: (Motion, Bool)) -> Alignment {
-  if summary.is_line { :collinear } else if solved.1 { :aligned(solved.0) } else { :ambiguous }
+spec fn verdict(is_line: Bool, solved: (Motion, Bool)) -> Alignment {
+  if is_line { :collinear } else if solved.1 { :aligned(solved.0) } else { :ambiguous }
 }
 
 pub type Align {}
@@ -171,6 +171,39 @@ inline fn unload(
   claim if fails problem { is_first_fault<Align>(groups, first, problem) }
 
   verdicts = find_motions(edit block, summaries)
+  prove every lane in 0..groups.size { is_solved(block, summaries, verdicts, lane, groups[lane]) }
+  take_answers(block, summaries, verdicts, first, groups, edit out)
+}
+
+spec fn is_solved(
+  block: Block,
+  summaries: Summaries,
+  verdicts: [u32; width],
+  lane: Lane,
+  group: Group,
+) -> Bool {
+  is_line = summaries.is_line[lane] != 0
+  identical(verdict(is_line, solution(block, verdicts, lane)), alone(group))
+    and (summaries.is_finite[lane] != 0) == Align.is_finite(group)
+    and (group.from.size >= 3 or is_line)
+}
+
+inline fn take_answers(
+  block: Block,
+  summaries: Summaries,
+  verdicts: [u32; width],
+  first: Size,
+  groups: [Group],
+  edit out: [Alignment],
+) fails Problem {
+  require out.size == groups.size <= width, first + out.size <= most_items
+  proved require every lane in 0..groups.size {
+    is_solved(block, summaries, verdicts, lane, groups[lane])
+  }
+
+  claim if succeeds { are_answered<Align>(groups, out, 0, groups.size) }
+  claim if fails problem { is_first_fault<Align>(groups, first, problem) }
+
   for lane, edit answer in out {
     invariant are_answered<Align>(groups, out, 0, lane)
 
