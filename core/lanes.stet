@@ -2,7 +2,7 @@
 // lane, and the arithmetic that's done on all of them at once.
 //
 // Each `for lane in 0..width` becomes vector instructions, so its `if`s only choose between values.
-// tests/plain.tests has to round in the same places, or its sweep counts will differ.
+// The plain versions, plain.stet and tests/plain.stet, have to round in the same places.
 
 import vectors { Axis, vec3 }
 import ./matrix { Matrix, Plane, Vector }

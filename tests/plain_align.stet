@@ -33,6 +33,8 @@ fn Side.distance_from(self, axis: Wide) -> F64 {
 // The columns of the sum of `to[i] * transposed(from[i])`.
 // allow(deep-input): each level halves the lists.
 fn products(from: [Wide], to: [Wide]) -> [Wide; 3] {
+  claim terminates
+
   if from.size > 256 {
     half = from.size / 2
     (a, b) = (products(from[..half], to[..half]), products(from[half..], to[half..]))
