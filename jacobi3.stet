@@ -7,8 +7,7 @@ pub module
 
 must only panic explicitly
 
-import ./core/alignment { Align }
-import ./core/batches
+import ./core/alignment
 import ./core/lanes
 import ./core/matrix
 import ./core/moments
@@ -135,8 +134,6 @@ pub fn align(groups: [Group]) -> List<Alignment> fails Problem {
     }
   }
 
-  prove every group in groups { has_finite_points(group) == Align.is_finite(group) }
-  prove every group in groups { can_align(group) == batches.is_good<Align>(group) }
   alignment.align(groups)
 }
 

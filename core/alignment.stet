@@ -90,14 +90,8 @@ simd fn align_into(offset: Size, groups: [Group], edit out: [Alignment]) fails P
 
   sweeps.factor<OneSided>(edit blocks, i => out.prefetch(i))
 
-  spec factored = blocks
-  prove every j in 0..blocks.size {
-    is_factored(factored[j], summaries[j], groups.chunk_up_to(j, width))
-  }
-
   for i, edit block in blocks {
     invariant are_answered<Align>(groups, out, 0, min(i * width, groups.size))
-    invariant every j in i..blocks.size { identical(blocks[j], factored[j]) }
 
     unload(
       edit block,

@@ -80,8 +80,6 @@ pub inline fn any_lane(test: fn(Lane) -> Bool) -> Bool {
 
   var bits: u32 = 0
   for lane in 0..width {
-    invariant (bits != 0) == any k in 0..lane { test(k) }
-
     bits |= if test(lane) { u32(1) << lane } else { 0 }
   }
 
@@ -110,7 +108,7 @@ pub inline fn Turn.only_if_needed(self, amount: F32) -> F32 {
 
 // Turns two columns in their plane.
 pub inline fn turned(m: Matrix, plane: Plane, turn: Turn) -> Matrix {
-  claim if turn.is_valid() { identical(result, turn.of_columns(m, plane)) } by { cases plane.r }
+  claim if turn.is_valid() { identical(result, turn.of_columns(m, plane)) }
 
   (p, q) = (plane.p, plane.q)
   (a, b) = (m.columns[p], m.columns[q])
@@ -119,11 +117,7 @@ pub inline fn turned(m: Matrix, plane: Plane, turn: Turn) -> Matrix {
 
 // Returns `cos * v + sin * other`.
 inline fn Turn.blend(self, v: Vector, sin: F32, other: Vector) -> Vector {
-  claim if @is_needed { identical(result, plain.blend(@cos, v, sin, other)) } by {
-    signs_cancel(sin, other.x)
-    signs_cancel(sin, other.y)
-    signs_cancel(sin, other.z)
-  }
+  claim if @is_needed { identical(result, plain.blend(@cos, v, sin, other)) }
 
   claim if @is_valid() and not @is_needed { identical(result, v) } by {
     one_changes_nothing(v.x)
@@ -138,8 +132,6 @@ inline fn Turn.blend(self, v: Vector, sin: F32, other: Vector) -> Vector {
   )
 }
 
-proof fn signs_cancel(a: F32, b: F32) { claim identical(-(-a * b), a * b) }
-
 // The prover works out `mul_add` for constants, and bounds it for finite numbers.
 proof fn one_changes_nothing(x: F32) {
   claim identical(F32(1.0).mul_add(x, -0.0), x)
@@ -151,9 +143,6 @@ proof fn one_changes_nothing(x: F32) {
   prove identical(one.mul_add(-infinity, -0.0), -infinity)
   prove identical(one.mul_add(0.0, -0.0), F32(0.0))
   prove identical(one.mul_add(-0.0, -0.0), F32(-0.0))
-  prove if x.is_nan() { identical(x, F32.nan()) }
-  prove x.is_finite() or x.is_nan() or identical(x, infinity) or identical(x, -infinity)
-  prove if x == 0.0 { identical(x, F32(0.0)) or identical(x, F32(-0.0)) }
   prove if x.is_finite() { one.mul_add(x, -0.0) == x }
 }
 

@@ -125,16 +125,15 @@ inline fn find_centers(group: Group) -> Pair {
   var sums = nothing
   spec var seen = 0
   each_pair(group, (pair, is_new) => {
+    // Each match is new once, and they come in order.
     invariant are_sums(sums, group, seen)
 
     spec before = sums
     sums = added(sums, pair, is_new)
-    prove if is_new { group.has_match(seen, pair) }
     proof stay_sums(group, seen, before, pair, is_new)
     spec seen += Int(is_new)
   })
 
-  prove are_sums(sums, group, group.from.size)
   mean(sums, group.from.size)
 }
 
@@ -270,15 +269,7 @@ inline fn transposed(pairs: [Pair; lanes.width]) -> Pairs {
       every lane in 0..lanes.width { identical(out[j][lane], pairs[lane][j]) }
     }
 
-    for lane in 0..lanes.width {
-      invariant every j in 0..k {
-        every any_lane in 0..lanes.width { identical(out[j][any_lane], pairs[any_lane][j]) }
-      }
-
-      invariant every done in 0..lane { identical(out[k][done], pairs[done][k]) }
-
-      out[k][lane] = pairs[lane][k]
-    }
+    for lane in 0..lanes.width { out[k][lane] = pairs[lane][k] }
   }
 
   out

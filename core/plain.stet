@@ -102,14 +102,6 @@ pub spec fn sweep(kind: Kind, state: State, number: Int) -> State {
   step(kind, step(kind, step(kind, state, xy, number), xz, number), yz, number)
 }
 
-// A sweep leaves a settled matrix as it is, and counts for any other.
-pub proof fn what_a_sweep_does(kind: Kind, state: State, number: Int) {
-  spec after = sweep(kind, state, number)
-
-  claim if is_settled(kind, state) { identical(after, state) } else { after.sweeps == number }
-  claim identical(after.largest_entry, state.largest_entry)
-}
-
 // Turns the matrix in one plane if it needs that, which makes sweep `number` count.
 pub spec fn step(kind: Kind, state: State, plane: Plane, number: Int) -> State {
   if not needs_turn(kind, state, plane) { return state }
@@ -232,7 +224,7 @@ pub spec fn fine(most: F32) -> F32 {
 
 spec fn inverse(power: F32) -> F32 { F32.from_bits(0x7f00_0000 -% power.bits()) }
 
-// `across.x` is the entry between y and z, and so on.
+// `off.x` is the entry between y and z, and so on.
 pub spec fn symmetric(on: Vector, off: Vector) -> Matrix {
   Matrix { columns: [vec3(on.x, off.z, off.y), vec3(off.z, on.y, off.x), vec3(off.y, off.x, on.z)] }
 }

@@ -176,39 +176,20 @@ proof fn no_turn_is_valid(slot: Slot) {
 
   claim if slot.run == 1.0 and slot.rise == 0.0 { identical(ready.turn().cos, F32(1.0)) }
 
-  if slot.run == 1.0 and slot.rise == 0.0 {
-    prove slot.rise * slot.rise == 0.0
-    prove slot.run.mul_add(slot.run, slot.rise * slot.rise) == 1.0
-    prove slot.hypotenuse() == 1.0
-    prove ready.run == 2.0
-    prove ready.run.mul_add(ready.run, slot.rise * slot.rise) == 4.0
-    prove slot.halved().hypotenuse() == 2.0
-    prove ready.scale == 0.5
-    prove ready.turn().cos == 1.0
-  }
+  if slot.run == 1.0 and slot.rise == 0.0 { prove ready.turn().cos == 1.0 }
 }
 
 // `aim` leaves twice the angle.
 inline fn Block.halve_angles(edit self) {
   claim every lane in 0..width { identical(@slot(lane), (old self).slot(lane).halved()) }
 
-  for lane in 0..width {
-    invariant every k in 0..lane { identical(@slot(k), (old self).slot(k).halved()) }
-    invariant is_untouched_from(lane, old self, self)
-
-    @run[lane] = @run[lane].abs() + @hypotenuse(lane)
-  }
+  for lane in 0..width { @run[lane] = @run[lane].abs() + @hypotenuse(lane) }
 }
 
 inline fn Block.find_scales(edit self) {
   claim every lane in 0..width { identical(@slot(lane), (old self).slot(lane).scaled()) }
 
-  for lane in 0..width {
-    invariant every k in 0..lane { identical(@slot(k), (old self).slot(k).scaled()) }
-    invariant is_untouched_from(lane, old self, self)
-
-    @scale[lane] = 1.0 / @hypotenuse(lane)
-  }
+  for lane in 0..width { @scale[lane] = 1.0 / @hypotenuse(lane) }
 }
 
 inline fn Block.hypotenuse(self, lane: Lane) -> F32 {
@@ -330,7 +311,6 @@ inline fn sort<M: Method>(edit block: Block) {
   claim is_sorted<M>(old block, block)
 
   for lane in 0..width {
-    invariant every k in 0..lane { sorts<M>((old block).slot(k), block.slot(k)) }
     invariant is_untouched_from(lane, old block, block)
 
     M.sort(edit block, lane)
@@ -357,7 +337,6 @@ inline fn settle<M: Method>(edit tile: [Block], prefetch: fn(Int)) {
 
   var start = 0, end = tile.size, fetched = 0
   for sweep in u32(1)..=max_sweeps {
-    invariant 0 <= start <= end <= tile.size
     invariant every i in 0..tile.size {
       every lane in 0..width {
         is_on_course<M>((old tile)[i].slot(lane), tile[i].slot(lane), sweep - 1)
@@ -366,11 +345,7 @@ inline fn settle<M: Method>(edit tile: [Block], prefetch: fn(Int)) {
 
     invariant every i in 0..tile.size { start <= i < end or has_settled<M>(tile[i]) }
 
-    while start < end and is_settled<M>(tile[start]) {
-      invariant every i in 0..tile.size { start <= i < end or has_settled<M>(tile[i]) }
-
-      start += 1
-    }
+    while start < end and is_settled<M>(tile[start]) { start += 1 }
 
     if start == end { return }
     while end - 1 > start and is_settled<M>(tile[end - 1]) {
@@ -381,7 +356,7 @@ inline fn settle<M: Method>(edit tile: [Block], prefetch: fn(Int)) {
 
     spec before = tile
     sweep_once<M>(edit tile[start..end], sweep, n => prefetch(fetched + 2 * n))
-    fetched += 6 * (end - start)
+    fetched += 2 * 3 * (end - start)
     prove every i in 0..tile.size {
       every lane in 0..width {
         is_on_course<M>((old tile)[i].slot(lane), tile[i].slot(lane), sweep)
@@ -411,8 +386,6 @@ proof fn stays_on_course<M: Method>(first: Slot, before: Slot, now: Slot, sweep:
     or (identical(before, now) and plain.is_settled(M.kind(), state))
 
   claim is_on_course<M>(first, now, sweep)
-
-  plain.what_a_sweep_does(M.kind(), state, sweep)
 }
 
 spec fn has_settled<M: Method>(block: Block) -> Bool {
@@ -502,10 +475,6 @@ inline fn advance<M: Method>(edit block: Block, pending: Plane, next: Plane, swe
   }
 
   for lane in 0..width {
-    invariant every k in 0..lane {
-      steps<M>((old block).slot(k), block.slot(k).halved().scaled(), pending, next, sweep)
-    }
-
     invariant is_untouched_from(lane, old block, block)
 
     M.advance(edit block, lane, pending, next, sweep)

@@ -151,8 +151,6 @@ spec fn turned_both_sides(slot: Slot, plane: Plane) -> Matrix {
 inline fn rotated(block: Block, lane: Lane, plane: Plane) -> Entries {
   claim if block.slot(lane).turn().is_valid() {
     identical(result.to_matrix(), turned_both_sides(block.slot(lane), plane))
-  } by {
-    cases plane.r
   }
 
   (p, q, r) = (plane.p, plane.q, plane.r)

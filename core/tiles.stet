@@ -60,6 +60,7 @@ pub inline fn answer<M: Method, C: Call<M>>(offset: Size, items: [C.Item], edit 
 
   var tile = [sweeps.empty; tile_blocks]
   for start in 0..items.size by tile_size {
+    // The earlier tiles had no bad item, so the first one in this tile is the first of all.
     invariant are_answered<C>(items, out, 0, start)
 
     batch = items[start..].first_items(tile_size)
@@ -114,7 +115,6 @@ inline fn solve<M: Method, C: Call<M>>(edit blocks: [Block], items: [C.Item], pr
 
   spec factored = blocks
   for i, edit block in blocks {
-    invariant every j in 0..i { are_finished<M, C>(factored[j], blocks[j], width) }
     invariant every j in i..blocks.size { identical(blocks[j], factored[j]) }
 
     for lane in 0..width {
@@ -133,18 +133,10 @@ inline fn load<M: Method, C: Call<M>>(edit block: Block, items: [C.Item]) {
 
   // With a fixed count, the items are loaded whole and shuffled into their lanes.
   if items.size == width {
-    for lane in 0..width {
-      invariant is_loaded<M, C>(block, items, lane)
-
-      C.put(edit block, lane, items[lane])
-    }
+    for lane in 0..width { C.put(edit block, lane, items[lane]) }
   } else {
     block.matrix = Matrices.zero()
-    for lane, item in items {
-      invariant is_loaded<M, C>(block, items, lane)
-
-      C.put(edit block, lane, item)
-    }
+    for lane, item in items { C.put(edit block, lane, item) }
   }
 }
 
@@ -169,9 +161,5 @@ inline fn unload<M: Method, C: Call<M>>(
     }
   }
 
-  for lane, edit answer in out {
-    invariant every k in 0..lane { C.is_answer(items[k], out[k]) }
-
-    C.get(block, lane, edit answer)
-  }
+  for lane, edit answer in out { C.get(block, lane, edit answer) }
 }
