@@ -335,7 +335,7 @@ inline fn Summaries.set(edit self, lane: Lane, summary: Summary) {
   @is_finite[lane] = u32(summary.is_finite)
 }
 
-inline fn is_line(cloud: Cloud) -> Bool { cloud.width() <= resolution * cloud.reach }
+inline fn is_line(cloud: Cloud) -> Bool { cloud.is_thinner_than(resolution * cloud.reach) }
 
 // Scales the covariance to fit in F32s, which doesn't change its nearest rotation. If it's zero or
 // isn't finite, this has NaNs, and so is never turned. Its group is then a tie, a line or refused.

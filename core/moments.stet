@@ -24,14 +24,13 @@ pub data Cloud {
 // The distance from the center.
 pub inline fn Cloud.spread(self) -> F64 { (@on.x + @on.y + @on.z).sqrt() }
 
-// The distance from the line that fits best. If the scatter matrix has the eigenvalues a >= b >= c,
-// its square is b + c. That's estimated as (ab + bc + ca) / (a + b + c), which needs no
-// decomposition. It's exact in the limit of a thin cloud, and never too low by more than a factor
-// of the root of 2.
-pub inline fn Cloud.width(self) -> F64 {
+// Whether it's within this distance of the line that fits best. If the scatter matrix has the
+// eigenvalues a >= b >= c, the squared distance is b + c. That's estimated as (ab + bc + ca) over
+// (a + b + c), which needs no decomposition. The distance is then exact in the limit of a thin
+// cloud, and never too low by more than a factor of the root of 2.
+pub inline fn Cloud.is_thinner_than(self, width: F64) -> Bool {
   pairs = @on.times(vec3(@on.y, @on.z, @on.x)) - @off.times(@off)
-  minors = pairs.x + pairs.y + pairs.z
-  if minors > 0.0 { (minors / (@on.x + @on.y + @on.z)).sqrt() } else { 0.0 }
+  pairs.x + pairs.y + pairs.z <= width * width * (@on.x + @on.y + @on.z)
 }
 
 // The distance from a line through the center. The axis's length only has to be near 1.
