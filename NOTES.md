@@ -19,4 +19,4 @@
 - Where several rotations are equally near a matrix, one of them is returned with no warning. A diagonal matrix with no negative entry gets the identity, even if it flattens space.
 - `nearest_rotations` takes any finite matrix, even one that `decompose` refuses as too large.
 - Every point in a group has the same weight, and a motion never scales.
-- A group that's within its coordinates' rounding of a tie counts as a tie.
+- A group counts as a tie if moving its points by about a millionth of their distance from the origin could make it one, whichever turn is the one that ties.

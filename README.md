@@ -53,19 +53,27 @@ bench/frames.stet times the frames of a simulation. These are its mean times for
 
 bench/main.stet times each call alone. A call with one item takes 1 or 2 us.
 
-A batch of more than 256 matrices or 64 groups is shared among the cores, unless `STET_CORES` is 1. The answers are the same on any number. Each group is summed on one core, however large it is. Besides the list that it returns, a call only needs about 30 KB of stack on each core.
+A batch of more than 256 matrices or 64 groups is shared among the cores, unless `STET_CORES` is 1. The answers are the same on any number. Each group is summed on one core, however large it is. Besides the list that it returns, a call only needs about 40 KB of stack on each core.
 
 Entries that are subnormal, or some twenty orders of magnitude apart within one matrix, can make a batch ten times slower.
 
 ## What's proved and what's tested
-**Proved:** that a call which succeeds returns as many results as it was given items, and that the recursion which sums a large group ends. Nothing about the numerical results is proved.
+**Proved,** for every batch, by the claims in jacobi3.stet and proved.stet. They cover the calls that return or fail.
+- **Each item gets its own answer,** in order. No bit of it depends on the item's place or on what else is in the batch, not even the sign of a zero.
+- **The tuned sweeps equal a plain version's.** Factors, ranks, sweep counts and nearest rotations are bit for bit those of core/plain.stet, which takes one matrix at a time. A rank is at most 3. That the plain version's answers are accurate is only tested.
+- **A refusal names the first bad item, and a batch with none is answered.** `:not_finite` means that the item does hold a NaN or an infinity. `:too_large` means that it doesn't, and that its stretches, eigenvalues or translation didn't come out finite. That this happens only when the true ones are too large is only tested. `nearest_rotations` never fails with `:too_large`.
+- **No stretch, eigenvalue or translation that's returned is a NaN or an infinity,** because each is checked on every call. That the rotations are finite is only tested.
+- **A group of fewer than three points is never aligned.** Any answer for it is `:collinear`. Finding longer lines, and ties, is only tested.
+- **A group gets the answer that it would get alone,** from the plain version's factors. That claim shares the sums and the rest of `align`'s arithmetic with the code, so it doesn't say that those are right.
+- **No index, conversion or integer sum can panic,** and the recursion that sums a large group ends.
 
-**Tested,** on generated matrices that favor ties, lost ranks and extreme scales, and on all 19,683 matrices of -1, 0 and 1:
-- The factors multiply back, and no rotation is a mirror image, as measured in F64.
-- Ranks and sweep counts equal those of the plain version in tests/plain.tests, wherever a matrix is in its batch. For the small whole matrices, ranks also equal the exact ones.
+**Only tested,** on generated input that favors ties, lost ranks and extreme scales. The first three also cover all 19,683 matrices of -1, 0 and 1.
+- The factors multiply back, and every rotation is a true one and no mirror image, as measured in F64.
 - Nearest rotations and alignments meet the conditions for being the best, by a check that uses no decomposition.
-- Alignments equal those of the plain version in tests/plain_align.tests.
-- The built code gives a frame the same answers on one core and on four, with and without AVX-512 (test/frames.sh).
+- Answers equal those of a second plain version, in tests/plain.stet and tests/plain_align.stet, which scales matrices and sums points in its own way. For the small whole matrices, ranks also equal the exact ones.
+- Stretches, eigenvalues, ranks, lines and ties agree with an F64 reference that uses no sweeps (tests/reference.tests). A matrix counts as settled when it's within 2e-7 of its size.
+- Shapes that are made to tie are never aligned, and nudging the points by a rounding step doesn't swing a rotation that's returned.
 - Rounded lines of up to a million points are reported as lines, and rods 100,000 times as long as they're wide are still aligned.
+- The built code, with real lanes and threads, gives the same bits on one core and on four, with and without AVX-512. That's on 200,000 hard matrices and 10,000 hard groups, and it names the first bad item when several parts of a batch fail (test/built.sh). An ordinary frame still gets the answers that it had before any tuning (test/frames.sh).
 
-**Checked on every call:** that the input is finite, that the answer fits, and that the sweeps settle. It would panic after 30, and no matrix has been seen to need more than 4.
+**Checked on every call, and not proved:** that the sweeps settle. This is the one `panic` that `stet add` mentions. It would come at the 30th sweep, and no matrix has been seen to need more than 4.
