@@ -67,10 +67,10 @@ Entries that are subnormal, or some twenty orders of magnitude apart within one 
 - **A group gets the answer that it would get alone,** from the plain version's factors. That claim shares the sums and the rest of `align`'s arithmetic with the code, so it doesn't say that those are right.
 - **No index, conversion or integer sum can panic,** and the recursion that sums a large group ends.
 
-**Only tested,** on generated input that favors ties, lost ranks and extreme scales. The first three also cover all 19,683 matrices of -1, 0 and 1.
+**Only tested,** on generated input that favors ties, lost ranks and extreme scales. The matrix calls also get all 19,683 matrices of -1, 0 and 1.
 - The factors multiply back, and every rotation is a true one and no mirror image, as measured in F64.
 - Nearest rotations and alignments meet the conditions for being the best, by a check that uses no decomposition.
-- Answers equal those of a second plain version, in tests/plain.stet and tests/plain_align.stet, which scales matrices and sums points in its own way. For the small whole matrices, ranks also equal the exact ones.
+- Ranks, sweep counts, axes, singular values, eigenvalues and alignments equal those of a second plain version, in tests/plain.stet and tests/plain_align.stet, which scales matrices and sums points in its own way. For the small whole matrices, ranks also equal the exact ones.
 - Stretches, eigenvalues, ranks, lines and ties agree with an F64 reference that uses no sweeps (tests/reference.tests). A matrix counts as settled when it's within 2e-7 of its size.
 - Shapes that are made to tie are never aligned, and nudging the points by a rounding step doesn't swing a rotation that's returned.
 - Rounded lines of up to a million points are reported as lines, and rods 100,000 times as long as they're wide are still aligned.
