@@ -122,3 +122,18 @@ test "a mirrored post is a tie only while it's square to within a few millionths
     expect if is_tie { found == :ambiguous } else { found is :aligned(_) }
   }
 }
+
+fn summed(a: [Vector], b: [Vector]) -> List<Vector> { List.filled_by(a.size, i => a[i] + b[i]) }
+
+test "rods that barely agree along their length are a tie if bending them a little makes one" {
+  (thin, bend) = (F32(1.0).ldexp(-17), F32(1.0).ldexp(-25))
+  from = box([1, 2, 4], vec3(1.0, thin, thin))
+  to = summed(box([8, 2, 4], vec3(1.0, thin, thin)), box([1, 0, 0], vec3(thin, 0.0, 0.0)))
+
+  // Each point moves by 3e-8 of its distance from the origin.
+  bent_from = summed(from, box([0, 8, 0], vec3(0.0, bend, 0.0)))
+  bent_to = summed(to, box([0, 1, 0], vec3(0.0, bend, 0.0)))
+  expect reference.firmness(bent_from, bent_to) < 1e-4 * reference.firmness(from, to)
+
+  expect align_one(from, to) == :ambiguous
+}
