@@ -137,3 +137,61 @@ test "rods that barely agree along their length are a tie if bending them a litt
 
   expect align_one(from, to) == :ambiguous
 }
+
+// Bends a side along y, by `share` of its distance from the origin, in step with one of the other
+// side's coordinates.
+fn bent(edit rng: Rng, points: [Vector], pattern: Int, share: F32, shift: Vector) -> List<Vector> {
+  distance = F32(reference.reach(points.map(point => point + shift)) / 4.0)
+  amount = share * distance * [F32(1.0), -1.0, 0.0][rng.below(3)]
+  summed(points, box([0, if rng.chance(0.8) { pattern } else { 2 }, 0], vec3(0.0, amount, 0.0)))
+}
+
+fn any_shift(edit rng: Rng) -> Vector {
+  vec3(if rng.chance(0.5) { 0.0 } else { power_of_ten(edit rng, 0.0, 5.0) }, 0.0, 0.0)
+}
+
+// Two flat shapes are bent, and are given the depths that make the bent ones tie, by the reference.
+// What's returned is that tie with the bends taken out again.
+fn any_near_tie(edit rng: Rng, share: F32) -> (List<Vector>, List<Vector>) {
+  (from_shift, to_shift) = (any_shift(edit rng), any_shift(edit rng))
+  from = box([1, 2, 0], vec3(1.0, min(power_of_ten(edit rng, -5.5, 2.0), 1.0), 0.0))
+  agreed = vec3(power_of_ten(edit rng, -6.0, 0.0), power_of_ten(edit rng, -5.5, -1.0), 0.0)
+  to = summed(box([1, 2, 0], agreed), box([8, 0, 0], vec3(1.0, 0.0, 0.0)))
+
+  bent_from = bent(edit rng, from, 8, share, from_shift)
+  bent_to = bent(edit rng, to, 1, share, to_shift)
+  covariance = reference.covariance(bent_from, bent_to)
+  second = reference.stretches(covariance).y
+  depth = F32((second.abs() / 16.0).sqrt())
+  (up, down) = (box([0, 0, 4], vec3(0.0, 0.0, depth)), box([0, 0, 4], vec3(0.0, 0.0, -depth)))
+
+  // Flat shapes that are each other's mirror image tie with a depth that isn't mirrored.
+  to_depth = if covariance[0].cross(covariance[1]).z > 0.0 { down } else { up }
+  expect reference.firmness(summed(bent_from, up), summed(bent_to, to_depth))
+    <= 1e-6 * second.abs() + 1e-13
+
+  (summed(from, up).map(p => p + from_shift), summed(to, to_depth).map(p => p + to_shift))
+}
+
+test "a tie is still reported once it has been moved by less than a millionth" (seed: Int) {
+  var rng = random.new(seed)
+  for _ in 0..20 {
+    (from, to) = any_near_tie(edit rng, 4e-7)
+    expect align_one(from, to) is not :aligned(_)
+    expect align_one(to, from) is not :aligned(_)
+  }
+}
+
+test "matches that barely agree are aligned if a tie is several millionths away" {
+  // It takes bends of 5e-6 to make these tie.
+  thin = F32(1.0).ldexp(-12)
+  from = box([1, 2, 4], vec3(1.0, thin, thin))
+  to = summed(box([8, 2, 4], vec3(1.0, thin, thin)), box([1, 0, 0], vec3(thin, 0.0, 0.0)))
+  expect align_one(from, to) is :aligned(_)
+
+  // Bending the far cube would tilt the motion, but the rod is too fine to let that undo the roll.
+  cube = box([1, 2, 4], vec3(1.0, 1.0, 1.0)).map(point => point + vec3(F32(1e5), 0.0, 0.0))
+  rod = box([1, 2, 4], vec3(1.0, 1e-5, 1e-5))
+  expect align_one(cube, rod) is :aligned(_)
+  expect align_one(rod, cube) is :aligned(_)
+}
