@@ -371,9 +371,11 @@ inline fn solve(summary: Summary, left: Matrix, right: Matrix) -> (Motion, Bool)
   // There's a tie if rounding the points could account for all that some turn matters. No turn
   // matters less than the roll, and `tilt` is the least that one across it does. But a shape can be
   // long in a direction that its match ignores, and then that turn may be the noisier one.
-  tilt = u[0].dot(apply(covariance, v[0])) + rolled[2].dot(third)
+  lengthwise = u[0].dot(apply(covariance, v[0]))
+  tilt = lengthwise + rolled[2].dot(third)
   is_firm = (firmness > noise(summary, from.distance_from(v[0]), to.distance_from(u[0])))
     & (tilt > noise(summary, from.spread(), to.spread()))
+    & (firmness > lost_by_tilting(summary, tilt, lengthwise + rolled[1].dot(second)))
   (Motion { rotation, translation: translation.to_f32() }, is_firm)
 }
 
@@ -381,6 +383,15 @@ inline fn solve(summary: Summary, left: Matrix, right: Matrix) -> (Motion, Bool)
 // axis.
 inline fn noise(summary: Summary, from_distance: F64, to_distance: F64) -> F64 {
   resolution * (summary.from.reach * to_distance + summary.to.reach * from_distance) * 0.5
+}
+
+// Rounding can also tilt the roll's axis, and the roll about the new one may matter less. With the
+// stretches x >= y >= |z|, putting a and b in the covariance between the first two axes lowers y by
+// about (a + b)^2 / 4(x - y) - (a - b)^2 / 4(x + y). Near a tie, x - y is the least that a tilt
+// matters, and x + y is the most.
+inline fn lost_by_tilting(summary: Summary, least: F64, most: F64) -> F64 {
+  (a, b) = (noise(summary, 0.0, summary.to.spread()), noise(summary, summary.from.spread(), 0.0))
+  ((a + b) * (a + b) / least - (a - b) * (a - b) / most) * 0.25
 }
 
 inline fn widen(m: Matrix) -> [Wide; 3] {

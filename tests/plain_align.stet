@@ -88,10 +88,11 @@ pub fn align(from_points: [Vector], to_points: [Vector]) -> Alignment {
 
   (cos, sin) = (along / firmness, across / firmness)
   rolled = [u[0], u[1] * cos + u[2] * sin, u[2] * cos - u[1] * sin]
-  tilt = u[0].dot(apply(covariance, v[0])) + rolled[2].dot(third)
-  if tilt <= resolution * (from.reach * to.spread + to.reach * from.spread) / 2.0 {
-    return :ambiguous
-  }
+  lengthwise = u[0].dot(apply(covariance, v[0]))
+  (least, most) = (lengthwise + rolled[2].dot(third), lengthwise + rolled[1].dot(second))
+  (a, b) = (resolution * from.reach * to.spread / 2.0, resolution * to.reach * from.spread / 2.0)
+  if least <= a + b { return :ambiguous }
+  if 4.0 * firmness <= (a + b).powi(2) / least - (a - b).powi(2) / most { return :ambiguous }
 
   rows = widen(factors.v.transposed())
   rotation = narrowed(rows.map(row => apply(rolled, row)))
