@@ -234,3 +234,19 @@ test "a translation beyond the largest F32 is refused" {
   expect align_one(from, from) is :aligned(_)
   expect align_one(from, triangle.map(point => point * 1e37 + shift)) fails :too_large(0)
 }
+
+test "a motion moves its own points, even if they're past the largest F32 on the way" {
+  from: List<Vector> = [
+    vec3(2.5e38, 2.5e38, 0.0),
+    vec3(2.5e38, 2e38, 0.0),
+    vec3(2e38, 2.5e38, 1e38),
+  ]
+
+  // They're turned to x = 3.5e38, 3.2e38 and 3.1e38, and then shifted back by 2e38.
+  to: List<Vector> = [
+    vec3(1.5e38, 0.5e38, 0.0),
+    vec3(1.2e38, 0.1e38, 0.0),
+    vec3(1.1e38, 0.8e38, 1e38),
+  ]
+  check_copy(from, to)
+}
