@@ -250,3 +250,21 @@ test "a motion moves its own points, even if they're past the largest F32 on the
   ]
   check_copy(from, to)
 }
+
+test "a copy anywhere in the range of an F32 is reached, or refused if its shift won't fit" (
+  seed: Int,
+) {
+  var rng = random.new(seed)
+  most = F64(F32.max_value())
+  for _ in 0..20 {
+    start = vec3(rng.float(), rng.float(), rng.float()) * 1.8 - 0.9
+    end = vec3(rng.float(), rng.float(), rng.float()) * 1.8 - 0.9
+    turn = samples.any_rotation(edit rng)
+    shape = cloud(edit rng, 3, vec3(0.05, 0.05, 0.05), 0.0).map(point => point.to_f64())
+    from = shape.map(point => ((start + point) * most).to_f32())
+    to = shape.map(point => ((end + measure.apply(turn, point)) * most).to_f32())
+    shift = (end - measure.apply(turn, start)).max_abs_component()
+    if shift < 1.0 - 1e-4 { check_copy(from, to) }
+    if shift > 1.0 + 1e-4 { expect align_one(from, to) fails :too_large(0) }
+  }
+}
