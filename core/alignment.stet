@@ -14,7 +14,10 @@ import ./sweeps { Block }
 // A turn about the origin, and then a shift.
 pub data Motion { rotation: Matrix, translation: Vector }
 
-pub fn Motion.apply(self, point: Vector) -> Vector { @rotation.apply(point) + @translation }
+// It works in F64, since a point can be turned past the largest F32 and then shifted back.
+pub fn Motion.apply(self, point: Vector) -> Vector {
+  (apply(widen(@rotation), point.to_f64()) + @translation.to_f64()).to_f32()
+}
 
 pub type Alignment =
   | aligned(Motion)
