@@ -211,6 +211,9 @@ test "any points get a finite motion, a reason or a true refusal" (
   is_finite = (from + to).all(point => point.is_finite())
   alignment = align_one(from, to) catch problem {
     expect problem == if is_finite { :too_large(0) } else { :not_finite(0) }
+
+    // No shift is longer than the way from one center to the origin, and on to the other.
+    expect not is_finite or center(from).length() + center(to).length() > 0.999 * F32.max_value()
     return
   }
 
