@@ -16,7 +16,7 @@
 ## Other rules
 - One bad item fails its whole batch, and the failure names the first one.
 - A sweep is counted only if it turned the matrix, so a diagonal matrix takes 0.
-- Where several rotations are equally near a matrix, one of them is returned with no warning. A diagonal matrix with no negative entry gets the identity, even if it flattens space.
+- Where several rotations are equally near a matrix, one of them is returned with no warning. A diagonal matrix with no negative entry gets the identity, even if it flattens space, though a 1 may be rounded to just under it.
 - `nearest_rotations` takes any finite matrix, even one that `decompose` refuses as too large.
 - Every point in a group has the same weight, and a motion never scales.
 - A group counts as a tie if moving its points by about a millionth of their distance from the origin could make it one, whichever turn is the one that ties.

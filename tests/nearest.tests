@@ -43,6 +43,17 @@ test "a pure stretch has no turn, even if it leaves only a line or a point" {
     == Matrix.identity()
 }
 
+test "a pure stretch of any size has no turn, though a 1 may be rounded down" (seed: Int) {
+  var rng = random.new(seed)
+  for _ in 0..20 {
+    amounts = samples.any_stretches(edit rng).abs() * samples.any_magnitude(edit rng)
+    [x, y, z] = nearest(Matrix.diagonal(amounts)).columns
+    on = vec3(x.x, y.y, z.z)
+    expect Matrix { columns: [x, y, z] } == Matrix.diagonal(on)
+    expect (on - 1.0).max_abs_component() <= F32.epsilon()
+  }
+}
+
 test "a matrix whose stretch is too large for an F32 still has a nearest rotation" {
   m = Matrix.from_rows([1.0, -1.0, 0.0], [1.0, 1.0, 0.0], [0.0, 0.0, 1.0])
   expect measure.distance(nearest(samples.scaled(m, F32.max_value())), nearest(m)) < 1e-6
