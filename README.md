@@ -58,13 +58,14 @@ A batch of more than 256 matrices or 64 groups is shared among the cores, unless
 Entries that are subnormal, or some twenty orders of magnitude apart within one matrix, can make a batch ten times slower.
 
 ## What's proved and what's tested
-**Proved,** for every batch, by the claims in jacobi3.stet and proved.stet. They cover the calls that return or fail.
+**Proved,** for every batch, by the claims in jacobi3.stet, proved.stet and core/moments.stet. They cover the calls that return or fail.
 - **Each item gets its own answer,** in order. No bit of it depends on the item's place or on what else is in the batch, not even the sign of a zero.
 - **The tuned sweeps equal a plain version's.** Factors, ranks, sweep counts and nearest rotations are bit for bit those of core/plain.stet, which takes one matrix at a time. A rank is at most 3. That the plain version's answers are accurate is only tested.
 - **A refusal names the first bad item, and a batch with none is answered.** `:not_finite` means that the item does hold a NaN or an infinity. `:too_large` means that it doesn't, and that its stretches, eigenvalues or translation didn't come out finite. That this happens only when the true ones are too large is only tested. `nearest_rotations` never fails with `:too_large`.
 - **No stretch, eigenvalue or translation that's returned is a NaN or an infinity,** because each is checked on every call. That the rotations are finite is only tested.
 - **A group of fewer than three points is never aligned.** Any answer for it is `:collinear`. Finding longer lines, and ties, is only tested.
-- **A group gets the answer that it would get alone,** from the plain version's factors. That claim shares the sums and the rest of `align`'s arithmetic with the code, so it doesn't say that those are right.
+- **Each match in a group is summed once.** The centers and the sums of products are bit for bit those of core/plain_sums.stet, which takes one match at a time.
+- **A group gets the answer that it would get alone,** from those sums and the plain version's factors. That claim shares the rest of `align`'s arithmetic with the code, so it doesn't say that the motion is the best.
 - **No index, conversion or integer sum can panic,** and the recursion that sums a large group ends.
 
 **Only tested,** on generated input that favors ties, lost ranks and extreme scales. The matrix calls also get all 19,683 matrices of -1, 0 and 1.

@@ -5,6 +5,7 @@
 import vectors { Vec3, vec3 }
 import ./lanes { Lane }
 import ./matrix { Vector }
+import ./plain_sums { ProductSums, Scatter }
 
 pub type Wide = Vec3<F64>
 
@@ -83,6 +84,7 @@ pub data Totals { count: F64, centers: Pair, products: Products }
 pub inline fn Totals.of(group: Group) -> Totals {
   claim result.count == F64(group.from.size)
   claim is_finite(result.centers) == group.is_finite_before(group.from.size)
+  claim is_plain(result.moments(), group)
 
   centers = find_centers(group)
   products = if group.from.size <= longest_run {
@@ -94,14 +96,36 @@ pub inline fn Totals.of(group: Group) -> Totals {
   Totals { count: F64(group.from.size), centers, products }
 }
 
+// Whether the centers and the sums of products are the plain version's.
+spec fn is_plain(found: Moments, group: Group) -> Bool {
+  (start, end) = (plain_sums.center(group.from), plain_sums.center(group.to))
+  identical((found.from.center, found.to.center), (start, end))
+    and identical(found.product_sums(), plain_sums.product_sums(group.from, group.to, start, end))
+}
+
+spec fn Moments.product_sums(self) -> ProductSums {
+  ProductSums {
+    from: Scatter { on: @from.on, off: @from.off },
+    to: Scatter { on: @to.on, off: @to.off },
+    covariance: @covariance,
+  }
+}
+
+spec fn Products.by_name(self) -> ProductSums {
+  Totals { count: 0.0, centers: nothing, products: self }.moments().product_sums()
+}
+
+// Whether a pair holds these two points, with its spare lanes filled in.
+spec fn is_pair(pair: Pair, from: Wide, to: Wide) -> Bool {
+  identical(pair, [from.x, from.y, from.z, to.x, to.y, to.z, from.x, to.x])
+}
+
 pub spec fn Group.is_finite_before(self, end: Int) -> Bool {
   every i in 0..min(end, @from.size) { @from[i].is_finite() and @to[i].is_finite() }
 }
 
 spec fn Group.has_match(self, i: Int, pair: Pair) -> Bool {
-  0 <= i < @from.size
-    and identical(side(pair, 0), @from[i].to_f64())
-    and identical(side(pair, 3), @to[i].to_f64())
+  0 <= i < @from.size and is_pair(pair, @from[i].to_f64(), @to[i].to_f64())
 }
 
 pub spec fn is_finite(pair: Pair) -> Bool {
@@ -114,12 +138,15 @@ spec fn is_bounded(sum: F64) -> Bool { not sum.is_finite() or sum.abs() <= 1e56 
 // What's known of the sums of a group's first matches.
 spec fn are_sums(sums: Pair, group: Group, count: Int) -> Bool {
   opaque
-  (every k in 0..6 { is_bounded(sums[k]) }) and is_finite(sums) == group.is_finite_before(count)
+  (every k in 0..6 { is_bounded(sums[k]) })
+    and is_finite(sums) == group.is_finite_before(count)
+    and is_pair(sums, plain_sums.total(group.from, count), plain_sums.total(group.to, count))
 }
 
 // The centers are finite just when all the points are.
 inline fn find_centers(group: Group) -> Pair {
   claim is_finite(result) == group.is_finite_before(group.from.size)
+  claim is_pair(result, plain_sums.center(group.from), plain_sums.center(group.to))
 
   var sums = nothing
   spec var seen = 0
@@ -138,12 +165,12 @@ inline fn find_centers(group: Group) -> Pair {
 
 inline fn added(sums: Pair, pair: Pair, is_new: Bool) -> Pair {
   claim every k in 0..8 {
-    identical(result[k], sums[k] + if is_new { pair[k] } else { 0.0 })
+    identical(result[k], if is_new { sums[k] + pair[k] } else { sums[k] })
   }
 
   var out = sums
   for k in 0..8 {
-    out[k] += if is_new { pair[k] } else { 0.0 }
+    out[k] = if is_new { out[k] + pair[k] } else { out[k] }
   }
 
   out
@@ -340,22 +367,67 @@ inline fn paired(from: [F64; 8], to: [F64; 8], x: Int) -> Pair {
   [from[x], from[x + 1], from[x + 2], to[x], to[x + 1], to[x + 2], from[x], to[x]]
 }
 
-inline fn sum_run(group: Group, centers: Pair) -> Products {
-  var squares = nothing, near = nothing, far = nothing
-  each_pair(group, (pair, is_new) => {
-    var offset = nothing
-    for k in 0..8 {
-      offset[k] = if is_new { pair[k] - centers[k] } else { 0.0 }
-    }
+// Whether these are the plain version's sums for all of a group.
+spec fn is_whole_group(products: Products, group: Group, centers: Pair) -> Bool {
+  identical(
+    products.by_name(),
+    plain_sums.product_sums(group.from, group.to, side(centers, 0), side(centers, 3)),
+  )
+}
 
-    for k in 0..8 {
-      squares[k] = offset[k].mul_add(offset[k], squares[k])
-      near[k] = offset[k].mul_add(offset[near_lanes[k]], near[k])
-      far[k] = offset[k].mul_add(offset[far_lanes[k]], far[k])
-    }
+// The same for its first matches, in one run.
+spec fn is_run(products: Products, group: Group, centers: Pair, count: Int) -> Bool {
+  opaque
+  identical(
+    products.by_name(),
+    plain_sums.run(group.from, group.to, side(centers, 0), side(centers, 3), count),
+  )
+}
+
+inline fn sum_run(group: Group, centers: Pair) -> Products {
+  proved require group.from.size <= longest_run,
+    is_pair(centers, side(centers, 0), side(centers, 3))
+  claim is_whole_group(result, group, centers)
+
+  var sums = Products {}
+  spec var seen = 0
+  each_pair(group, (pair, is_new) => {
+    invariant is_run(sums, group, centers, seen)
+
+    spec before = sums
+    sums = sums.with_match(pair, centers, is_new)
+    proof stays_run(group, centers, seen, before, pair, is_new)
+    spec seen += Int(is_new)
   })
 
+  sums
+}
+
+inline fn Products.with_match(self, pair: Pair, centers: Pair, is_new: Bool) -> Products {
+  var offset = nothing
+  for k in 0..8 { offset[k] = pair[k] - centers[k] }
+
+  var squares = @squares, near = @near, far = @far
+  for k in 0..8 {
+    squares[k] = if is_new { offset[k].mul_add(offset[k], squares[k]) } else { squares[k] }
+    near[k] = if is_new { offset[k].mul_add(offset[near_lanes[k]], near[k]) } else { near[k] }
+    far[k] = if is_new { offset[k].mul_add(offset[far_lanes[k]], far[k]) } else { far[k] }
+  }
+
   Products { squares, near, far }
+}
+
+proof fn stays_run(
+  group: Group,
+  centers: Pair,
+  count: Int,
+  sums: Products,
+  pair: Pair,
+  is_new: Bool,
+) {
+  require is_run(sums, group, centers, count), not is_new or group.has_match(count, pair)
+  require is_pair(centers, side(centers, 0), side(centers, 3))
+  claim is_run(sums.with_match(pair, centers, is_new), group, centers, count + Int(is_new))
 }
 
 // A longer group is summed in halves. In one long run, rounding would add up until a line of a
@@ -364,6 +436,8 @@ const longest_run = 256
 
 // allow(deep-input): each level halves the group, so there are fewer than 50.
 simd fn sum_halves(group: Group, centers: Pair) -> Products {
+  proved require is_pair(centers, side(centers, 0), side(centers, 3))
+  claim is_whole_group(result, group, centers)
   claim terminates
   decreases group.from.size
 
