@@ -62,7 +62,7 @@ Entries that are subnormal, or some twenty orders of magnitude apart within one 
 - **Each item gets its own answer,** in order. No bit of it depends on the item's place or on what else is in the batch, not even the sign of a zero.
 - **The tuned sweeps equal a plain version's.** Factors, ranks, sweep counts and nearest rotations are bit for bit those of core/plain.stet, which takes one matrix at a time. A rank is at most 3. That the plain version's answers are accurate is only tested.
 - **A refusal names the first bad item, and a batch with none is answered.** `:not_finite` means that the item does hold a NaN or an infinity. `:too_large` means that it doesn't, and that its stretches, eigenvalues or translation didn't come out finite. That this happens only when the true ones are too large is only tested. `nearest_rotations` never fails with `:too_large`.
-- **No stretch, eigenvalue or translation that's returned is a NaN or an infinity,** because each is checked on every call. That the rotations are finite is only tested.
+- **No stretch, eigenvalue or translation that's returned is a NaN or an infinity,** because each is checked on every call. Nor is any entry of a motion's rotation, since it would reach the translation. That the other calls' rotations are finite is only tested.
 - **A group of fewer than three points is never aligned.** Any answer for it is `:collinear`. Finding longer lines, and ties, is only tested.
 - **Each match in a group is summed once.** The centers and the sums of products are bit for bit those of core/plain_sums.stet, which takes one match at a time.
 - **A group gets the answer that it would get alone,** from those sums and the plain version's factors. That claim shares the rest of `align`'s arithmetic with the code, so it doesn't say that the motion is the best.

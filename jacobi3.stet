@@ -113,7 +113,9 @@ pub fn align(groups: [Group]) -> List<Alignment> fails Problem {
     every i, found in result {
       identical(found, alignment.alone(groups[i]))
         and (groups[i].from.size >= 3 or found is :collinear)
-        and if found is :aligned(motion) { motion.translation.is_finite() }
+        and if found is :aligned(motion) {
+          is_finite(motion.rotation) and motion.translation.is_finite()
+        }
     }
   }
 

@@ -47,6 +47,11 @@ pub fn align(groups: [Group]) -> List<Alignment> fails Problem {
 // its factors from the plain version.
 pub spec fn alone(group: Group) -> Alignment {
   opaque
+
+  claim if result is :aligned(motion) and motion.translation.is_finite() {
+    plain.is_finite(motion.rotation)
+  }
+
   totals = Totals.of(group)
   factors = plain.decompose(narrow_covariance(totals.moments()))
   summary = summarize(totals)
@@ -351,6 +356,8 @@ inline fn narrow_covariance(moments: Moments) -> Matrix {
 
 // Returns the best motion, given the covariance's factors, and whether no other is as good.
 inline fn solve(summary: Summary, left: Matrix, right: Matrix) -> (Motion, Bool) {
+  claim if result.0.translation.is_finite() { plain.is_finite(result.0.rotation) }
+
   (covariance, from, to) = (summary.covariance, summary.from, summary.to)
 
   // The covariance holds squares of lengths, so for a shape that's a thousand times as long as it
@@ -368,9 +375,6 @@ inline fn solve(summary: Summary, left: Matrix, right: Matrix) -> (Motion, Bool)
     columns: [apply(rolled, x).to_f32(), apply(rolled, y).to_f32(), apply(rolled, z).to_f32()],
   }
 
-  // This uses the rotation as it was rounded, so that the centers meet even far from the origin.
-  translation = to.center - apply(widen(rotation), from.center)
-
   // There's a tie if rounding the points could account for all that some turn matters. No turn
   // matters less than the roll, and `tilt` is the least that one across it does. But a shape can be
   // long in a direction that its match ignores, and then that turn may be the noisier one.
@@ -379,7 +383,43 @@ inline fn solve(summary: Summary, left: Matrix, right: Matrix) -> (Motion, Bool)
   is_firm = (firmness > noise(summary, from.distance_from(v[0]), to.distance_from(u[0])))
     & (tilt > noise(summary, from.spread(), to.spread()))
     & (firmness > lost_by_tilting(summary, tilt, lengthwise + rolled[1].dot(second)))
-  (Motion { rotation, translation: translation.to_f32() }, is_firm)
+  (Motion { rotation, translation: shift(rotation, from.center, to.center) }, is_firm)
+}
+
+// The translation that brings a turned `start` to `end`. It uses the rotation as it was rounded, so
+// that the two meet even far from the origin.
+inline fn shift(rotation: Matrix, start: Wide, end: Wide) -> Vector {
+  claim if result.is_finite() { plain.is_finite(rotation) } by {
+    [a, b, c] = rotation.columns
+    row_is_finite(vec3(a.x, b.x, c.x), start, end.x)
+    row_is_finite(vec3(a.y, b.y, c.y), start, end.y)
+    row_is_finite(vec3(a.z, b.z, c.z), start, end.z)
+  }
+
+  (end - apply(widen(rotation), start)).to_f32()
+}
+
+// A NaN or an infinity in a row of the rotation would reach the translation.
+proof fn row_is_finite(row: Vector, start: Wide, end: F64) {
+  spec x = F64(row.x) * start.x
+  spec y = F64(row.y) * start.y
+  spec z = F64(row.z) * start.z
+
+  claim if F32(end - (x + y + z)).is_finite() { row.is_finite() }
+
+  if F32(end - (x + y + z)).is_finite() {
+    prove (end - (x + y + z)).is_finite()
+    prove (x + y + z).is_finite()
+    prove (x + y).is_finite() and z.is_finite()
+    prove x.is_finite() and y.is_finite()
+    factor_is_finite(row.x, start.x)
+    factor_is_finite(row.y, start.y)
+    factor_is_finite(row.z, start.z)
+  }
+}
+
+proof fn factor_is_finite(a: F32, b: F64) {
+  claim if (F64(a) * b).is_finite() { a.is_finite() }
 }
 
 // How much a turn could seem to matter from rounding alone, given each side's distance from its
