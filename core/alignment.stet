@@ -408,10 +408,6 @@ proof fn row_is_finite(row: Vector, start: Wide, end: F64) {
   claim if F32(end - (x + y + z)).is_finite() { row.is_finite() }
 
   if F32(end - (x + y + z)).is_finite() {
-    prove (end - (x + y + z)).is_finite()
-    prove (x + y + z).is_finite()
-    prove (x + y).is_finite() and z.is_finite()
-    prove x.is_finite() and y.is_finite()
     factor_is_finite(row.x, start.x)
     factor_is_finite(row.y, start.y)
     factor_is_finite(row.z, start.z)

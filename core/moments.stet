@@ -392,6 +392,7 @@ inline fn sum_run(group: Group, centers: Pair) -> Products {
   var sums = Products {}
   spec var seen = 0
   each_pair(group, (pair, is_new) => {
+    // The sums are the plain version's for the matches that have been new so far.
     invariant is_run(sums, group, centers, seen)
 
     spec before = sums
