@@ -10,7 +10,7 @@ import ./lanes { Lane, Matrices, Rank, Row, Scale, Turn, Vectors, width, zeros }
 import ./matrix { Matrix, Plane, Vector, xy, xz, yz }
 import ./plain { Kind, State }
 
-// The hardest of 100 million test matrices took 4 sweeps, so reaching this many is a bug.
+// The hardest of a billion test matrices took 4 sweeps, so reaching this many is a bug.
 const max_sweeps = 30
 
 pub type Sweep = u32 where it <= max_sweeps
