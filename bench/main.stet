@@ -1,6 +1,6 @@
 // Times each call on batches of 10,000.
 
-import jacobi3 { Group, Matrix, Symmetric, Vector }
+import jacobi3 { Group, Matrix, Motion, Symmetric, Vector }
 import random { Rng }
 import vectors { vec3 }
 import extra/timing
@@ -24,6 +24,10 @@ fn main() {
   small = List.filled_by(batch_size, i => Group { from: points.chunk(i, 8), to: moved.chunk(i, 8) })
   large =
     List.filled_by(batch_size, i => Group { from: points.chunk(i, 64), to: moved.chunk(i, 64) })
+  motion = Motion {
+    rotation: jacobi3.nearest_rotations([any_matrix(edit rng)])[0],
+    translation: any_vector(edit rng),
+  }
 
   sizes = timing.inputs_with_size([batch_size], "item", size => size)
   report = timing.run((edit bench) => {
@@ -32,6 +36,7 @@ fn main() {
     bench.time("principal_axes", sizes, size => jacobi3.principal_axes(tensors[..size]))
     bench.time("align, 8 points", sizes, size => jacobi3.align(small[..size]))
     bench.time("align, 64 points", sizes, size => jacobi3.align(large[..size]))
+    bench.time("Motion.apply", sizes, size => points[..size].map(point => motion.apply(point)))
   })
 
   Console.print(report.text())

@@ -1,6 +1,7 @@
 // Finds the rigid motion that best aligns matched points, by Kabsch's method: its rotation is the
 // one that's nearest to the points' covariance.
 
+import hint
 import vectors { vec3 }
 import ./batches { Job, are_answered, is_each_answered, is_first_fault }
 import ./lanes { Lane, width }
@@ -14,9 +15,19 @@ import ./sweeps { Block }
 // A turn about the origin, and then a shift.
 pub data Motion { rotation: Matrix, translation: Vector }
 
-// It works in F64, since a point can be turned past the largest F32 and then shifted back.
-pub fn Motion.apply(self, point: Vector) -> Vector {
-  (apply(widen(@rotation), point.to_f64()) + @translation.to_f64()).to_f32()
+pub inline fn Motion.apply(self, point: Vector) -> Vector {
+  // A point that's this near is far less than a step of the largest F32, so nothing can overflow.
+  // Testing the point costs half as much as testing the answer.
+  if point.length_squared() < 1e38 { return @rotation.apply(point) + @translation }
+
+  hint.cold_path()
+  @apply_wide(point.to_f64())
+}
+
+// A far point can be turned past the largest F32, and then shifted back.
+fn Motion.apply_wide(self, point: Wide) -> Vector {
+  hint.no_inline()
+  (apply(widen(@rotation), point) + @translation.to_f64()).to_f32()
 }
 
 pub type Alignment =

@@ -271,3 +271,22 @@ test "a copy anywhere in the range of an F32 is reached, or refused if its shift
     if shift > 1.0 + 1e-4 { expect align_one(from, to) fails :too_large(0) }
   }
 }
+
+test "a moved point is right at any size, and infinite only if it won't fit" (seed: Int) {
+  var rng = random.new(seed)
+  most = F32.max_value()
+  for exponent in -149..=127 {
+    size = F32(1.0).ldexp(exponent)
+    point = (vec3(rng.float(), rng.float(), rng.float()) * 3.9 - 1.95).to_f32() * size
+    var motion = any_motion(edit rng, size)
+    if rng.chance(0.5) { motion.translation = vec3(most, -most, 0.0) }
+
+    exact = measure.apply(motion.rotation, point.to_f64()) + motion.translation.to_f64()
+    found = motion.apply(point)
+    expect found.is_finite() == exact.to_f32().is_finite()
+    if found.is_finite() {
+      allowed = 3e-7 * (point.to_f64().length() + exact.length()) + 3.0 * measure.smallest_step
+      expect (found.to_f64() - exact).length() <= allowed
+    }
+  }
+}
