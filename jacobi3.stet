@@ -8,8 +8,10 @@ pub module
 must only panic explicitly
 
 import ./core/alignment
+import ./core/fitting
 import ./core/lanes
 import ./core/matrix
+import ./core/measured
 import ./core/moments
 import ./core/plain
 import ./core/problem
@@ -25,6 +27,10 @@ pub type PrincipalAxes = symmetric.PrincipalAxes
 pub type Group = moments.Group
 pub type Alignment = alignment.Alignment
 pub type Motion = alignment.Motion
+pub type MeasuredGroup = measured.MeasuredGroup
+pub type FitResult = fitting.FitResult
+pub type Fit = fitting.Fit
+pub type Refusal = measured.Refusal
 pub type Problem = problem.Problem
 
 // A singular value counts toward the rank if it's more than this share of the largest.
@@ -137,6 +143,16 @@ pub fn align(groups: [Group]) -> List<Alignment> fails Problem {
   }
 
   alignment.align(groups)
+}
+
+// Finds each group's best fit, and says how good it is. It never fails, since a bad group's refusal
+// is just that group's result.
+pub fn fit(groups: [MeasuredGroup]) -> List<FitResult> {
+  tested claim every found in result {
+    if found is :fitted(best) { is_right_handed(best.rotation) }
+  }
+
+  fitting.fit_all(groups)
 }
 
 spec fn is_finite(m: Matrix) -> Bool {

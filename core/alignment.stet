@@ -5,7 +5,7 @@ import hint
 import vectors { vec3 }
 import ./batches { Job, are_answered, is_each_answered, is_first_fault }
 import ./lanes { Lane, width }
-import ./matrix { Matrix, Vector }
+import ./matrix { Matrix, Plane, Vector, yz }
 import ./moments { Cloud, Group, Moments, Sums, Totals, Wide }
 import ./plain
 import ./problem { Problem, most_items }
@@ -64,7 +64,7 @@ pub spec fn alone(group: Group) -> Alignment {
   }
 
   totals = Totals.of(group)
-  factors = plain.decompose(narrow_covariance(totals.moments()))
+  factors = plain.decompose(narrow_covariance(totals.moments().covariance))
   summary = summarize(totals)
   verdict(summary.is_line, solve(summary, factors.u, factors.v))
 }
@@ -128,7 +128,9 @@ spec fn is_summary(summary: Summary, group: Group) -> Bool {
     and (group.from.size >= 3 or summary.is_line)
 }
 
-spec fn covariance_of(group: Group) -> Matrix { narrow_covariance(Totals.of(group).moments()) }
+spec fn covariance_of(group: Group) -> Matrix {
+  narrow_covariance(Totals.of(group).moments().covariance)
+}
 
 spec fn is_loaded(block: Block, summaries: Summaries, groups: [Group]) -> Bool {
   every lane in 0..min(width, groups.size) {
@@ -161,12 +163,12 @@ inline fn load(edit block: Block, edit summaries: Summaries, edit sums: Sums, gr
   for lane in 0..width {
     invariant every k in 0..lane {
       identical(summaries.get(k), summarize(sums.at(k)))
-        and identical(block.matrix.get(k), narrow_covariance(sums.at(k).moments()))
+        and identical(block.matrix.get(k), narrow_covariance(sums.at(k).moments().covariance))
     }
 
     totals = side_by_side.get(lane)
     summaries.set(lane, summarize(totals))
-    block.matrix.set(lane, narrow_covariance(totals.moments()))
+    block.matrix.set(lane, narrow_covariance(totals.moments().covariance))
   }
 }
 
@@ -278,9 +280,9 @@ inline fn find_motions(edit block: Block, summaries: Summaries) -> [u32; width] 
 }
 
 // What's kept of a group while its covariance is factored.
-data Summary { covariance: [Wide; 3], from: Cloud, to: Cloud, is_line: Bool, is_finite: Bool }
+pub data Summary { covariance: [Wide; 3], from: Cloud, to: Cloud, is_line: Bool, is_finite: Bool }
 
-inline fn summarize(totals: Totals) -> Summary {
+pub inline fn summarize(totals: Totals) -> Summary {
   claim result.is_finite == moments.is_finite(totals.centers)
   claim if totals.count < 3.0 { result.is_line }
 
@@ -358,29 +360,24 @@ inline fn is_line(cloud: Cloud) -> Bool { cloud.is_thinner_than(resolution * clo
 
 // Scales the covariance to fit in F32s, which doesn't change its nearest rotation. If it's zero or
 // isn't finite, this has NaNs, and so is never turned. Its group is then a tie, a line or refused.
-inline fn narrow_covariance(moments: Moments) -> Matrix {
-  [x, y, z] = moments.covariance
+pub inline fn narrow_covariance(covariance: [Wide; 3]) -> Matrix {
+  [x, y, z] = covariance
   size = (x.length_squared() + y.length_squared() + z.length_squared()).sqrt()
   scale = 1.0 / size
   Matrix { columns: [(x * scale).to_f32(), (y * scale).to_f32(), (z * scale).to_f32()] }
 }
 
 // Returns the best motion, given the covariance's factors, and whether no other is as good.
-inline fn solve(summary: Summary, left: Matrix, right: Matrix) -> (Motion, Bool) {
+pub inline fn solve(summary: Summary, left: Matrix, right: Matrix) -> (Motion, Bool) {
   claim if result.0.translation.is_finite() { plain.is_finite(result.0.rotation) }
 
   (covariance, from, to) = (summary.covariance, summary.from, summary.to)
 
   // The covariance holds squares of lengths, so for a shape that's a thousand times as long as it
   // is wide, F32s give only its long axis. The roll about that axis is found again from the F64s.
-  // A roll by an angle scores `cos * along + sin * across`.
   (u, v) = (widen(left), widen(right))
-  (second, third) = (apply(covariance, v[1]), apply(covariance, v[2]))
-  along = u[1].dot(second) + u[2].dot(third)
-  across = u[2].dot(second) - u[1].dot(third)
-  firmness = (along * along + across * across).sqrt()
-  (cos, sin) = (along / firmness, across / firmness)
-  rolled = [u[0], u[1] * cos + u[2] * sin, u[2] * cos - u[1] * sin]
+  pulls = times(covariance, v)
+  (rolled, firmness) = best_turn(u, pulls, yz)
   [x, y, z] = widen(right.transposed())
   rotation = Matrix {
     columns: [apply(rolled, x).to_f32(), apply(rolled, y).to_f32(), apply(rolled, z).to_f32()],
@@ -389,12 +386,26 @@ inline fn solve(summary: Summary, left: Matrix, right: Matrix) -> (Motion, Bool)
   // There's a tie if rounding the points could account for all that some turn matters. No turn
   // matters less than the roll, and `tilt` is the least that one across it does. But a shape can be
   // long in a direction that its match ignores, and then that turn may be the noisier one.
-  lengthwise = u[0].dot(apply(covariance, v[0]))
-  tilt = lengthwise + rolled[2].dot(third)
+  lengthwise = u[0].dot(pulls[0])
+  tilt = lengthwise + rolled[2].dot(pulls[2])
   is_firm = (firmness > noise(summary, from.distance_from(v[0]), to.distance_from(u[0])))
     & (tilt > noise(summary, from.spread(), to.spread()))
-    & (firmness > lost_by_tilting(summary, tilt, lengthwise + rolled[1].dot(second)))
+    & (firmness > lost_by_tilting(summary, tilt, lengthwise + rolled[1].dot(pulls[1])))
   (Motion { rotation, translation: shift(rotation, from.center, to.center) }, is_firm)
+}
+
+// Turns two axes in their plane until they agree best with their pulls, and returns how well that
+// is. A turn by an angle scores `cos * along + sin * across`.
+pub inline fn best_turn(axes: [Wide; 3], pulls: [Wide; 3], plane: Plane) -> ([Wide; 3], F64) {
+  (p, q) = (plane.p, plane.q)
+  along = axes[p].dot(pulls[p]) + axes[q].dot(pulls[q])
+  across = axes[q].dot(pulls[p]) - axes[p].dot(pulls[q])
+  firmness = (along * along + across * across).sqrt()
+  (cos, sin) = (along / firmness, across / firmness)
+  var turned = axes
+  turned[p] = axes[p] * cos + axes[q] * sin
+  turned[q] = axes[q] * cos - axes[p] * sin
+  (turned, firmness)
 }
 
 // The translation that brings a turned `start` to `end`. It uses the rotation as it was rounded, so
@@ -444,10 +455,14 @@ inline fn lost_by_tilting(summary: Summary, least: F64, most: F64) -> F64 {
   ((a + b) * (a + b) / least - (a - b) * (a - b) / most) * 0.25
 }
 
-inline fn widen(m: Matrix) -> [Wide; 3] {
+pub inline fn widen(m: Matrix) -> [Wide; 3] {
   [m.columns[0].to_f64(), m.columns[1].to_f64(), m.columns[2].to_f64()]
 }
 
 inline fn apply(columns: [Wide; 3], v: Wide) -> Wide {
   columns[0] * v.x + columns[1] * v.y + columns[2] * v.z
+}
+
+pub inline fn times(left: [Wide; 3], right: [Wide; 3]) -> [Wide; 3] {
+  [apply(left, right[0]), apply(left, right[1]), apply(left, right[2])]
 }

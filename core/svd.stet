@@ -7,7 +7,7 @@
 
 import vectors { vec3 }
 import ./batches { Job, are_answered, is_each_answered, is_first_fault }
-import ./lanes { Lane, Order, Scale, choose, dot, larger, turned }
+import ./lanes { Lane, Matrices, Order, Scale, choose, dot, larger, turned, width }
 import ./matrix { Matrix, Plane, Vector, yz }
 import ./plain { Factors, Kind, State }
 import ./problem { Problem, most_items }
@@ -66,6 +66,16 @@ simd fn nearest_into(offset: Size, matrices: [Matrix], edit out: [Matrix]) fails
   claim if fails problem { is_first_fault<Nearest>(matrices, offset, problem) }
 
   tiles.answer<OneSided, Nearest>(offset, matrices, edit out)
+}
+
+// Returns U and V for one block of matrices.
+pub simd fn rotations(matrices: Matrices) -> (Matrices, Matrices) {
+  var tile = [Block { matrix: matrices }]
+  sweeps.factor<OneSided>(edit tile, _ => {})
+
+  var left = Matrices.zero()
+  for lane in 0..width { left.set(lane, directions(tile[0], lane)) }
+  (left, tile[0].axes)
 }
 
 pub spec fn factors_of(found: Decomposition) -> Factors {

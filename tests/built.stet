@@ -53,18 +53,6 @@ fn check_axes(edit digest: Digest, matrices: [Symmetric]) {
   }
 }
 
-// Points of any scale and shape, and a moved copy that may be noisy or mirrored.
-fn any_matches(edit rng: Rng) -> (List<Vector>, List<Vector>) {
-  count = if rng.below(100) == 0 { rng.between(200, 1100) } else { rng.below(20) }
-  scale = F32(1.0).ldexp(rng.between(-145, 120))
-  shape = samples.any_rotation(edit rng).times(Matrix.diagonal(samples.any_stretches(edit rng)))
-  (turn, shift) = (samples.any_rotation(edit rng), samples.any_vector(edit rng))
-  (hand, noise) = (F32(1 - 2 * rng.below(2)), samples.any_stretches(edit rng).x)
-  from = List.filled_by(count, _ => shape.apply(samples.any_vector(edit rng)) + shift)
-  to = from.map(point => turn.apply(point * hand + samples.any_vector(edit rng) * noise))
-  (from.map(point => point * scale), to.map(point => point * scale))
-}
-
 fn check_alignments(edit digest: Digest, groups: [Group]) {
   found = jacobi3.align(groups)
   for i, alignment in found {
@@ -165,7 +153,7 @@ fn main() {
   matrices = samples.matrices(2, matrix_count) + samples.signed_zeros()
   tensors = samples.symmetric_matrices(3, matrix_count)
     + samples.signed_zeros().map(m => Symmetric.part_of(m))
-  matches = List.filled_by(group_count, _ => any_matches(edit rng))
+  matches = List.filled_by(group_count, _ => samples.any_matches(edit rng))
   groups = matches.map(pair => Group { from: pair.0, to: pair.1 })
 
   check_factors(edit digest, matrices)

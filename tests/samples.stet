@@ -92,3 +92,15 @@ pub fn signed_zeros() -> List<Matrix> {
     ]
   })
 }
+
+// Points of any scale and shape, and a moved copy that may be noisy or mirrored.
+pub fn any_matches(edit rng: Rng) -> (List<Vector>, List<Vector>) {
+  count = if rng.below(100) == 0 { rng.between(200, 1100) } else { rng.below(20) }
+  scale = F32(1.0).ldexp(rng.between(-145, 120))
+  shape = any_rotation(edit rng).times(Matrix.diagonal(any_stretches(edit rng)))
+  (turn, shift) = (any_rotation(edit rng), any_vector(edit rng))
+  (hand, noise) = (F32(1 - 2 * rng.below(2)), any_stretches(edit rng).x)
+  from = List.filled_by(count, _ => shape.apply(any_vector(edit rng)) + shift)
+  to = from.map(point => turn.apply(point * hand + any_vector(edit rng) * noise))
+  (from.map(point => point * scale), to.map(point => point * scale))
+}

@@ -1,0 +1,113 @@
+// Fits groups of measured points, and says how good each fit is. The rotation, and the tests for a
+// line and a tie, are alignment.stet's.
+
+import math { pi }
+import parallel
+import ./alignment { Motion, Summary, narrow_covariance, widen }
+import ./lanes { Matrices, width }
+import ./matrix { Matrix, Vector, yz }
+import ./measured { MeasuredGroup, Refusal }
+import ./svd
+
+// A match's miss is the distance from its moved point to its partner.
+pub data Fit {
+  rotation: Matrix,
+  translation: Vector,
+  // The root of the mean of the squared misses.
+  error: F32,
+  worst_miss: F32,
+  // The smallest further turn about the moved points' center that doubles the sum of the squared
+  // misses, in radians. It's pi if none does.
+  play: F32,
+}
+
+// Turns a point, and then shifts it.
+pub inline fn Fit.apply(self, point: Vector) -> Vector {
+  Motion { rotation: @rotation, translation: @translation }.apply(point)
+}
+
+pub type FitResult =
+  | fitted(Fit)
+  // One side's points lie along a line.
+  | collinear
+  // Neither side is a line, but several rotations tie.
+  | ambiguous
+  | refused(Refusal)
+
+pub fn fit_all(groups: [MeasuredGroup]) -> List<FitResult> {
+  var out = List.filled(groups.size, FitResult.collinear)
+  parallel.each_index(groups.size.ceil_div(width), k => {
+    fit_block(groups.chunk_up_to(k, width), edit out.chunk_up_to(k, width))
+  })
+
+  out
+}
+
+// The groups' covariances are factored side by side.
+fn fit_block(groups: [MeasuredGroup], edit out: [FitResult]) {
+  require out.size == groups.size <= width
+
+  summaries = groups.map(group => group.summary())
+  var covariances = Matrices.zero()
+  for lane, summary in summaries { covariances.set(lane, narrow_covariance(summary.covariance)) }
+
+  (u, v) = svd.rotations(covariances)
+  for lane, group in groups {
+    out[lane] = fit_group(group, summaries[lane], u.get(lane), v.get(lane))
+  }
+}
+
+// `u` and `v` are the factors of the summary's covariance.
+simd fn fit_group(group: MeasuredGroup, summary: Summary, u: Matrix, v: Matrix) -> FitResult {
+  if group.refusal() is some(why) { return :refused(why) }
+  if summary.is_line { return :collinear }
+
+  (motion, is_firm) = alignment.solve(summary, u, v)
+  if not is_firm { return :ambiguous }
+
+  misses = measure(group, motion)
+  fit = Fit {
+    rotation: motion.rotation,
+    translation: motion.translation,
+    error: F32((misses.sum / F64(group.from.size)).sqrt()),
+    worst_miss: rounded_up(misses.worst_square.sqrt()),
+    play: play(misses.sum, firmness(summary, u, v)),
+  }
+
+  if fit.is_in_range() { :fitted(fit) } else { :refused(:out_of_range) }
+}
+
+inline fn Fit.is_in_range(self) -> Bool {
+  @translation.is_finite() and @error.is_finite() and @worst_miss.is_finite() and @play.is_finite()
+}
+
+// The sum of the squared misses, and the greatest of them.
+data Misses { sum: F64 = 0.0, worst_square: F64 = 0.0 }
+
+// Moves each point just as the caller will, so that its rounding is counted too.
+inline fn measure(group: MeasuredGroup, motion: Motion) -> Misses {
+  var misses = Misses {}
+  for i, point in group.from {
+    square = (motion.apply(point).to_f64() - group.to[i].to_f64()).length_squared()
+    misses.sum += square
+    if square > misses.worst_square { misses.worst_square = square }
+  }
+
+  misses
+}
+
+inline fn rounded_up(x: F64) -> F32 {
+  nearest = F32(x)
+  if F64(nearest) < x { nearest.nextafter(F32.infinity()) } else { nearest }
+}
+
+// How firmly the points hold the turn that matters least, which is the roll about the first axis.
+inline fn firmness(summary: Summary, u: Matrix, v: Matrix) -> F64 {
+  alignment.best_turn(widen(u), alignment.times(summary.covariance, widen(v)), yz).1
+}
+
+// A roll by an angle adds `4 * firmness * sin(angle / 2)^2` to the sum.
+inline fn play(sum: F64, firmness: F64) -> F32 {
+  share = sum / (4.0 * firmness)
+  F32(if share < 1.0 { 2.0 * share.sqrt().asin() } else { pi })
+}

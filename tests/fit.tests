@@ -1,0 +1,80 @@
+// Worked examples of `fit`. fit_rules.tests has the generated ones.
+
+import jacobi3 { Fit, FitResult, Matrix, MeasuredGroup, Vector }
+import math { pi }
+import vectors { vec3 }
+import ./measure
+
+fn fit_one(group: MeasuredGroup) -> FitResult { jacobi3.fit([group])[0] }
+
+fn fitted(group: MeasuredGroup) -> Fit {
+  found = fit_one(group)
+  :fitted(fit) = found else panic("expected a fit, and got {found}")
+  fit
+}
+
+const cross: List<Vector> = [
+  vec3(1.0, 0.0, 0.0),
+  vec3(-1.0, 0.0, 0.0),
+  vec3(0.0, 1.0, 0.0),
+  vec3(0.0, -1.0, 0.0),
+]
+
+fn times(points: [Vector], factor: F32) -> List<Vector> { points.map(point => point * factor) }
+
+fn check_motion(fit: Fit, rotation: Matrix, translation: Vector) {
+  expect measure.distance(fit.rotation, rotation) < 1e-6
+  expect (fit.translation - translation).length() < 1e-6
+}
+
+fn check_quality(fit: Fit, error: F32, worst_miss: F32, play: F32) {
+  expect fit.error.is_near(error, 5e-5)
+  expect fit.worst_miss.is_near(worst_miss, 5e-5)
+  expect fit.play.is_near(play, 5e-5)
+}
+
+test "a cross that has doubled misses by 1" {
+  fit = fitted(MeasuredGroup { from: cross, to: times(cross, 2.0) })
+  check_motion(fit, Matrix.identity(), Vector.zero())
+  check_quality(fit, error: 1.0, worst_miss: 1.0, play: 1.0472)
+}
+
+// For a cross that has grown k times, a half turn adds 8k to a sum of 4(k - 1)^2.
+test "the play is pi if no turn doubles the sum" {
+  expect fitted(MeasuredGroup { from: cross, to: times(cross, 3.7) }).play < 3.1
+  expect fitted(MeasuredGroup { from: cross, to: times(cross, 3.8) }).play == F32(pi)
+}
+
+test "a bad coordinate is named, even in a line, and spoils only its own group" {
+  var bad = copy cross
+  bad[1].y = each(F32.nan(), F32.infinity())
+  bad[3].x = F32.nan()
+  good = MeasuredGroup { from: cross, to: cross }
+  var groups = List.filled(40, good)
+  groups[17] = each(
+    MeasuredGroup { from: bad, to: cross },
+    MeasuredGroup { from: cross, to: bad },
+    MeasuredGroup { from: bad[..2], to: bad[..2] },
+  )
+
+  var wanted = List.filled(40, FitResult.fitted(fitted(good)))
+  wanted[17] = :refused(:bad_coordinate(1))
+  expect jacobi3.fit(groups) == wanted
+}
+
+test "an empty batch has no results, and an empty group is a line" {
+  expect jacobi3.fit([]) == []
+  expect fit_one(MeasuredGroup { from: [], to: [] }) == :collinear
+}
+
+test "a translation, a miss or a moved point beyond the largest F32 is out of range" {
+  shift: Vector = vec3(3e38, 0.0, 0.0)
+  (low, high) = (cross.map(p => p * 1e37 - shift), cross.map(p => p * 1e37 + shift))
+  square = cross.map(p => vec3(p.x + p.y, p.x - p.y, 0.0) * 3e38)
+  expect fit_one(MeasuredGroup { from: low, to: low }) is :fitted(_)
+  expect fit_one(MeasuredGroup { from: square, to: square }) is :fitted(_)
+
+  expect fit_one(MeasuredGroup { from: low, to: high }) == :refused(:out_of_range)
+  expect fit_one(MeasuredGroup { from: cross, to: square }) == :refused(:out_of_range)
+  expect fit_one(MeasuredGroup { from: times(cross, 1e38), to: high }) == :refused(:out_of_range)
+}
