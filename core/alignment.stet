@@ -286,12 +286,16 @@ pub inline fn summarize(totals: Totals) -> Summary {
   claim result.is_finite == moments.is_finite(totals.centers)
   claim if totals.count < 3.0 { result.is_line }
 
-  Moments { from, to, covariance } = totals.moments()
+  Summary.of(totals.moments(), is_too_few: totals.count < 3.0)
+}
+
+pub inline fn Summary.of(found: Moments, is_too_few: Bool) -> Summary {
+  Moments { from, to, covariance } = found
   Summary {
     covariance,
     from,
     to,
-    is_line: (totals.count < 3.0) | is_line(from) | is_line(to),
+    is_line: is_too_few | is_line(from) | is_line(to),
     is_finite: is_finite(from.center) & is_finite(to.center),
   }
 }

@@ -9,15 +9,16 @@ import ./matrix { Matrix, Vector, yz }
 import ./measured { MeasuredGroup, Refusal }
 import ./svd
 
-// A match's miss is the distance from its moved point to its partner.
+// A match's miss is the distance from its moved point to its partner. "The sum" is the weighted sum
+// of the kept matches' squared misses, and no other fit has a smaller one.
 pub data Fit {
   rotation: Matrix,
   translation: Vector,
-  // The root of the mean of the squared misses.
+  // The root of the weighted mean of the squared kept misses.
   error: F32,
   worst_miss: F32,
-  // The smallest further turn about the moved points' center that doubles the sum of the squared
-  // misses, in radians. It's pi if none does.
+  // The smallest further turn about the moved points' weighted center that doubles the sum, in
+  // radians. It's pi if none does.
   play: F32,
 }
 
@@ -28,7 +29,7 @@ pub inline fn Fit.apply(self, point: Vector) -> Vector {
 
 pub type FitResult =
   | fitted(Fit)
-  // One side's points lie along a line.
+  // One side's kept points lie along a line.
   | collinear
   // Neither side is a line, but several rotations tie.
   | ambiguous
@@ -69,7 +70,7 @@ simd fn fit_group(group: MeasuredGroup, summary: Summary, u: Matrix, v: Matrix) 
   fit = Fit {
     rotation: motion.rotation,
     translation: motion.translation,
-    error: F32((misses.sum / F64(group.from.size)).sqrt()),
+    error: F32((misses.sum / misses.weight).sqrt()),
     worst_miss: rounded_up(misses.worst_square.sqrt()),
     play: play(misses.sum, firmness(summary, u, v)),
   }
@@ -81,15 +82,18 @@ inline fn Fit.is_in_range(self) -> Bool {
   @translation.is_finite() and @error.is_finite() and @worst_miss.is_finite() and @play.is_finite()
 }
 
-// The sum of the squared misses, and the greatest of them.
-data Misses { sum: F64 = 0.0, worst_square: F64 = 0.0 }
+data Misses { sum: F64 = 0.0, weight: F64 = 0.0, worst_square: F64 = 0.0 }
 
 // Moves each point just as the caller will, so that its rounding is counted too.
 inline fn measure(group: MeasuredGroup, motion: Motion) -> Misses {
   var misses = Misses {}
   for i, point in group.from {
+    weight = F64(group.weight(i))
+    if weight == 0.0 { continue }
+
     square = (motion.apply(point).to_f64() - group.to[i].to_f64()).length_squared()
-    misses.sum += square
+    misses.sum += weight * square
+    misses.weight += weight
     if square > misses.worst_square { misses.worst_square = square }
   }
 

@@ -5,31 +5,58 @@ import ./matrix { Vector }
 import ./moments { Group, Totals }
 
 // `from[i]` is matched with `to[i]`. The lists are borrowed, so they can be slices of long ones.
-pub data MeasuredGroup { from: [Vector], to: [Vector] } where from.size == to.size
+pub data MeasuredGroup {
+  from: [Vector],
+  to: [Vector],
+  // How much each match counts, which is otherwise 1. A weight of 0 hides its match, whose
+  // coordinates can then be anything.
+  weights: [F32]? = none,
+} where from.size == to.size, if weights is some(given) { given.size == from.size }
 
-// Why a group was refused. A position counts from 0.
+// Why a group was refused. A position counts from 0, and counts hidden matches too.
 pub type Refusal =
-  | bad_coordinate(Size)  // This match has a NaN or an infinity.
+  | bad_weight(Size)      // It's negative, or isn't finite.
+  | bad_coordinate(Size)  // This match isn't hidden, and has a NaN or an infinity.
   | out_of_range          // A number of the fit would overflow.
 
 pub Refusal is Shown {
   fn text(self) -> Text {
     match self {
+      :bad_weight(at) => "match {at} has a weight that's negative or isn't finite"
       :bad_coordinate(at) => "match {at} has a coordinate that isn't finite"
       :out_of_range => "the fit is out of an F32's range"
     }
   }
 }
 
+internal inline fn MeasuredGroup.weight(self, i: Size) -> F32 {
+  require i < @from.size
+
+  if @weights is some(given) { given[i] } else { 1.0 }
+}
+
+// How many matches aren't hidden.
+internal inline fn MeasuredGroup.shown_count(self) -> Size {
+  if @weights is some(given) { given.count(weight => weight != 0.0) } else { @from.size }
+}
+
 // The first thing that's wrong with the numbers that were passed in.
 internal inline fn MeasuredGroup.refusal(self) -> Refusal? {
   for i, point in @from {
-    if not (point.is_finite() and @to[i].is_finite()) { return :bad_coordinate(i) }
+    weight = @weight(i)
+    if not is_amount(weight) { return :bad_weight(i) }
+    if weight != 0.0 and not (point.is_finite() and @to[i].is_finite()) {
+      return :bad_coordinate(i)
+    }
   }
 
   none
 }
 
+inline fn is_amount(x: F32) -> Bool { 0.0 <= x <= F32.max_value() }
+
 internal simd fn MeasuredGroup.summary(self) -> Summary {
-  alignment.summarize(Totals.of(Group { from: @from, to: @to }))
+  points = Group { from: @from, to: @to }
+  weights = @weights else return alignment.summarize(Totals.of(points))
+  Summary.of(Totals.weighted(points, weights).moments(), is_too_few: @shown_count() < 3)
 }

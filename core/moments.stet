@@ -78,7 +78,7 @@ pub type Sums {
 
 pub inline fn Sums.zero() -> Sums { Sums {} }
 
-// The sums for one group.
+// The sums for one group. If it has weights, each match counts that many times.
 pub data Totals { count: F64, centers: Pair, products: Products }
 
 pub inline fn Totals.of(group: Group) -> Totals {
@@ -446,8 +446,12 @@ simd fn sum_halves(group: Group, centers: Pair) -> Products {
 
   half = group.from.size / 2
 
-  var sums = sum_halves(Group { from: group.from[..half], to: group.to[..half] }, centers)
-  rest = sum_halves(Group { from: group.from[half..], to: group.to[half..] }, centers)
+  first = sum_halves(Group { from: group.from[..half], to: group.to[..half] }, centers)
+  first.plus(sum_halves(Group { from: group.from[half..], to: group.to[half..] }, centers))
+}
+
+inline fn Products.plus(self, rest: Products) -> Products {
+  var sums = self
   for k in 0..8 {
     sums.squares[k] += rest.squares[k]
     sums.near[k] += rest.near[k]
@@ -455,6 +459,71 @@ simd fn sum_halves(group: Group, centers: Pair) -> Products {
   }
 
   sums
+}
+
+// A match whose weight is 0 isn't read. Weights of 1 give the same bits as `Totals.of`.
+//
+// No weight has to be scaled, since even the square of a product of three F32s fits in an F64.
+pub inline fn Totals.weighted(group: Group, weights: [F32]) -> Totals {
+  require weights.size == group.from.size
+
+  var count = 0.0, centers = nothing
+  for i, weight in weights {
+    if weight == 0.0 { continue }
+    pair = pair_at(group, i)
+    count += F64(weight)
+    for k in 0..8 { centers[k] += F64(weight) * pair[k] }
+  }
+
+  share = if count > 0.0 { 1.0 / count } else { 0.0 }
+  for k in 0..8 { centers[k] *= share }
+  Totals { count, centers, products: sum_weighted(group, weights, centers) }
+}
+
+// allow(deep-input): each level halves the group, so there are fewer than 50.
+simd fn sum_weighted(group: Group, weights: [F32], centers: Pair) -> Products {
+  require weights.size == group.from.size
+  claim terminates
+  decreases weights.size
+
+  if weights.size > longest_run {
+    half = weights.size / 2
+    first = Group { from: group.from[..half], to: group.to[..half] }
+    rest = Group { from: group.from[half..], to: group.to[half..] }
+    return sum_weighted(first, weights[..half], centers)
+      .plus(sum_weighted(rest, weights[half..], centers))
+  }
+
+  var sums = Products {}
+  for i, weight in weights {
+    if weight != 0.0 {
+      sums = sums.with_weighted(pair_at(group, i), centers, F64(weight))
+    }
+  }
+
+  sums
+}
+
+inline fn Products.with_weighted(self, pair: Pair, centers: Pair, weight: F64) -> Products {
+  var offset = nothing
+  for k in 0..8 { offset[k] = pair[k] - centers[k] }
+
+  var squares = @squares, near = @near, far = @far
+  for k in 0..8 {
+    pull = weight * offset[k]
+    squares[k] = pull.mul_add(offset[k], squares[k])
+    near[k] = pull.mul_add(offset[near_lanes[k]], near[k])
+    far[k] = pull.mul_add(offset[far_lanes[k]], far[k])
+  }
+
+  Products { squares, near, far }
+}
+
+inline fn pair_at(group: Group, i: Size) -> Pair {
+  require i < group.from.size
+
+  (a, b) = (group.from[i].to_f64(), group.to[i].to_f64())
+  [a.x, a.y, a.z, b.x, b.y, b.z, a.x, b.x]
 }
 
 // F32s are rounded no more finely below this than they are at it.

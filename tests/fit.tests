@@ -78,3 +78,70 @@ test "a translation, a miss or a moved point beyond the largest F32 is out of ra
   expect fit_one(MeasuredGroup { from: cross, to: square }) == :refused(:out_of_range)
   expect fit_one(MeasuredGroup { from: times(cross, 1e38), to: high }) == :refused(:out_of_range)
 }
+
+test "heavier matches pull harder, however large or small the weights are" {
+  unit = each(F32(1.0), 1e38, 1e-45)
+  raised = cross.map(point => Vector { ..point, z: point.x.abs() })
+  weights = [3.0 * unit, 3.0 * unit, unit, unit]
+  fit = fitted(MeasuredGroup { from: cross, to: raised, weights })
+  check_motion(fit, Matrix.identity(), vec3(0.0, 0.0, 0.75))
+  check_quality(fit, error: 0.4330, worst_miss: 0.75, play: 0.8957)
+}
+
+// The first marker wasn't seen.
+const markers: List<Vector> = [
+  vec3(9.0, 9.0, 9.0),
+  vec3(0.0, 0.0, 0.0),
+  vec3(2.0, 0.0, 0.0),
+  vec3(0.0, 1.0, 0.0),
+]
+
+const sightings: List<Vector> = [
+  vec3(F32.nan(), F32.nan(), F32.nan()),
+  vec3(5.0, 6.0, 7.0),
+  vec3(5.0, 8.0, 7.0),
+  vec3(4.0, 6.0, 7.0),
+]
+
+const quarter_turn = Matrix.from_rows([0.0, -1.0, 0.0], [1.0, 0.0, 0.0], [0.0, 0.0, 1.0])
+
+test "a hidden marker is ignored, and each group in the batch gets its own result" {
+  choices: [[F32; 4]; 4] = [
+    [1.0, 1.0, 1.0, 1.0],
+    [0.0, 1.0, -1.0, 1.0],
+    [0.0, 1.0, 1.0, 0.0],
+    [0.0, 1.0, 1.0, 1.0],
+  ]
+
+  found = jacobi3.fit(List.filled_by(4, i => MeasuredGroup {
+    from: markers,
+    to: sightings,
+    weights: choices[i],
+  }))
+
+  expect found[..3] == [:refused(:bad_coordinate(0)), :refused(:bad_weight(2)), :collinear]
+  :fitted(fit) = found[3] else panic("the last group has no fit")
+  check_motion(fit, quarter_turn, vec3(5.0, 6.0, 7.0))
+  check_quality(fit, error: 0.0, worst_miss: 0.0, play: 0.0)
+}
+
+test "the first bad match is refused, for its weight before its coordinates" {
+  bad = each(F32(-1e-45), F32.nan(), F32.infinity())
+  group = MeasuredGroup { from: markers, to: sightings }
+  expect fit_one(MeasuredGroup { ..group, weights: [bad, 1.0, 1.0, 1.0] })
+    == :refused(:bad_weight(0))
+  expect fit_one(MeasuredGroup { ..group, weights: [1.0, bad, 1.0, 1.0] })
+    == :refused(:bad_coordinate(0))
+  expect fit_one(MeasuredGroup { ..group, weights: [-0.0, 1.0, 1.0, bad] })
+    == :refused(:bad_weight(3))
+}
+
+test "a group that's all hidden is a line" {
+  expect fit_one(MeasuredGroup { from: markers, to: sightings, weights: [0.0; 4] }) == :collinear
+}
+
+test "a line stays a line if the match that's off it weighs next to nothing" {
+  group = MeasuredGroup { from: cross, to: cross }
+  expect fit_one(MeasuredGroup { ..group, weights: [1.0, 1.0, 1e-12, 0.0] }) == :collinear
+  expect fit_one(MeasuredGroup { ..group, weights: [1.0, 1.0, 1e-11, 0.0] }) is :fitted(_)
+}

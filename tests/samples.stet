@@ -1,6 +1,6 @@
 // Makes matrices of the kinds that are hard to decompose, which plain random entries seldom are.
 
-import jacobi3 { Matrix, Symmetric, Vector }
+import jacobi3 { Matrix, MeasuredGroup, Symmetric, Vector }
 import random { Rng }
 import vectors { vec3 }
 
@@ -103,4 +103,24 @@ pub fn any_matches(edit rng: Rng) -> (List<Vector>, List<Vector>) {
   from = List.filled_by(count, _ => shape.apply(any_vector(edit rng)) + shift)
   to = from.map(point => turn.apply(point * hand + any_vector(edit rng) * noise))
   (from.map(point => point * scale), to.map(point => point * scale))
+}
+
+// What a MeasuredGroup borrows.
+pub data Measurement { from: List<Vector>, to: List<Vector>, weights: List<F32> }
+
+pub fn Measurement.group(self) -> MeasuredGroup {
+  MeasuredGroup { from: @from, to: @to, weights: @weights }
+}
+
+// Weights of any size, which may be far apart. Some hide a match, which then has a NaN.
+pub fn any_measurement(edit rng: Rng) -> Measurement {
+  (from, to) = any_matches(edit rng)
+  (unit, range) = (any_magnitude(edit rng), [0.0, 1.0, 12.0][rng.below(3)])
+  weights = from.map(_ => unit * F32(F64(10.0).pow(-range * rng.float())))
+  var made = Measurement { from, to, weights }
+  for i, edit weight in made.weights {
+    if rng.chance(0.15) { (weight, made.to[i].y) = (0.0, F32.nan()) }
+  }
+
+  made
 }

@@ -1,0 +1,71 @@
+// Judges a fit in F64, straight from the definitions. Of the package, it only calls `Fit.apply`.
+
+import jacobi3 { Fit, MeasuredGroup }
+import vectors { Vec3 }
+import ./measure
+
+type Wide = Vec3<F64>
+
+pub data Match { position: Int, from: Wide, to: Wide, weight: F64 }
+
+// The matches that aren't hidden.
+pub fn shown(group: MeasuredGroup) -> List<Match> {
+  all = List.filled_by(group.from.size, i => {
+    weight = if group.weights is some(weights) { F64(weights[i]) } else { 1.0 }
+    Match { position: i, from: group.from[i].to_f64(), to: group.to[i].to_f64(), weight }
+  })
+
+  all.filter(m => m.weight != 0.0)
+}
+
+pub fn mean(matches: [Match], value: fn(Match) -> F64) -> F64 {
+  matches.sum(m => m.weight * value(m)) / matches.sum(m => m.weight)
+}
+
+pub fn center(matches: [Match], point: fn(Match) -> Wide) -> Wide {
+  var total = Wide.zero()
+  for m in matches { total += point(m) * m.weight }
+  total / matches.sum(m => m.weight)
+}
+
+// The same matches, with each side measured from its center.
+pub fn centered(matches: [Match]) -> List<Match> {
+  (start, end) = (center(matches, m => m.from), center(matches, m => m.to))
+  matches.map(m => Match { ..m, from: m.from - start, to: m.to - end })
+}
+
+// The columns of the mean of `to * transposed(from)`.
+pub fn covariance(offsets: [Match]) -> [Wide; 3] {
+  [
+    center(offsets, m => m.to * m.from.x),
+    center(offsets, m => m.to * m.from.y),
+    center(offsets, m => m.to * m.from.z),
+  ]
+}
+
+pub fn miss(fit: Fit, m: Match) -> F64 { (fit.apply(m.from.to_f32()).to_f64() - m.to).length() }
+
+// Names the first part of a fit that's wrong.
+pub fn fault(group: MeasuredGroup, fit: Fit) -> Text? {
+  kept = shown(group)
+  offsets = centered(kept)
+  if not measure.is_rotation(fit.rotation) { return "the rotation's shape" }
+  if not measure.is_nearest(fit.rotation, covariance(offsets)) { return "the rotation" }
+
+  (start, end) = (center(kept, m => m.from), center(kept, m => m.to))
+  shift = end - measure.apply(fit.rotation, start)
+  reach = mean(kept, m => m.from.length() + m.to.length())
+  allowed = 1e-7 * shift.length() + 1e-12 * reach + measure.smallest_step
+  if not (fit.translation.to_f64() - shift).length() <= allowed { return "the translation" }
+
+  error = mean(kept, m => miss(fit, m).powi(2)).sqrt()
+  if not is_rounded(fit.error, error) { return "the error" }
+
+  worst = kept.map(m => miss(fit, m)).max() else return "the kept matches"
+  if not (is_rounded(fit.worst_miss, worst) and worst <= fit.worst_miss) { return "the worst miss" }
+  none
+}
+
+fn is_rounded(found: F32, exact: F64) -> Bool {
+  F64(found).is_near(exact, 1.2e-7 * exact + measure.smallest_step)
+}
