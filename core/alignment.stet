@@ -15,13 +15,16 @@ import ./sweeps { Block }
 // A turn about the origin, and then a shift.
 pub data Motion { rotation: Matrix, translation: Vector }
 
-pub inline fn Motion.apply(self, point: Vector) -> Vector {
+pub inline fn Motion.apply(self, point: Vector) -> Vector { @apply_scaled(point, 1.0) }
+
+internal inline fn Motion.apply_scaled(self, point: Vector, scale: F32) -> Vector {
   // A point that's this near is far less than a step of the largest F32, so nothing can overflow.
   // Testing the point costs half as much as testing the answer.
-  if point.length_squared() < 1e38 { return @rotation.apply(point) + @translation }
+  scaled = point * scale
+  if scaled.length_squared() < 1e38 { return @rotation.apply(scaled) + @translation }
 
   hint.cold_path()
-  @apply_wide(point.to_f64())
+  @apply_wide(point.to_f64() * F64(scale))
 }
 
 // A far point can be turned past the largest F32, and then shifted back.
@@ -414,7 +417,7 @@ pub inline fn best_turn(axes: [Wide; 3], pulls: [Wide; 3], plane: Plane) -> ([Wi
 
 // The translation that brings a turned `start` to `end`. It uses the rotation as it was rounded, so
 // that the two meet even far from the origin.
-inline fn shift(rotation: Matrix, start: Wide, end: Wide) -> Vector {
+pub inline fn shift(rotation: Matrix, start: Wide, end: Wide) -> Vector {
   claim if result.is_finite() { plain.is_finite(rotation) } by {
     [a, b, c] = rotation.columns
     row_is_finite(vec3(a.x, b.x, c.x), start, end.x)
@@ -469,4 +472,10 @@ inline fn apply(columns: [Wide; 3], v: Wide) -> Wide {
 
 pub inline fn times(left: [Wide; 3], right: [Wide; 3]) -> [Wide; 3] {
   [apply(left, right[0]), apply(left, right[1]), apply(left, right[2])]
+}
+
+// The sum of the products of two matrices' entries. The best rotation agrees most with the
+// covariance.
+pub inline fn agreement(a: [Wide; 3], b: [Wide; 3]) -> F64 {
+  a[0].dot(b[0]) + a[1].dot(b[1]) + a[2].dot(b[2])
 }

@@ -14,6 +14,8 @@ import ./svd
 pub data Fit {
   rotation: Matrix,
   translation: Vector,
+  // It's positive, and exactly 1 unless the group has scaling.
+  scale: F32,
   // The root of the weighted mean of the squared kept misses.
   error: F32,
   worst_miss: F32,
@@ -22,9 +24,9 @@ pub data Fit {
   play: F32,
 }
 
-// Turns a point, and then shifts it.
+// Scales a point, turns it, and then shifts it.
 pub inline fn Fit.apply(self, point: Vector) -> Vector {
-  Motion { rotation: @rotation, translation: @translation }.apply(point)
+  Motion { rotation: @rotation, translation: @translation }.apply_scaled(point, @scale)
 }
 
 pub type FitResult =
@@ -63,35 +65,53 @@ simd fn fit_group(group: MeasuredGroup, summary: Summary, u: Matrix, v: Matrix) 
   if group.refusal() is some(why) { return :refused(why) }
   if summary.is_line { return :collinear }
 
-  (motion, is_firm) = alignment.solve(summary, u, v)
+  (rigid, is_firm) = alignment.solve(summary, u, v)
   if not is_firm { return :ambiguous }
 
-  misses = measure(group, motion)
+  scale = if group.has_scaling { F32(best_scale(summary, rigid.rotation)) } else { 1.0 }
+  motion = if group.has_scaling { after_scaling(summary, rigid.rotation, scale) } else { rigid }
+  misses = measure(group, motion, scale)
   fit = Fit {
     rotation: motion.rotation,
     translation: motion.translation,
+    scale,
     error: F32((misses.sum / misses.weight).sqrt()),
     worst_miss: rounded_up(misses.worst_square.sqrt()),
-    play: play(misses.sum, firmness(summary, u, v)),
+    play: play(misses.sum, F64(scale) * firmness(summary, u, v)),
   }
 
   if fit.is_in_range() { :fitted(fit) } else { :refused(:out_of_range) }
 }
 
+// It's positive for any group that isn't a tie.
+inline fn best_scale(summary: Summary, rotation: Matrix) -> F64 {
+  alignment.agreement(widen(rotation), summary.covariance) / summary.from.spread_squared()
+}
+
+// The motion that brings the scaled center to its partner.
+inline fn after_scaling(summary: Summary, rotation: Matrix, scale: F32) -> Motion {
+  start = summary.from.center * F64(scale)
+  Motion { rotation, translation: alignment.shift(rotation, start, summary.to.center) }
+}
+
 inline fn Fit.is_in_range(self) -> Bool {
-  @translation.is_finite() and @error.is_finite() and @worst_miss.is_finite() and @play.is_finite()
+  F32.smallest_normal() <= @scale <= F32.max_value()
+    and @translation.is_finite()
+    and @error.is_finite()
+    and @worst_miss.is_finite()
+    and @play.is_finite()
 }
 
 data Misses { sum: F64 = 0.0, weight: F64 = 0.0, worst_square: F64 = 0.0 }
 
 // Moves each point just as the caller will, so that its rounding is counted too.
-inline fn measure(group: MeasuredGroup, motion: Motion) -> Misses {
+inline fn measure(group: MeasuredGroup, motion: Motion, scale: F32) -> Misses {
   var misses = Misses {}
   for i, point in group.from {
     weight = F64(group.weight(i))
     if weight == 0.0 { continue }
 
-    square = (motion.apply(point).to_f64() - group.to[i].to_f64()).length_squared()
+    square = (motion.apply_scaled(point, scale).to_f64() - group.to[i].to_f64()).length_squared()
     misses.sum += weight * square
     misses.weight += weight
     if square > misses.worst_square { misses.worst_square = square }

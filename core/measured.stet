@@ -11,13 +11,15 @@ pub data MeasuredGroup {
   // How much each match counts, which is otherwise 1. A weight of 0 hides its match, whose
   // coordinates can then be anything.
   weights: [F32]? = none,
+  // Whether the fit also finds a scale.
+  has_scaling: Bool = false,
 } where from.size == to.size, if weights is some(given) { given.size == from.size }
 
 // Why a group was refused. A position counts from 0, and counts hidden matches too.
 pub type Refusal =
   | bad_weight(Size)      // It's negative, or isn't finite.
   | bad_coordinate(Size)  // This match isn't hidden, and has a NaN or an infinity.
-  | out_of_range          // A number of the fit would overflow.
+  | out_of_range          // A number of the fit would overflow, or its scale be subnormal or 0.
 
 pub Refusal is Shown {
   fn text(self) -> Text {

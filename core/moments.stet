@@ -23,7 +23,9 @@ pub data Cloud {
 }
 
 // The distance from the center.
-pub inline fn Cloud.spread(self) -> F64 { (@on.x + @on.y + @on.z).sqrt() }
+pub inline fn Cloud.spread(self) -> F64 { @spread_squared().sqrt() }
+
+pub inline fn Cloud.spread_squared(self) -> F64 { @on.x + @on.y + @on.z }
 
 // Whether it's within this distance of the line that fits best. If the scatter matrix has the
 // eigenvalues a >= b >= c, the squared distance is b + c. That's estimated as (ab + bc + ca) over

@@ -36,6 +36,7 @@ fn check_quality(fit: Fit, error: F32, worst_miss: F32, play: F32) {
 test "a cross that has doubled misses by 1" {
   fit = fitted(MeasuredGroup { from: cross, to: times(cross, 2.0) })
   check_motion(fit, Matrix.identity(), Vector.zero())
+  expect fit.scale == 1.0
   check_quality(fit, error: 1.0, worst_miss: 1.0, play: 1.0472)
 }
 
@@ -144,4 +145,58 @@ test "a line stays a line if the match that's off it weighs next to nothing" {
   group = MeasuredGroup { from: cross, to: cross }
   expect fit_one(MeasuredGroup { ..group, weights: [1.0, 1.0, 1e-12, 0.0] }) == :collinear
   expect fit_one(MeasuredGroup { ..group, weights: [1.0, 1.0, 1e-11, 0.0] }) is :fitted(_)
+}
+
+test "with scaling, a cross that has doubled fits exactly" {
+  fit = fitted(MeasuredGroup { from: cross, to: times(cross, 2.0), has_scaling: true })
+  check_motion(fit, Matrix.identity(), Vector.zero())
+  expect fit.scale.is_near(2.0, 1e-6)
+  check_quality(fit, error: 0.0, worst_miss: 0.0, play: 0.0)
+}
+
+test "a fit scales a point, then turns it, and then shifts it" {
+  fit = fitted(MeasuredGroup {
+    from: markers[1..],
+    to: times(sightings[1..], 2.0),
+    has_scaling: true,
+  })
+
+  expect (fit.apply(vec3(1.0, 2.0, 3.0)) - vec3(F32(6.0), 14.0, 20.0)).length() < 1e-5
+}
+
+// The two ends of each axis.
+fn star(extent: Vector) -> List<Vector> {
+  Matrix.diagonal(extent).columns.flat_map(point => [point, -point])
+}
+
+test "a mirror image gets a true rotation and a positive scale, or is a tie" {
+  (from, to) = (star(vec3(3.0, 2.0, 1.0)), star(vec3(3.0, 2.0, -1.0)))
+  fit = fitted(MeasuredGroup { from, to, has_scaling: true })
+  check_motion(fit, Matrix.identity(), Vector.zero())
+  expect fit.scale.is_near(6.0 / 7.0, 1e-6)
+  check_quality(fit, error: 1.1127, worst_miss: 13.0 / 7.0, play: 1.2893)
+
+  (even, mirrored) = (star(vec3(1.0, 1.0, 1.0)), star(vec3(1.0, 1.0, -1.0)))
+  expect fit_one(MeasuredGroup { from: even, to: mirrored, has_scaling: true }) == :ambiguous
+}
+
+fn scaled_cross(from: F32, to: F32) -> FitResult {
+  fit_one(MeasuredGroup { from: times(cross, from), to: times(cross, to), has_scaling: true })
+}
+
+test "a scale that would overflow, or be subnormal or 0, is out of range" {
+  expect scaled_cross(1e-30, 1e30) == :refused(:out_of_range)
+  expect scaled_cross(1e30, 1e-30) == :refused(:out_of_range)
+
+  expect scaled_cross(1e-20, 3.4e18) is :fitted(_)
+  expect scaled_cross(1e-20, 3.5e18) == :refused(:out_of_range)
+  expect scaled_cross(1e20, 1.2e-18) is :fitted(_)
+  expect scaled_cross(1e20, 1.1e-18) == :refused(:out_of_range)
+}
+
+test "a fit moves its own points, even if scaling takes them past the largest F32" {
+  from = cross.map(point => point + vec3(F32(4.0), 0.0, 0.0))
+  to = cross.map(point => (point + vec3(F32(1.0), 0.0, 0.0)) * 1e38)
+  fit = fitted(MeasuredGroup { from, to, has_scaling: true })
+  expect (fit.apply(from[0]) - to[0]).max_abs_component() < 1e32
 }

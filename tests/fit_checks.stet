@@ -52,9 +52,21 @@ pub fn fault(group: MeasuredGroup, fit: Fit) -> Text? {
   if not measure.is_rotation(fit.rotation) { return "the rotation's shape" }
   if not measure.is_nearest(fit.rotation, covariance(offsets)) { return "the rotation" }
 
-  (start, end) = (center(kept, m => m.from), center(kept, m => m.to))
+  // At the best scale, the misses don't pull outward or inward on the whole.
+  scale = F64(fit.scale)
+  moved = offsets.map(m => Match { ..m, from: measure.apply(fit.rotation, m.from * scale) })
+  pull = mean(moved, m => (m.to - m.from).dot(m.from)) / mean(moved, m => m.from.length_squared())
+  is_best = if group.has_scaling {
+    scale > 0.0 and pull.abs() <= measure.tolerance
+  } else {
+    scale == 1.0
+  }
+
+  if not is_best { return "the scale" }
+
+  (start, end) = (center(kept, m => m.from * scale), center(kept, m => m.to))
   shift = end - measure.apply(fit.rotation, start)
-  reach = mean(kept, m => m.from.length() + m.to.length())
+  reach = mean(kept, m => scale * m.from.length() + m.to.length())
   allowed = 1e-7 * shift.length() + 1e-12 * reach + measure.smallest_step
   if not (fit.translation.to_f64() - shift).length() <= allowed { return "the translation" }
 

@@ -106,10 +106,10 @@ pub fn any_matches(edit rng: Rng) -> (List<Vector>, List<Vector>) {
 }
 
 // What a MeasuredGroup borrows.
-pub data Measurement { from: List<Vector>, to: List<Vector>, weights: List<F32> }
+pub data Measurement { from: List<Vector>, to: List<Vector>, weights: List<F32>, has_scaling: Bool }
 
 pub fn Measurement.group(self) -> MeasuredGroup {
-  MeasuredGroup { from: @from, to: @to, weights: @weights }
+  MeasuredGroup { from: @from, to: @to, weights: @weights, has_scaling: @has_scaling }
 }
 
 // Weights of any size, which may be far apart. Some hide a match, which then has a NaN.
@@ -117,7 +117,13 @@ pub fn any_measurement(edit rng: Rng) -> Measurement {
   (from, to) = any_matches(edit rng)
   (unit, range) = (any_magnitude(edit rng), [0.0, 1.0, 12.0][rng.below(3)])
   weights = from.map(_ => unit * F32(F64(10.0).pow(-range * rng.float())))
-  var made = Measurement { from, to, weights }
+  var made = Measurement { from, to, weights, has_scaling: rng.chance(0.5) }
+  if made.has_scaling {
+    factor = F32(F64(10.0).pow(-20.0 * rng.float()))
+    edit side = if rng.chance(0.5) { made.from } else { made.to }
+    for edit point in side { point = point * factor }
+  }
+
   for i, edit weight in made.weights {
     if rng.chance(0.15) { (weight, made.to[i].y) = (0.0, F32.nan()) }
   }
