@@ -1,6 +1,7 @@
 # Notes
 
 ## Open questions about the spec
+- **About which axis is the play measured?** "The smallest further turn that doubles the sum" would be about the axis that the points hold most firmly, which gives 0.7227 for a cross that has doubled. The ticket's cases want 1.0472, about the loosest axis, and only that warns of a wand. So the play is the smallest angle that at least doubles the sum about every axis.
 - **Is a group refused if only a fit on the way is out of range?** It isn't, since one wild stray would then spoil a group that has a limit to drop it. Such a fit is refused if its kept matches are within the limit, give or take rounding. Otherwise a match is dropped, or there's no fit. The alternative is to refuse at once.
 - **What if a fit moves a kept point past the largest F32?** Its miss is infinite when the caller measures it, so the fit counts as out of range, though `align` would return its motion. The alternative is to report a miss that `Fit.apply` can't reproduce.
 

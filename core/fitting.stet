@@ -19,8 +19,8 @@ pub data Fit {
   // The root of the weighted mean of the squared kept misses.
   error: F32,
   worst_miss: F32,
-  // The smallest further turn about the moved points' weighted center that doubles the sum, in
-  // radians. It's pi if none does.
+  // How far the moved points can turn, about the loosest axis through their weighted center, before
+  // the sum doubles. It's in radians, and is pi if even a half turn doesn't double it.
   play: F32,
 }
 

@@ -1,8 +1,12 @@
 // Checks `fit` on generated groups.
 
 import jacobi3 { FitResult, Group, MeasuredGroup }
+import math { pi }
 import random
+import vectors { vec3 }
 import ./fit_checks
+import ./measure
+import ./reference { Wide }
 import ./samples
 
 test "a group with no options gets align's verdict and motion" (seed: Int) {
@@ -63,4 +67,41 @@ test "equal weights give the same result as none" (seed: Int) {
     weights = List.filled(from.size, F32(1.0).ldexp(2 * rng.between(-74, 63)))
     expect fit_one(MeasuredGroup { from, to, weights }) == fit_one(MeasuredGroup { from, to })
   }
+}
+
+// Turns a point about a unit axis through the origin.
+fn turned(point: Wide, axis: Wide, angle: F64) -> Wide {
+  along = axis * axis.dot(point)
+  along + (point - along) * angle.cos() + axis.cross(point) * angle.sin()
+}
+
+test "a turn by the play doubles the sum about the loosest axis, and does no less about others" (
+  seed: Int,
+) {
+  var rng = random.new(seed)
+  extent = vec3(F32(1.0), F32(F64(10.0).pow(-2.0 * rng.float())), 0.01)
+  (turn, noise) = (samples.any_rotation(edit rng), F32(F64(10.0).pow(-2.0 * rng.float())))
+  from = List.filled_by(rng.between(5, 12), _ => samples.any_vector(edit rng).times(extent))
+  to = from.map(point => turn.apply(point * 1.1) + samples.any_vector(edit rng) * noise)
+  weights = from.map(_ => F32(0.1 + rng.float()))
+  group = MeasuredGroup { from, to, weights, has_scaling: rng.chance(0.5) }
+  :fitted(fit) = fit_one(group) else return
+
+  moved = fit_checks.centered(fit_checks.shown(group).map(m => {
+    fit_checks.Match { ..m, from: fit.apply(m.from.to_f32()).to_f64() }
+  }))
+
+  // A turn matters least about the greatest axis of the moved points' covariance.
+  [x, y, z] = fit_checks.covariance(moved)
+  pulls =
+    jacobi3.Symmetric.part_of(jacobi3.Matrix { columns: [x.to_f32(), y.to_f32(), z.to_f32()] })
+  loosest = measure.column(jacobi3.principal_axes([pulls])[0].axes, 0)
+  others = List.filled_by(20, _ => samples.any_vector(edit rng).to_f64().normalize_or_zero())
+  growths = ([loosest] + others).map(axis => {
+    sum = fit_checks.mean(moved, m => (turned(m.from, axis, fit.play) - m.to).length_squared())
+    sum / F64(fit.error).powi(2)
+  })
+
+  expect if fit.play == F32(pi) { growths[0] < 2.001 } else { growths[0].is_near(2.0, 0.001) }
+  expect growths.all(growth => growth > growths[0] - 0.001)
 }
