@@ -29,5 +29,6 @@
 - A group counts as a tie if moving each side's points by about half a millionth of their distance from the origin could make it one, whichever turn is the one that ties.
 - `fit` judges lines and ties by weighted means. So a match that outweighs the rest a trillion times can make its group a line.
 - A weight or a limit of -0 counts as 0.
+- A miss is measured from where `Fit.apply` puts the point, rounding and all. So even an exact copy seldom meets a limit of 0.
 - A worst miss is rounded up, so the same group passes with it as the limit.
 - Among drops that are equal within rounding, the match that misses by the most is preferred.

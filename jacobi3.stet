@@ -28,6 +28,7 @@ pub type Group = moments.Group
 pub type Alignment = alignment.Alignment
 pub type Motion = alignment.Motion
 pub type MeasuredGroup = measured.MeasuredGroup
+pub type Limit = measured.Limit
 pub type FitResult = fitting.FitResult
 pub type Fit = fitting.Fit
 pub type Refusal = measured.Refusal

@@ -466,7 +466,7 @@ pub inline fn widen(m: Matrix) -> [Wide; 3] {
   [m.columns[0].to_f64(), m.columns[1].to_f64(), m.columns[2].to_f64()]
 }
 
-inline fn apply(columns: [Wide; 3], v: Wide) -> Wide {
+pub inline fn apply(columns: [Wide; 3], v: Wide) -> Wide {
   columns[0] * v.x + columns[1] * v.y + columns[2] * v.z
 }
 

@@ -35,6 +35,8 @@ pub type FitResult =
   | collinear
   // Neither side is a line, but several rotations tie.
   | ambiguous
+  // A kept match misses by more than the limit.
+  | no_fit
   | refused(Refusal)
 
 pub fn fit_all(groups: [MeasuredGroup]) -> List<FitResult> {
@@ -70,7 +72,7 @@ simd fn fit_group(group: MeasuredGroup, summary: Summary, u: Matrix, v: Matrix) 
 
   scale = if group.has_scaling { F32(best_scale(summary, rigid.rotation)) } else { 1.0 }
   motion = if group.has_scaling { after_scaling(summary, rigid.rotation, scale) } else { rigid }
-  misses = measure(group, motion, scale)
+  misses = measure(group, (from, to) => squared_miss(motion, scale, from, to))
   fit = Fit {
     rotation: motion.rotation,
     translation: motion.translation,
@@ -80,7 +82,24 @@ simd fn fit_group(group: MeasuredGroup, summary: Summary, u: Matrix, v: Matrix) 
     play: play(misses.sum, F64(scale) * firmness(summary, u, v)),
   }
 
-  if fit.is_in_range() { :fitted(fit) } else { :refused(:out_of_range) }
+  if not fit.is_in_range() { return judge_out_of_range(group, summary, rigid.rotation) }
+  if group.allows(misses.worst_square) { :fitted(fit) } else { :no_fit }
+}
+
+// README.md promises that a rotation is this accurate.
+const rotation_tolerance = 4e-6
+
+// A fit that F32s can't hold is only refused if it would be the result. It can't be applied, so its
+// misses are found in F64, less what its rotation's rounding could explain.
+fn judge_out_of_range(group: MeasuredGroup, summary: Summary, rotation: Matrix) -> FitResult {
+  scale = if group.has_scaling { best_scale(summary, rotation) } else { 1.0 }
+  misses = measure(group, (from, to) => {
+    moved = alignment.apply(widen(rotation), from.to_f64() - summary.from.center) * scale
+    miss = (moved - (to.to_f64() - summary.to.center)).length()
+    max(miss - rotation_tolerance * moved.length(), 0.0).powi(2)
+  })
+
+  if group.allows(misses.worst_square) { :refused(:out_of_range) } else { :no_fit }
 }
 
 // It's positive for any group that isn't a tie.
@@ -102,16 +121,20 @@ inline fn Fit.is_in_range(self) -> Bool {
     and @play.is_finite()
 }
 
+// The point is moved just as `Fit.apply` will move it, so that its rounding is counted too.
+inline fn squared_miss(motion: Motion, scale: F32, from: Vector, to: Vector) -> F64 {
+  (motion.apply_scaled(from, scale).to_f64() - to.to_f64()).length_squared()
+}
+
 data Misses { sum: F64 = 0.0, weight: F64 = 0.0, worst_square: F64 = 0.0 }
 
-// Moves each point just as the caller will, so that its rounding is counted too.
-inline fn measure(group: MeasuredGroup, motion: Motion, scale: F32) -> Misses {
+inline fn measure(group: MeasuredGroup, square_of: fn(Vector, Vector) -> F64) -> Misses {
   var misses = Misses {}
   for i, point in group.from {
     weight = F64(group.weight(i))
     if weight == 0.0 { continue }
 
-    square = (motion.apply_scaled(point, scale).to_f64() - group.to[i].to_f64()).length_squared()
+    square = square_of(point, group.to[i])
     misses.sum += weight * square
     misses.weight += weight
     if square > misses.worst_square { misses.worst_square = square }

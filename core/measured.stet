@@ -13,10 +13,17 @@ pub data MeasuredGroup {
   weights: [F32]? = none,
   // Whether the fit also finds a scale.
   has_scaling: Bool = false,
+  limit: Limit? = none,
 } where from.size == to.size, if weights is some(given) { given.size == from.size }
+
+pub data Limit {
+  // The farthest that a kept match may miss.
+  distance: F32,
+}
 
 // Why a group was refused. A position counts from 0, and counts hidden matches too.
 pub type Refusal =
+  | bad_limit             // Its distance is negative, or isn't finite.
   | bad_weight(Size)      // It's negative, or isn't finite.
   | bad_coordinate(Size)  // This match isn't hidden, and has a NaN or an infinity.
   | out_of_range          // A number of the fit would overflow, or its scale be subnormal or 0.
@@ -24,6 +31,7 @@ pub type Refusal =
 pub Refusal is Shown {
   fn text(self) -> Text {
     match self {
+      :bad_limit => "the limit is negative or isn't finite"
       :bad_weight(at) => "match {at} has a weight that's negative or isn't finite"
       :bad_coordinate(at) => "match {at} has a coordinate that isn't finite"
       :out_of_range => "the fit is out of an F32's range"
@@ -44,6 +52,8 @@ internal inline fn MeasuredGroup.shown_count(self) -> Size {
 
 // The first thing that's wrong with the numbers that were passed in.
 internal inline fn MeasuredGroup.refusal(self) -> Refusal? {
+  if @limit is some(limit) and not is_amount(limit.distance) { return :bad_limit }
+
   for i, point in @from {
     weight = @weight(i)
     if not is_amount(weight) { return :bad_weight(i) }
@@ -56,6 +66,12 @@ internal inline fn MeasuredGroup.refusal(self) -> Refusal? {
 }
 
 inline fn is_amount(x: F32) -> Bool { 0.0 <= x <= F32.max_value() }
+
+// Whether a miss with this square is allowed. The limit's own square is exact.
+internal inline fn MeasuredGroup.allows(self, square: F64) -> Bool {
+  limit = @limit else return true
+  square <= F64(limit.distance) * F64(limit.distance)
+}
 
 internal simd fn MeasuredGroup.summary(self) -> Summary {
   points = Group { from: @from, to: @to }

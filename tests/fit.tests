@@ -1,6 +1,6 @@
 // Worked examples of `fit`. fit_rules.tests has the generated ones.
 
-import jacobi3 { Fit, FitResult, Matrix, MeasuredGroup, Vector }
+import jacobi3 { Fit, FitResult, Limit, Matrix, MeasuredGroup, Vector }
 import math { pi }
 import vectors { vec3 }
 import ./measure
@@ -199,4 +199,41 @@ test "a fit moves its own points, even if scaling takes them past the largest F3
   to = cross.map(point => (point + vec3(F32(1.0), 0.0, 0.0)) * 1e38)
   fit = fitted(MeasuredGroup { from, to, has_scaling: true })
   expect (fit.apply(from[0]) - to[0]).max_abs_component() < 1e32
+}
+
+fn limited(group: MeasuredGroup, distance: F32) -> MeasuredGroup {
+  MeasuredGroup { ..group, limit: Limit { distance } }
+}
+
+test "a limit that's met changes nothing, one that isn't gives no fit, and a bad one is refused" {
+  doubled = times(cross, 2.0)
+  group = MeasuredGroup { from: cross, to: doubled }
+  expect fitted(limited(group, 1.5)) == fitted(group)
+  expect fit_one(limited(group, 0.01)) == :no_fit
+  expect fit_one(limited(group, -1.0)) == :refused(:bad_limit)
+}
+
+test "a miss may equal the limit, and it includes the fit's own rounding" {
+  group = MeasuredGroup { from: cross, to: cross }
+  fit = fitted(group)
+  miss = (fit.apply(cross[0]) - cross[0]).length()
+  expect 0.0 < miss < 1e-6
+  expect fit_one(limited(group, miss)) == :fitted(fit)
+  expect fit_one(limited(group, each(miss.nextafter(0.0), 0.0, -0.0))) == :no_fit
+}
+
+test "a bad limit is refused before a bad match, and even with no matches" {
+  (bad, size) = (each(F32(-1e-45), F32.nan(), F32.infinity()), each(0, 4))
+  group = MeasuredGroup { from: markers[..size], to: sightings[..size] }
+  expect fit_one(limited(group, bad)) == :refused(:bad_limit)
+}
+
+test "a fit that's out of range is refused only if it meets the limit" {
+  (tiny, huge) = (times(markers[1..], 1e-30), times(sightings[1..], 1e30))
+  group = MeasuredGroup { from: tiny, to: huge, has_scaling: true }
+  expect fit_one(limited(group, 0.01)) == :refused(:out_of_range)
+
+  bent = [huge[0], huge[1], huge[2] * 2.0]
+  expect fit_one(limited(MeasuredGroup { ..group, to: bent }, 0.01)) == :no_fit
+  expect fit_one(limited(MeasuredGroup { ..group, to: bent }, 1e32)) == :refused(:out_of_range)
 }

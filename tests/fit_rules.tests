@@ -1,6 +1,6 @@
 // Checks `fit` on generated groups.
 
-import jacobi3 { FitResult, Group, MeasuredGroup }
+import jacobi3 { FitResult, Group, Limit, MeasuredGroup }
 import math { pi }
 import random
 import vectors { vec3 }
@@ -104,4 +104,18 @@ test "a turn by the play doubles the sum about the loosest axis, and does no les
 
   expect if fit.play == F32(pi) { growths[0] < 2.001 } else { growths[0].is_near(2.0, 0.001) }
   expect growths.all(growth => growth > growths[0] - 0.001)
+}
+
+test "the tightest limit that a group meets is its worst miss" (seed: Int) {
+  var rng = random.new(seed)
+  for _ in 0..10 {
+    made = samples.any_measurement(edit rng)
+    :fitted(fit) = fit_one(made.group()) else continue
+    (enough, less) =
+      (Limit { distance: fit.worst_miss }, Limit { distance: fit.worst_miss.nextafter(0.0) })
+    expect fit_one(MeasuredGroup { ..made.group(), limit: enough }) == :fitted(fit)
+    if less != enough {
+      expect fit_one(MeasuredGroup { ..made.group(), limit: less }) == :no_fit
+    }
+  }
 }
