@@ -7,6 +7,7 @@ import ./alignment { Motion, Summary, narrow_covariance, widen }
 import ./lanes { Matrices, width }
 import ./matrix { Matrix, Vector, yz }
 import ./measured { MeasuredGroup, Refusal }
+import ./strays
 import ./svd
 
 // A match's miss is the distance from its moved point to its partner. "The sum" is the weighted sum
@@ -16,6 +17,8 @@ pub data Fit {
   translation: Vector,
   // It's positive, and exactly 1 unless the group has scaling.
   scale: F32,
+  // The positions of the matches that were dropped, increasing. They count hidden matches too.
+  dropped: List<Size>,
   // The root of the weighted mean of the squared kept misses.
   error: F32,
   worst_miss: F32,
@@ -35,7 +38,7 @@ pub type FitResult =
   | collinear
   // Neither side is a line, but several rotations tie.
   | ambiguous
-  // A kept match misses by more than the limit.
+  // A kept match misses by more than the limit, and no more may be dropped.
   | no_fit
   | refused(Refusal)
 
@@ -53,22 +56,62 @@ fn fit_block(groups: [MeasuredGroup], edit out: [FitResult]) {
   require out.size == groups.size <= width
 
   summaries = groups.map(group => group.summary())
-  var covariances = Matrices.zero()
-  for lane, summary in summaries { covariances.set(lane, narrow_covariance(summary.covariance)) }
-
-  (u, v) = svd.rotations(covariances)
+  (u, v) = factor(summaries)
   for lane, group in groups {
     out[lane] = fit_group(group, summaries[lane], u.get(lane), v.get(lane))
   }
 }
 
+fn factor(summaries: [Summary]) -> (Matrices, Matrices) {
+  require summaries.size <= width
+
+  var covariances = Matrices.zero()
+  for lane, summary in summaries { covariances.set(lane, narrow_covariance(summary.covariance)) }
+  svd.rotations(covariances)
+}
+
 // `u` and `v` are the factors of the summary's covariance.
-simd fn fit_group(group: MeasuredGroup, summary: Summary, u: Matrix, v: Matrix) -> FitResult {
+fn fit_group(group: MeasuredGroup, summary: Summary, u: Matrix, v: Matrix) -> FitResult {
   if group.refusal() is some(why) { return :refused(why) }
-  if summary.is_line { return :collinear }
+
+  match attempt(group, summary, u, v) {
+    :settled(found) => found
+    :over_limit(worst) => drop_strays(group, summary, worst)
+  }
+}
+
+// A match is dropped by hiding it. The rest are then summed afresh, so it leaves no trace.
+fn drop_strays(group: MeasuredGroup, first_summary: Summary, first_worst: Size) -> FitResult {
+  limit = group.limit else panic("only a group with a limit can be over it")
+  var summary = first_summary, worst = first_worst
+  var weights = group.weight_list(), dropped = List<Size>()
+  for _ in 0..min(limit.most_dropped, group.shown_count() - 3) {
+    stray = strays.find(MeasuredGroup { ..group, weights }, summary, worst)
+    weights[stray] = 0.0
+    dropped.push(stray)
+
+    rest = MeasuredGroup { ..group, weights }
+    summary = rest.summary()
+    (u, v) = factor([summary])
+    match attempt(rest, summary, u.get(0), v.get(0)) {
+      :settled(:fitted(fit)) => return :fitted(Fit { ..fit, dropped: dropped.sorted() })
+      :settled(found) => return found
+      :over_limit(position) => worst = position
+    }
+  }
+
+  :no_fit
+}
+
+// `over_limit` has the position of the match that misses by the most.
+type Attempt = settled(FitResult) | over_limit(Size)
+
+// Fits all the matches that aren't hidden.
+simd fn attempt(group: MeasuredGroup, summary: Summary, u: Matrix, v: Matrix) -> Attempt {
+  if summary.is_line { return :settled(:collinear) }
 
   (rigid, is_firm) = alignment.solve(summary, u, v)
-  if not is_firm { return :ambiguous }
+  if not is_firm { return :settled(:ambiguous) }
 
   scale = if group.has_scaling { F32(best_scale(summary, rigid.rotation)) } else { 1.0 }
   motion = if group.has_scaling { after_scaling(summary, rigid.rotation, scale) } else { rigid }
@@ -77,13 +120,14 @@ simd fn fit_group(group: MeasuredGroup, summary: Summary, u: Matrix, v: Matrix) 
     rotation: motion.rotation,
     translation: motion.translation,
     scale,
+    dropped: [],
     error: F32((misses.sum / misses.weight).sqrt()),
     worst_miss: rounded_up(misses.worst_square.sqrt()),
     play: play(misses.sum, F64(scale) * firmness(summary, u, v)),
   }
 
   if not fit.is_in_range() { return judge_out_of_range(group, summary, rigid.rotation) }
-  if group.allows(misses.worst_square) { :fitted(fit) } else { :no_fit }
+  if group.allows(misses.worst_square) { :settled(:fitted(fit)) } else { :over_limit(misses.worst) }
 }
 
 // README.md promises that a rotation is this accurate.
@@ -91,7 +135,7 @@ const rotation_tolerance = 4e-6
 
 // A fit that F32s can't hold is only refused if it would be the result. It can't be applied, so its
 // misses are found in F64, less what its rotation's rounding could explain.
-fn judge_out_of_range(group: MeasuredGroup, summary: Summary, rotation: Matrix) -> FitResult {
+fn judge_out_of_range(group: MeasuredGroup, summary: Summary, rotation: Matrix) -> Attempt {
   scale = if group.has_scaling { best_scale(summary, rotation) } else { 1.0 }
   misses = measure(group, (from, to) => {
     moved = alignment.apply(widen(rotation), from.to_f64() - summary.from.center) * scale
@@ -99,7 +143,11 @@ fn judge_out_of_range(group: MeasuredGroup, summary: Summary, rotation: Matrix) 
     max(miss - rotation_tolerance * moved.length(), 0.0).powi(2)
   })
 
-  if group.allows(misses.worst_square) { :refused(:out_of_range) } else { :no_fit }
+  if group.allows(misses.worst_square) {
+    :settled(:refused(:out_of_range))
+  } else {
+    :over_limit(misses.worst)
+  }
 }
 
 // It's positive for any group that isn't a tie.
@@ -126,7 +174,7 @@ inline fn squared_miss(motion: Motion, scale: F32, from: Vector, to: Vector) -> 
   (motion.apply_scaled(from, scale).to_f64() - to.to_f64()).length_squared()
 }
 
-data Misses { sum: F64 = 0.0, weight: F64 = 0.0, worst_square: F64 = 0.0 }
+data Misses { sum: F64 = 0.0, weight: F64 = 0.0, worst: Size = 0, worst_square: F64 = 0.0 }
 
 inline fn measure(group: MeasuredGroup, square_of: fn(Vector, Vector) -> F64) -> Misses {
   var misses = Misses {}
@@ -137,7 +185,7 @@ inline fn measure(group: MeasuredGroup, square_of: fn(Vector, Vector) -> F64) ->
     square = square_of(point, group.to[i])
     misses.sum += weight * square
     misses.weight += weight
-    if square > misses.worst_square { misses.worst_square = square }
+    if square > misses.worst_square { (misses.worst, misses.worst_square) = (i, square) }
   }
 
   misses

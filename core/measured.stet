@@ -19,6 +19,8 @@ pub data MeasuredGroup {
 pub data Limit {
   // The farthest that a kept match may miss.
   distance: F32,
+  // How many matches may be dropped to meet that. Three are always kept.
+  most_dropped: Size = 0,
 }
 
 // Why a group was refused. A position counts from 0, and counts hidden matches too.
@@ -43,6 +45,14 @@ internal inline fn MeasuredGroup.weight(self, i: Size) -> F32 {
   require i < @from.size
 
   if @weights is some(given) { given[i] } else { 1.0 }
+}
+
+internal inline fn MeasuredGroup.weight_list(self) -> List<F32> {
+  if @weights is some(given) { copy given } else { List.filled(@from.size, F32(1.0)) }
+}
+
+internal inline fn MeasuredGroup.total_weight(self) -> F64 {
+  if @weights is some(given) { given.sum(weight => F64(weight)) } else { F64(@from.size) }
 }
 
 // How many matches aren't hidden.

@@ -122,6 +122,7 @@ test "a hidden marker is ignored, and each group in the batch gets its own resul
 
   expect found[..3] == [:refused(:bad_coordinate(0)), :refused(:bad_weight(2)), :collinear]
   :fitted(fit) = found[3] else panic("the last group has no fit")
+  expect fit.dropped == []
   check_motion(fit, quarter_turn, vec3(5.0, 6.0, 7.0))
   check_quality(fit, error: 0.0, worst_miss: 0.0, play: 0.0)
 }
@@ -201,16 +202,16 @@ test "a fit moves its own points, even if scaling takes them past the largest F3
   expect (fit.apply(from[0]) - to[0]).max_abs_component() < 1e32
 }
 
-fn limited(group: MeasuredGroup, distance: F32) -> MeasuredGroup {
-  MeasuredGroup { ..group, limit: Limit { distance } }
+fn limited(group: MeasuredGroup, distance: F32, most_dropped: Size = 0) -> MeasuredGroup {
+  MeasuredGroup { ..group, limit: Limit { distance, most_dropped } }
 }
 
 test "a limit that's met changes nothing, one that isn't gives no fit, and a bad one is refused" {
   doubled = times(cross, 2.0)
   group = MeasuredGroup { from: cross, to: doubled }
-  expect fitted(limited(group, 1.5)) == fitted(group)
-  expect fit_one(limited(group, 0.01)) == :no_fit
-  expect fit_one(limited(group, -1.0)) == :refused(:bad_limit)
+  expect fitted(limited(group, 1.5, 4)) == fitted(group)
+  expect fit_one(limited(group, 0.01, 4)) == :no_fit
+  expect fit_one(limited(group, -1.0, 4)) == :refused(:bad_limit)
 }
 
 test "a miss may equal the limit, and it includes the fit's own rounding" {
@@ -236,4 +237,51 @@ test "a fit that's out of range is refused only if it meets the limit" {
   bent = [huge[0], huge[1], huge[2] * 2.0]
   expect fit_one(limited(MeasuredGroup { ..group, to: bent }, 0.01)) == :no_fit
   expect fit_one(limited(MeasuredGroup { ..group, to: bent }, 1e32)) == :refused(:out_of_range)
+}
+
+test "a stray is dropped, though another match misses by more" {
+  from = markers + [vec3(F32(0.0), 0.0, 3.0)]
+  to = sightings + [vec3(F32(5.0), 6.0, 5.0)]
+  weights = [F32(0.0), 1.0, 1.0, 1.0, 1.0]
+  group = MeasuredGroup { from, to, weights }
+  loose = fitted(group)
+  expect loose.error.is_near(0.7854, 5e-5) and loose.worst_miss.is_near(1.0791, 5e-5)
+  expect (loose.apply(from[1]) - to[1]).length().is_near(1.0791, 5e-5)
+
+  fit = fitted(limited(group, 0.01, 1))
+  expect fit.dropped == [4]
+  check_motion(fit, quarter_turn, vec3(5.0, 6.0, 7.0))
+  check_quality(fit, error: 0.0, worst_miss: 0.0, play: 0.0)
+  expect fit_one(limited(group, 0.01, 0)) == :no_fit
+}
+
+test "a drop can leave a line" {
+  line: List<Vector> = List.filled_by(3, i => vec3(F32(i), 0.0, 0.0))
+  (from, to) = (line + [cross[2]], line + [cross[2] * 5.0])
+  expect fit_one(limited(MeasuredGroup { from, to }, 0.01, 1)) == :collinear
+}
+
+test "a drop can leave a tie" {
+  from = star(vec3(1.0, 1.0, 1.0)) + [vec3(F32(1.0), 2.0, 3.0)]
+  to = star(vec3(1.0, 1.0, -1.0)) + [vec3(F32(20.0), 0.0, 0.0)]
+  expect fit_one(limited(MeasuredGroup { from, to }, 3.0, 0)) == :no_fit
+  expect fit_one(limited(MeasuredGroup { from, to }, 3.0, 4)) == :ambiguous
+}
+
+test "a stray is found whether it has nearly all of the weight or next to none" {
+  from = [Vector.zero()] + star(vec3(3.0, 2.0, 1.0))
+  var to = from.map(point => point + cross[0]), weights = [F32(1.0); 7]
+  (to[0], weights[0]) = (Vector.zero(), each(1e-45, 1e-20, 1e20, 3e38))
+  has_scaling = each(false, true)
+  expect fitted(limited(MeasuredGroup { from, to, weights, has_scaling }, 0.01, 1)).dropped == [0]
+}
+
+test "a stray is dropped even if it puts the first fit out of range" {
+  shape = star(vec3(3.0, 2.0, 1.0))
+  from = times(shape, 1e-20)
+  var to = times(shape, 1e18)
+  to[2] = to[2] * 100.0
+  group = MeasuredGroup { from, to, has_scaling: true }
+  expect fit_one(group) == :refused(:out_of_range)
+  expect fitted(limited(group, 1e15, 1)).dropped == [2]
 }

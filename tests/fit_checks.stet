@@ -47,7 +47,11 @@ pub fn miss(fit: Fit, m: Match) -> F64 { (fit.apply(m.from.to_f32()).to_f64() - 
 
 // Names the first part of a fit that's wrong.
 pub fn fault(group: MeasuredGroup, fit: Fit) -> Text? {
-  kept = shown(group)
+  kept = shown(group).filter(m => not fit.dropped.has(m.position))
+  if not fit.dropped.is_sorted() or kept.size + fit.dropped.size != shown(group).size {
+    return "the dropped positions"
+  }
+
   offsets = centered(kept)
   if not measure.is_rotation(fit.rotation) { return "the rotation's shape" }
   if not measure.is_nearest(fit.rotation, covariance(offsets)) { return "the rotation" }
@@ -75,6 +79,8 @@ pub fn fault(group: MeasuredGroup, fit: Fit) -> Text? {
 
   worst = kept.map(m => miss(fit, m)).max() else return "the kept matches"
   if not (is_rounded(fit.worst_miss, worst) and worst <= fit.worst_miss) { return "the worst miss" }
+  if group.limit is some(limit) and worst > limit.distance { return "a miss beyond the limit" }
+  if fit.dropped.size > (group.limit?.most_dropped else 0) { return "the number dropped" }
   none
 }
 

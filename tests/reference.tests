@@ -53,7 +53,7 @@ pub fn eigenvalues(m: Columns) -> Wide {
 }
 
 // The most that the trace of `transposed(rotation) * m` can be, by Horn's quaternion method.
-fn best_score(m: Columns) -> F64 {
+pub fn best_score(m: Columns) -> F64 {
   [a, b, c] = m
   greatest_eigenvalue([
     [a.x + b.y + c.z, b.z - c.y, c.x - a.z, a.y - b.x],

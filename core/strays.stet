@@ -1,0 +1,100 @@
+// Finds the match whose removal leaves the least sum of squared misses, after refitting. A group's
+// least sum follows from its moments, so each match is tried by taking its share out of those.
+
+import ./alignment { Summary, agreement, best_turn, narrow_covariance, times }
+import ./lanes { Matrices, width }
+import ./matrix { Matrix, xy, xz, yz }
+import ./measured { MeasuredGroup }
+import ./moments { Wide }
+import ./svd
+
+// `suspect` is the match that misses by the most, and is chosen unless another is better by more
+// than rounding. So a stray is still found if it weighs too little to show in the sums.
+pub simd fn find(group: MeasuredGroup, whole: Summary, suspect: Size) -> Size {
+  total = group.total_weight()
+  var stray = suspect, least = F64.infinity()
+  var rests = [Rest {}; width], covariances = Matrices.zero()
+  for first in 0..group.from.size by width {
+    count = min(width, group.from.size - first)
+    for lane in 0..count {
+      rests[lane] = without(group, whole, total, first + lane)
+      covariances.set(lane, narrow_covariance(rests[lane].covariance))
+    }
+
+    (u, v) = svd.rotations(covariances)
+    for lane, rest in rests[..count] {
+      i = first + lane
+      doubt = if i == suspect { -rounding } else { rounding }
+      sum = rest.least_sum(u.get(lane), v.get(lane), group.has_scaling, doubt)
+      if group.weight(i) != 0.0 and sum < least { (stray, least) = (i, sum) }
+    }
+  }
+
+  stray
+}
+
+// A least sum is a small difference, and may be off by this share of the sums that it came from.
+const rounding = 16.0 * F64.epsilon()
+
+// The moments of all the matches but one. `from` and `to` are the squares of the sides' spreads.
+data Rest { covariance: [Wide; 3] = [Wide.zero(); 3], from: F64 = 0.0, to: F64 = 0.0 }
+
+inline fn Rest.of(summary: Summary) -> Rest {
+  (from, to) = (summary.from.spread_squared(), summary.to.spread_squared())
+  Rest { covariance: summary.covariance, from, to }
+}
+
+inline fn without(group: MeasuredGroup, whole: Summary, total: F64, i: Size) -> Rest {
+  require i < group.from.size
+
+  (all, weight) = (Rest.of(whole), F64(group.weight(i)))
+  if weight == 0.0 { return all }
+
+  // The centers move away from the match, so it takes more than its own weight with it.
+  share = weight * total / (total - weight)
+  (a, b) = (group.from[i].to_f64() - whole.from.center, group.to[i].to_f64() - whole.to.center)
+  ([x, y, z], pull) = (all.covariance, b * share)
+  rest = Rest {
+    covariance: [x - pull * a.x, y - pull * a.y, z - pull * a.z],
+    from: all.from - share * a.length_squared(),
+    to: all.to - share * b.length_squared(),
+  }
+
+  // If the match held nearly all of a sum, what's left is mostly rounding, so the rest are summed
+  // afresh. Only a few matches can be like that.
+  is_accurate = weight < 0.75 * total and rest.from > 0.125 * all.from and rest.to > 0.125 * all.to
+  if is_accurate { return rest }
+
+  var weights = group.weight_list()
+  weights[i] = 0.0
+  Rest.of(MeasuredGroup { ..group, weights }.summary())
+}
+
+// `u` and `v` are the covariance's factors. `doubt` is the share of rounding to add.
+inline fn Rest.least_sum(self, u: Matrix, v: Matrix, has_scaling: Bool, doubt: F64) -> F64 {
+  score = best_agreement(@covariance, u, v)
+  if not has_scaling { return (@from + @to) * (1.0 + doubt) - 2.0 * score }
+  @to * (1.0 + doubt) - if @from > 0.0 { score * score / @from } else { 0.0 }
+}
+
+// The most that any rotation agrees with the covariance, even for a line or a tie. The F32 factors
+// would hide misses of under a thousandth of the shape, so they're given one more sweep in F64.
+inline fn best_agreement(covariance: [Wide; 3], u: Matrix, v: Matrix) -> F64 {
+  pulls = times(covariance, squared_up(v))
+  var axes = squared_up(u)
+  for plane in [yz, xy, xz] {
+    (turned, firmness) = best_turn(axes, pulls, plane)
+    if firmness > 0.0 { axes = turned }
+  }
+
+  agreement(axes, pulls)
+}
+
+// Makes a rotation's columns orthonormal to an F64's precision.
+inline fn squared_up(rotation: Matrix) -> [Wide; 3] {
+  x = unit(rotation.columns[0].to_f64())
+  z = unit(x.cross(rotation.columns[1].to_f64()))
+  [x, z.cross(x), z]
+}
+
+inline fn unit(v: Wide) -> Wide { v * (1.0 / v.length_squared().sqrt()) }

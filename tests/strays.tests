@@ -1,0 +1,93 @@
+// Checks which matches are dropped, against a slow model of the rules for strays.
+
+import jacobi3 { Fit, FitResult, Limit, MeasuredGroup }
+import random { Rng }
+import vectors { vec3 }
+import ./fit_checks { mean }
+import ./reference
+import ./samples { Measurement }
+
+fn fit_one(group: MeasuredGroup) -> FitResult { jacobi3.fit([group])[0] }
+
+fn hiding(made: Measurement, position: Int) -> Measurement {
+  var rest = copy made
+  rest.weights[position] = 0.0
+  rest
+}
+
+// The least and the most that the best fit's sum could be, by Horn's method and its rounding.
+fn least_sum(made: Measurement) -> (F64, F64) {
+  offsets = fit_checks.centered(fit_checks.shown(made.group()))
+  from = mean(offsets, m => m.from.length_squared())
+  to = mean(offsets, m => m.to.length_squared())
+  score = reference.best_score(fit_checks.covariance(offsets))
+  scale = if not made.has_scaling { 1.0 } else if from > 0.0 { score / from } else { 0.0 }
+  squares = scale * scale * from + to
+  (least, total) = (squares - 2.0 * scale * score, offsets.sum(m => m.weight))
+  ((least - 2e-14 * squares) * total, (least + 2e-14 * squares) * total)
+}
+
+// Whether the rules can lead to this result. The best fit of the kept matches comes from `fit` with
+// no limit, which fit_rules.tests checks.
+fn is_allowed(found: FitResult, made: Measurement, limit: Limit, dropped: List<Size>) -> Bool {
+  kept = fit_checks.shown(made.group())
+  best = fit_one(made.group())
+  :fitted(fit) = best else return found == best
+  if kept.all(m => fit_checks.miss(fit, m) <= limit.distance) {
+    return found == :fitted(Fit { ..fit, dropped: dropped.sorted() })
+  }
+
+  if kept.size == 3 or dropped.size == limit.most_dropped { return found == :no_fit }
+
+  sums = kept.map(m => (m.position, least_sum(hiding(made, m.position))))
+  sums.any(((position, (low, _))) => {
+    sums.all(((_, (_, high))) => low <= high)
+      and is_allowed(found, hiding(made, position), limit, dropped + [position])
+  })
+}
+
+fn power_of_ten(edit rng: Rng, low: F64, high: F64) -> F32 {
+  F32(F64(10.0).pow(low + (high - low) * rng.float()))
+}
+
+// A noisy copy of a shape that may be thin, with a few strays that may be barely off or wild. The
+// limit is near the noise.
+fn any_strays(edit rng: Rng) -> (Measurement, Limit) {
+  count = if rng.chance(0.9) { rng.between(3, 9) } else { rng.between(15, 35) }
+  (size, noise) = (power_of_ten(edit rng, -20.0, 20.0), power_of_ten(edit rng, -6.5, 0.0))
+  extent = vec3(1.0, power_of_ten(edit rng, -5.0, 1.0), samples.any_stretches(edit rng).x)
+  shape = samples.any_rotation(edit rng).times(jacobi3.Matrix.diagonal(extent))
+  shift = samples.any_vector(edit rng) * power_of_ten(edit rng, -2.0, 2.0)
+  (turn, has_scaling) = (samples.any_rotation(edit rng), rng.chance(0.5))
+  scale = if has_scaling { power_of_ten(edit rng, -5.0, 5.0) } else { 1.0 }
+
+  var from = List.filled_by(count, _ => shape.apply(samples.any_vector(edit rng)) + shift)
+  var to = from.map(point => turn.apply(point) + samples.any_vector(edit rng) * noise)
+  for _ in 0..rng.below(4) {
+    edit side = if rng.chance(0.3) { from } else { to }
+    at = rng.below(count)
+    side[at] += samples.any_vector(edit rng) * noise * power_of_ten(edit rng, 0.5, 6.0)
+  }
+
+  range = [0.0, 1.0, 8.0][rng.below(3)]
+  weights = from.map(_ => if rng.chance(0.1) { 0.0 } else { power_of_ten(edit rng, 0.0, range) })
+  made = Measurement {
+    from: from.map(point => point * size),
+    to: to.map(point => point * size * scale),
+    weights,
+    has_scaling,
+  }
+
+  distance = size * scale * noise * power_of_ten(edit rng, 0.0, 1.0)
+  (made, Limit { distance, most_dropped: rng.below(5) })
+}
+
+test "strays are dropped as the rules say, and leave no trace in the fit" (seed: Int) {
+  var rng = random.new(seed)
+  cases = List.filled_by(20, _ => any_strays(edit rng))
+  groups = cases.map(((made, limit)) => MeasuredGroup { ..made.group(), limit })
+  for i, found in jacobi3.fit(groups) {
+    expect is_allowed(found, cases[i].0, cases[i].1, [])
+    if found is :fitted(fit) { expect fit_checks.fault(groups[i], fit) == none }
+  }
+}
