@@ -6,7 +6,7 @@ import ./measure
 
 type Wide = Vec3<F64>
 
-pub data Match { position: Int, from: Wide, to: Wide, weight: F64 }
+pub data Match { position: Size, from: Wide, to: Wide, weight: F64 }
 
 // The matches that aren't hidden.
 pub fn shown(group: MeasuredGroup) -> List<Match> {
