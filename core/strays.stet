@@ -3,7 +3,7 @@
 
 import ./alignment { Summary, agreement, best_turn, narrow_covariance, times }
 import ./lanes { Matrices, width }
-import ./matrix { Matrix, xy, xz, yz }
+import ./matrix { Matrix, Plane, xy, xz, yz }
 import ./measured { MeasuredGroup }
 import ./moments { Wide }
 import ./svd
@@ -22,10 +22,15 @@ pub simd fn find(group: MeasuredGroup, whole: Summary, suspect: Size) -> Size {
     }
 
     (u, v) = svd.rotations(covariances)
+    var scores = [0.0; width]
+    for lane in 0..width {
+      scores[lane] = best_agreement(rests[lane].covariance, u.get(lane), v.get(lane))
+    }
+
     for lane, rest in rests[..count] {
       i = first + lane
       doubt = if i == suspect { -rounding } else { rounding }
-      sum = rest.least_sum(u.get(lane), v.get(lane), group.has_scaling, doubt)
+      sum = rest.least_sum(scores[lane], group.has_scaling, doubt)
       if group.weight(i) != 0.0 and sum < least { (stray, least) = (i, sum) }
     }
   }
@@ -70,9 +75,8 @@ inline fn without(group: MeasuredGroup, whole: Summary, total: F64, i: Size) -> 
   Rest.of(MeasuredGroup { ..group, weights }.summary())
 }
 
-// `u` and `v` are the covariance's factors. `doubt` is the share of rounding to add.
-inline fn Rest.least_sum(self, u: Matrix, v: Matrix, has_scaling: Bool, doubt: F64) -> F64 {
-  score = best_agreement(@covariance, u, v)
+// `score` is the covariance's best agreement. `doubt` is the share of rounding to add.
+inline fn Rest.least_sum(self, score: F64, has_scaling: Bool, doubt: F64) -> F64 {
   if not has_scaling { return (@from + @to) * (1.0 + doubt) - 2.0 * score }
   @to * (1.0 + doubt) - if @from > 0.0 { score * score / @from } else { 0.0 }
 }
@@ -81,13 +85,13 @@ inline fn Rest.least_sum(self, u: Matrix, v: Matrix, has_scaling: Bool, doubt: F
 // would hide misses of under a thousandth of the shape, so they're given one more sweep in F64.
 inline fn best_agreement(covariance: [Wide; 3], u: Matrix, v: Matrix) -> F64 {
   pulls = times(covariance, squared_up(v))
-  var axes = squared_up(u)
-  for plane in [yz, xy, xz] {
-    (turned, firmness) = best_turn(axes, pulls, plane)
-    if firmness > 0.0 { axes = turned }
-  }
+  rolled = improved(squared_up(u), pulls, yz)
+  agreement(improved(improved(rolled, pulls, xy), pulls, xz), pulls)
+}
 
-  agreement(axes, pulls)
+inline fn improved(axes: [Wide; 3], pulls: [Wide; 3], plane: Plane) -> [Wide; 3] {
+  (turned, firmness) = best_turn(axes, pulls, plane)
+  if firmness > 0.0 { turned } else { axes }
 }
 
 // Makes a rotation's columns orthonormal to an F64's precision.
