@@ -2,9 +2,10 @@
 // real vector code through hard batches on several cores. It panics at a wrong answer, and prints a
 // digest of every bit of the others.
 
-import jacobi3 { Alignment, Group, Matrix, Problem, Symmetric, Vector }
+import jacobi3 { Alignment, Group, Limit, Matrix, MeasuredGroup, Problem, Symmetric, Vector }
 import random { Rng }
 import vectors { vec3 }
+import ./fit_checks
 import ./measure { bits }
 import ./plain
 import ./plain_align
@@ -65,6 +66,55 @@ fn check_alignments(edit digest: Digest, groups: [Group]) {
   }
 
   if not (found.has(:collinear) and found.has(:ambiguous)) { panic("a kind of answer is missing") }
+}
+
+fn check_fits(edit digest: Digest, groups: [MeasuredGroup]) {
+  for i, found in jacobi3.fit(groups) {
+    check(found == jacobi3.fit([groups[i]])[0], "the result in a batch", i)
+    :fitted(fit) = found else continue
+    if fit_checks.fault(groups[i], fit) is some(what) { check(false, what, i) }
+    digest.add(fit.rotation.columns)
+    digest.add([fit.translation, vec3(fit.error, fit.worst_miss, fit.play)])
+    digest.add([vec3(fit.scale, F32(fit.dropped.size), F32(fit.dropped.sum()))])
+  }
+}
+
+// Hard groups of every kind, mixed with refused ones.
+fn check_mixed_fits(edit digest: Digest, edit rng: Rng) {
+  weighted = List.filled_by(group_count, _ => samples.any_measurement(edit rng))
+  strayed = List.filled_by(group_count, _ => samples.any_strays(edit rng))
+  var groups = List<MeasuredGroup>()
+  for i, (made, limit) in strayed {
+    groups.push(MeasuredGroup { ..made.group(), limit })
+    groups.push(weighted[i].group())
+    groups.push(MeasuredGroup { ..weighted[i].group(), weights: none })
+  }
+
+  check_fits(edit digest, groups)
+}
+
+fn check_large_fits(edit digest: Digest, edit rng: Rng) {
+  from = List.filled_by(1_000_000, _ => samples.any_vector(edit rng))
+  weights = from.map(_ => F32(0.5 + rng.float()))
+  turn = samples.any_rotation(edit rng)
+  var to = from.map(point => turn.apply(point * 3.0))
+  to[999_999].x += 100.0
+  to[0].y += 0.1
+  to[500_000].z += 1e-4
+
+  limit = Limit { distance: 5e-5, most_dropped: 5 }
+  group = MeasuredGroup { from, to, weights, has_scaling: true, limit }
+  found = jacobi3.fit([group])[0]
+  check(found is :fitted(fit) and fit.dropped == [0, 500_000, 999_999], "a large group's strays", 0)
+  check_fits(edit digest, [group])
+
+  line: List<Vector> = List.filled_by(from.size, i => vec3(F32(0.9), 0.6, 1.3) * F32(i % 3 - 1))
+  equal = List.filled(from.size, F32(0.7))
+  check(
+    jacobi3.fit([MeasuredGroup { from: line, to: line, weights: equal }]) == [:collinear],
+    "a long line",
+    0,
+  )
 }
 
 // Spoils some items all over a batch, and expects the first to be named. Most lie just before or
@@ -161,5 +211,7 @@ fn main() {
   check_alignments(edit digest, groups)
   check_matrix_refusals(edit rng, matrices[..5001], tensors[..5001])
   check_group_refusals(edit rng, groups[..2001])
+  check_mixed_fits(edit digest, edit rng)
+  check_large_fits(edit digest, edit rng)
   Console.print(digest.hash.hex(8))
 }

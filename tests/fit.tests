@@ -2,6 +2,8 @@
 
 import jacobi3 { Fit, FitResult, Limit, Matrix, MeasuredGroup, Vector }
 import math { pi }
+import sim
+import tasks
 import vectors { vec3 }
 import ./measure
 
@@ -284,4 +286,12 @@ test "a stray is dropped even if it puts the first fit out of range" {
   group = MeasuredGroup { from, to, has_scaling: true }
   expect fit_one(group) == :refused(:out_of_range)
   expect fitted(limited(group, 1e15, 1)).dropped == [2]
+}
+
+test "the wrong number of weights panics, as sides of unequal size do" {
+  (size, weights) = (each(0, 3, 5), [F32(1.0); 5])
+  sim.allow_panics(1)
+  expect tasks.isolated(() => {
+    fit_one(MeasuredGroup { from: cross, to: cross, weights: weights[..size] })
+  }) fails tasks.StopReport { .. }
 }

@@ -1,8 +1,8 @@
 // Checks `fit` on generated groups.
 
-import jacobi3 { FitResult, Group, Limit, MeasuredGroup }
+import jacobi3 { FitResult, Group, Limit, MeasuredGroup, Vector }
 import math { pi }
-import random
+import random { Rng }
 import vectors { vec3 }
 import ./fit_checks
 import ./measure
@@ -28,17 +28,39 @@ test "a group with no options gets align's verdict and motion" (seed: Int) {
 
 fn fit_one(group: MeasuredGroup) -> FitResult { jacobi3.fit([group])[0] }
 
-test "a fit is the best one, reports what I'd measure, and ignores the rest of its batch" (
-  seed: Int,
-) {
+// Whether the best scale, by the reference, can take one center so far from the other that an F32
+// can't shift it back.
+fn is_scaled_out_of_reach(group: MeasuredGroup) -> Bool {
+  kept = fit_checks.shown(group)
+  offsets = fit_checks.centered(kept)
+  score = reference.best_score(fit_checks.covariance(offsets))
+  scale = score / fit_checks.mean(offsets, m => m.from.length_squared())
+  (start, end) = (fit_checks.center(kept, m => m.from), fit_checks.center(kept, m => m.to))
+  group.has_scaling and scale * start.length() + end.length() > F32.max_value()
+}
+
+fn check_batch(seed: Int) {
   var rng = random.new(seed)
   made = List.filled_by(20, _ => samples.any_measurement(edit rng))
   groups = made.map(measurement => measurement.group())
   for i, found in jacobi3.fit(groups) {
     expect found == fit_one(groups[i])
-    expect found is not :refused(_)
+    if found is :refused(why) {
+      expect why == :out_of_range and is_scaled_out_of_reach(groups[i])
+    }
+
     if found is :fitted(fit) { expect fit_checks.fault(groups[i], fit) == none }
   }
+}
+
+test "a fit is the best one, reports what I'd measure, and ignores the rest of its batch" (
+  seed: Int,
+) {
+  check_batch(seed)
+}
+
+test "a small, far shape that's scaled up can need a translation that's out of range" {
+  check_batch(85899345929)
 }
 
 test "whole weights make the same lines and ties as repeating each match that often" (seed: Int) {
@@ -116,6 +138,57 @@ test "the tightest limit that a group meets is its worst miss" (seed: Int) {
     expect fit_one(MeasuredGroup { ..made.group(), limit: enough }) == :fitted(fit)
     if less != enough {
       expect fit_one(MeasuredGroup { ..made.group(), limit: less }) == :no_fit
+    }
+  }
+}
+
+test "multiplying the weights by any number only changes the rounding" (seed: Int) {
+  var rng = random.new(seed)
+  from = List.filled_by(rng.between(8, 20), _ => samples.any_vector(edit rng))
+  var to = from.map(point => vec3(point.y, point.z, point.x) + samples.any_vector(edit rng) * 0.01)
+  to[rng.below(to.size)].x += 3.0
+  weights = from.map(_ => F32(0.5 + rng.float()))
+  limit = Limit { distance: 0.2, most_dropped: 1 }
+  group = MeasuredGroup { from, to, weights, has_scaling: rng.chance(0.5), limit }
+
+  factor = samples.power_of_ten(edit rng, -37.0, 38.0)
+  multiplied = weights.map(weight => weight * factor)
+  :fitted(a) = fit_one(group) else panic("no fit")
+  :fitted(b) = fit_one(MeasuredGroup { ..group, weights: multiplied }) else panic("no fit")
+  expect a.dropped == b.dropped
+  expect from.all(point => (a.apply(point) - b.apply(point)).length() < 2e-5)
+  expect vec3(a.error - b.error, a.worst_miss - b.worst_miss, a.play - b.play).length() < 2e-5
+}
+
+// A power of two that's often at one end of an F32's range.
+fn any_extreme(edit rng: Rng) -> F32 {
+  F32(1.0).ldexp([-149, -135, -126, 0, 126, 127, rng.between(-149, 127)][rng.below(7)])
+}
+
+fn extreme_points(edit rng: Rng, count: Size) -> List<Vector> {
+  size = any_extreme(edit rng)
+  List.filled_by(
+    count,
+    _ => (vec3(rng.float(), rng.float(), rng.float()) * 3.9 - 1.95).to_f32() * size,
+  )
+}
+
+test "numbers at the ends of an F32's range get a true fit, or a reason" (seed: Int) {
+  var rng = random.new(seed)
+  for _ in 0..20 {
+    count = rng.between(3, 12)
+    (from, to) = (extreme_points(edit rng, count), extreme_points(edit rng, count))
+    weights = from.map(_ => any_extreme(edit rng))
+    var group = MeasuredGroup { from, to, weights, has_scaling: rng.chance(0.5) }
+    if rng.chance(0.5) {
+      group.limit = Limit { distance: any_extreme(edit rng), most_dropped: 9 }
+    }
+
+    found = fit_one(group)
+    if found is :fitted(fit) { expect fit_checks.fault(group, fit) == none }
+    if found is :refused(why) {
+      expect why == :out_of_range
+      expect group.has_scaling or (from + to).any(point => point.max_abs_component() > 4e37)
     }
   }
 }

@@ -1,6 +1,6 @@
 // Makes matrices of the kinds that are hard to decompose, which plain random entries seldom are.
 
-import jacobi3 { Matrix, MeasuredGroup, Symmetric, Vector }
+import jacobi3 { Limit, Matrix, MeasuredGroup, Symmetric, Vector }
 import random { Rng }
 import vectors { vec3 }
 
@@ -129,4 +129,40 @@ pub fn any_measurement(edit rng: Rng) -> Measurement {
   }
 
   made
+}
+
+pub fn power_of_ten(edit rng: Rng, low: F64, high: F64) -> F32 {
+  F32(F64(10.0).pow(low + (high - low) * rng.float()))
+}
+
+// A noisy copy of a shape that may be thin, with a few strays that may be barely off or wild. The
+// limit is near the noise.
+pub fn any_strays(edit rng: Rng) -> (Measurement, Limit) {
+  count = if rng.chance(0.9) { rng.between(3, 9) } else { rng.between(15, 35) }
+  (size, noise) = (power_of_ten(edit rng, -20.0, 20.0), power_of_ten(edit rng, -6.5, 0.0))
+  extent = vec3(1.0, power_of_ten(edit rng, -5.0, 1.0), any_stretches(edit rng).x)
+  shape = any_rotation(edit rng).times(Matrix.diagonal(extent))
+  shift = any_vector(edit rng) * power_of_ten(edit rng, -2.0, 2.0)
+  (turn, has_scaling) = (any_rotation(edit rng), rng.chance(0.5))
+  scale = if has_scaling { power_of_ten(edit rng, -5.0, 5.0) } else { 1.0 }
+
+  var from = List.filled_by(count, _ => shape.apply(any_vector(edit rng)) + shift)
+  var to = from.map(point => turn.apply(point) + any_vector(edit rng) * noise)
+  for _ in 0..rng.below(4) {
+    edit side = if rng.chance(0.3) { from } else { to }
+    at = rng.below(count)
+    side[at] += any_vector(edit rng) * noise * power_of_ten(edit rng, 0.5, 6.0)
+  }
+
+  range = [0.0, 1.0, 8.0][rng.below(3)]
+  weights = from.map(_ => if rng.chance(0.1) { 0.0 } else { power_of_ten(edit rng, 0.0, range) })
+  made = Measurement {
+    from: from.map(point => point * size),
+    to: to.map(point => point * size * scale),
+    weights,
+    has_scaling,
+  }
+
+  distance = size * scale * noise * power_of_ten(edit rng, 0.0, 1.0)
+  (made, Limit { distance, most_dropped: rng.below(5) })
 }

@@ -5,7 +5,7 @@ import random { Rng }
 import vectors { vec3 }
 import ./measure
 import ./reference
-import ./samples
+import ./samples { power_of_ten }
 
 fn align_one(from: [Vector], to: [Vector]) -> Alignment { jacobi3.align([Group { from, to }])[0] }
 
@@ -13,10 +13,6 @@ fn align_one(from: [Vector], to: [Vector]) -> Alignment { jacobi3.align([Group {
 fn placed(edit rng: Rng, points: [Vector], offset: F32) -> List<Vector> {
   (turn, shift) = (samples.any_rotation(edit rng), samples.any_vector(edit rng) * offset)
   points.map(point => (measure.apply(turn, point.to_f64()) + shift.to_f64()).to_f32())
-}
-
-fn power_of_ten(edit rng: Rng, low: F64, high: F64) -> F32 {
-  F32(F64(10.0).pow(low + (high - low) * rng.float()))
 }
 
 // Sixteen points at a box's corners. Each coordinate follows one of 15 patterns of signs, and two
