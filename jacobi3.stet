@@ -149,6 +149,9 @@ pub fn align(groups: [Group]) -> List<Alignment> fails Problem {
 // Finds each group's best fit, and says how good it is. It never fails, since a bad group's refusal
 // is just that group's result.
 pub fn fit(groups: [MeasuredGroup]) -> List<FitResult> {
+  claim result.size == groups.size
+  claim every i, found in result { identical(found, fitting.alone(groups[i])) }
+
   tested claim every found in result {
     if found is :fitted(best) { is_right_handed(best.rotation) }
   }

@@ -1,7 +1,7 @@
 // An item's answer doesn't depend on its place in the batch, or on what else is there. These say so
 // without naming the plain version. `identical` tells -0 from 0.
 
-import ./jacobi3 { Group, Matrix, Symmetric }
+import ./jacobi3 { Group, Matrix, MeasuredGroup, Symmetric }
 
 pub proof fn decompose_ignores_the_rest(a: [Matrix], i: Size, b: [Matrix], j: Size) {
   require i < a.size, j < b.size, identical(a[i], b[j])
@@ -27,4 +27,9 @@ pub proof fn principal_axes_ignores_the_rest(a: [Symmetric], i: Size, b: [Symmet
 pub proof fn align_ignores_the_rest(a: [Group], i: Size, b: [Group], j: Size) {
   require i < a.size, j < b.size, identical(a[i], b[j])
   claim if jacobi3.align(a) returns x and jacobi3.align(b) returns y { identical(x[i], y[j]) }
+}
+
+pub proof fn fit_ignores_the_rest(a: [MeasuredGroup], i: Size, b: [MeasuredGroup], j: Size) {
+  require i < a.size, j < b.size, identical(a[i], b[j])
+  claim if jacobi3.fit(a) returns x and jacobi3.fit(b) returns y { identical(x[i], y[j]) }
 }

@@ -7,6 +7,7 @@ import ./alignment { Motion, Summary, narrow_covariance, widen }
 import ./lanes { Matrices, width }
 import ./matrix { Matrix, Vector, yz }
 import ./measured { MeasuredGroup, Refusal }
+import ./plain
 import ./strays
 import ./svd
 
@@ -42,9 +43,21 @@ pub type FitResult =
   | no_fit
   | refused(Refusal)
 
+// What a group would get by itself, from the plain version's factors.
+pub spec fn alone(group: MeasuredGroup) -> FitResult {
+  opaque
+  factors = plain.decompose(narrow_covariance(group.summary().covariance))
+  fit_group(group, group.summary(), factors.u, factors.v)
+}
+
 pub fn fit_all(groups: [MeasuredGroup]) -> List<FitResult> {
+  claim result.size == groups.size
+  claim every i, found in result { identical(found, alone(groups[i])) }
+
   var out = List.filled(groups.size, FitResult.collinear)
   parallel.each_index(groups.size.ceil_div(width), k => {
+    invariant every i in 0..min(k * width, groups.size) { identical(out[i], alone(groups[i])) }
+
     fit_block(groups.chunk_up_to(k, width), edit out.chunk_up_to(k, width))
   })
 
@@ -54,19 +67,33 @@ pub fn fit_all(groups: [MeasuredGroup]) -> List<FitResult> {
 // The groups' covariances are factored side by side.
 fn fit_block(groups: [MeasuredGroup], edit out: [FitResult]) {
   require out.size == groups.size <= width
+  claim every i, found in out { identical(found, alone(groups[i])) }
 
   summaries = groups.map(group => group.summary())
   (u, v) = factor(summaries)
   for lane, group in groups {
+    invariant every i in 0..lane { identical(out[i], alone(groups[i])) }
+
     out[lane] = fit_group(group, summaries[lane], u.get(lane), v.get(lane))
   }
 }
 
 fn factor(summaries: [Summary]) -> (Matrices, Matrices) {
   require summaries.size <= width
+  claim every lane, summary in summaries {
+    identical(result.0.get(lane), plain.decompose(narrow_covariance(summary.covariance)).u)
+      and identical(result.1.get(lane), plain.decompose(narrow_covariance(summary.covariance)).v)
+  }
 
   var covariances = Matrices.zero()
-  for lane, summary in summaries { covariances.set(lane, narrow_covariance(summary.covariance)) }
+  for lane, summary in summaries {
+    invariant every k in 0..lane {
+      identical(covariances.get(k), narrow_covariance(summaries[k].covariance))
+    }
+
+    covariances.set(lane, narrow_covariance(summary.covariance))
+  }
+
   svd.rotations(covariances)
 }
 
@@ -82,10 +109,13 @@ fn fit_group(group: MeasuredGroup, summary: Summary, u: Matrix, v: Matrix) -> Fi
 
 // A match is dropped by hiding it. The rest are then summed afresh, so it leaves no trace.
 fn drop_strays(group: MeasuredGroup, first_summary: Summary, first_worst: Size) -> FitResult {
-  limit = group.limit else panic("only a group with a limit can be over it")
+  proved require group.is_shown(first_worst), group.allows(0.0)
+
   var summary = first_summary, worst = first_worst
   var weights = group.weight_list(), dropped = List<Size>()
-  for _ in 0..min(limit.most_dropped, group.shown_count() - 3) {
+  for _ in 0..min(group.limit?.most_dropped else 0, group.shown_count() - 3) {
+    invariant worst < weights.size and weights[worst] != 0.0
+
     stray = strays.find(MeasuredGroup { ..group, weights }, summary, worst)
     weights[stray] = 0.0
     dropped.push(stray)
@@ -108,6 +138,8 @@ type Attempt = settled(FitResult) | over_limit(Size)
 
 // Fits all the matches that aren't hidden.
 simd fn attempt(group: MeasuredGroup, summary: Summary, u: Matrix, v: Matrix) -> Attempt {
+  claim if result is :over_limit(worst) and group.allows(0.0) { group.is_shown(worst) }
+
   if summary.is_line { return :settled(:collinear) }
 
   (rigid, is_firm) = alignment.solve(summary, u, v)
@@ -136,6 +168,8 @@ const rotation_tolerance = 4e-6
 // A fit that F32s can't hold is only refused if it would be the result. It can't be applied, so its
 // misses are found in F64, less what its rotation's rounding could explain.
 fn judge_out_of_range(group: MeasuredGroup, summary: Summary, rotation: Matrix) -> Attempt {
+  claim if result is :over_limit(worst) and group.allows(0.0) { group.is_shown(worst) }
+
   scale = if group.has_scaling { best_scale(summary, rotation) } else { 1.0 }
   misses = measure(group, (from, to) => {
     moved = alignment.apply(widen(rotation), from.to_f64() - summary.from.center) * scale
@@ -179,6 +213,8 @@ data Misses { sum: F64 = 0.0, weight: F64 = 0.0, worst: Size = 0, worst_square: 
 inline fn measure(group: MeasuredGroup, square_of: fn(Vector, Vector) -> F64) -> Misses {
   var misses = Misses {}
   for i, point in group.from {
+    invariant identical(misses.worst_square, 0.0) or group.is_shown(misses.worst)
+
     weight = F64(group.weight(i))
     if weight == 0.0 { continue }
 

@@ -47,6 +47,11 @@ internal inline fn MeasuredGroup.weight(self, i: Size) -> F32 {
   if @weights is some(given) { given[i] } else { 1.0 }
 }
 
+// Whether there's a match at this position, and it isn't hidden.
+internal spec fn MeasuredGroup.is_shown(self, i: Int) -> Bool {
+  0 <= i < @from.size and if @weights is some(given) { given[i] != 0.0 }
+}
+
 internal inline fn MeasuredGroup.weight_list(self) -> List<F32> {
   if @weights is some(given) { copy given } else { List.filled(@from.size, F32(1.0)) }
 }

@@ -11,10 +11,15 @@ import ./svd
 // `suspect` is the match that misses by the most, and is chosen unless another is better by more
 // than rounding. So a stray is still found if it weighs too little to show in the sums.
 pub simd fn find(group: MeasuredGroup, whole: Summary, suspect: Size) -> Size {
+  proved require group.is_shown(suspect)
+  claim group.is_shown(result)
+
   total = group.total_weight()
   var stray = suspect, least = F64.infinity()
   var rests = [Rest {}; width], covariances = Matrices.zero()
   for first in 0..group.from.size by width {
+    invariant group.is_shown(stray)
+
     count = min(width, group.from.size - first)
     for lane in 0..count {
       rests[lane] = without(group, whole, total, first + lane)
@@ -28,6 +33,8 @@ pub simd fn find(group: MeasuredGroup, whole: Summary, suspect: Size) -> Size {
     }
 
     for lane, rest in rests[..count] {
+      invariant group.is_shown(stray)
+
       i = first + lane
       doubt = if i == suspect { -rounding } else { rounding }
       sum = rest.least_sum(scores[lane], group.has_scaling, doubt)

@@ -70,11 +70,21 @@ simd fn nearest_into(offset: Size, matrices: [Matrix], edit out: [Matrix]) fails
 
 // Returns U and V for one block of matrices.
 pub simd fn rotations(matrices: Matrices) -> (Matrices, Matrices) {
+  claim every lane in 0..width {
+    identical(result.0.get(lane), plain.decompose(matrices.get(lane)).u)
+      and identical(result.1.get(lane), plain.decompose(matrices.get(lane)).v)
+  }
+
   var tile = [Block { matrix: matrices }]
   sweeps.factor<OneSided>(edit tile, _ => {})
 
   var left = Matrices.zero()
-  for lane in 0..width { left.set(lane, directions(tile[0], lane)) }
+  for lane in 0..width {
+    invariant every k in 0..lane { identical(left.get(k), plain.decompose(matrices.get(k)).u) }
+
+    left.set(lane, directions(tile[0], lane))
+  }
+
   (left, tile[0].axes)
 }
 
