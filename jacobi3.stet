@@ -15,6 +15,7 @@ import ./core/measured
 import ./core/moments
 import ./core/plain
 import ./core/problem
+import ./core/promises
 import ./core/svd
 import ./core/symmetric
 
@@ -151,6 +152,15 @@ pub fn align(groups: [Group]) -> List<Alignment> fails Problem {
 pub fn fit(groups: [MeasuredGroup]) -> List<FitResult> {
   claim result.size == groups.size
   claim every i, found in result { identical(found, fitting.alone(groups[i])) }
+  claim every i, found in result { promises.is_screened(groups[i], found) }
+  claim every i, found in result { found is not :no_fit or groups[i].limit is not none }
+  claim every i, found in result {
+    if found is :fitted(best) {
+      promises.meets_limit(groups[i], best)
+        and promises.is_in_range(groups[i], best)
+        and promises.are_drops_allowed(groups[i], best.dropped)
+    }
+  }
 
   tested claim every found in result {
     if found is :fitted(best) { is_right_handed(best.rotation) }

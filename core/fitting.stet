@@ -8,6 +8,7 @@ import ./lanes { Matrices, width }
 import ./matrix { Matrix, Vector, yz }
 import ./measured { MeasuredGroup, Refusal }
 import ./plain
+import ./promises { is_screened, is_sound }
 import ./strays
 import ./svd
 
@@ -50,13 +51,20 @@ pub spec fn alone(group: MeasuredGroup) -> FitResult {
   fit_group(group, group.summary(), factors.u, factors.v)
 }
 
+pub spec fn is_answer(group: MeasuredGroup, found: FitResult) -> Bool {
+  opaque
+  identical(found, alone(group))
+    and is_screened(group, found)
+    and (found is :refused(_) or is_sound(group, found))
+}
+
 pub fn fit_all(groups: [MeasuredGroup]) -> List<FitResult> {
   claim result.size == groups.size
-  claim every i, found in result { identical(found, alone(groups[i])) }
+  claim every i, found in result { is_answer(groups[i], found) }
 
   var out = List.filled(groups.size, FitResult.collinear)
   parallel.each_index(groups.size.ceil_div(width), k => {
-    invariant every i in 0..min(k * width, groups.size) { identical(out[i], alone(groups[i])) }
+    invariant every i in 0..min(k * width, groups.size) { is_answer(groups[i], out[i]) }
 
     fit_block(groups.chunk_up_to(k, width), edit out.chunk_up_to(k, width))
   })
@@ -67,12 +75,12 @@ pub fn fit_all(groups: [MeasuredGroup]) -> List<FitResult> {
 // The groups' covariances are factored side by side.
 fn fit_block(groups: [MeasuredGroup], edit out: [FitResult]) {
   require out.size == groups.size <= width
-  claim every i, found in out { identical(found, alone(groups[i])) }
+  claim every i, found in out { is_answer(groups[i], found) }
 
   summaries = groups.map(group => group.summary())
   (u, v) = factor(summaries)
   for lane, group in groups {
-    invariant every i in 0..lane { identical(out[i], alone(groups[i])) }
+    invariant every i in 0..lane { is_answer(groups[i], out[i]) }
 
     out[lane] = fit_group(group, summaries[lane], u.get(lane), v.get(lane))
   }
@@ -99,6 +107,10 @@ fn factor(summaries: [Summary]) -> (Matrices, Matrices) {
 
 // `u` and `v` are the factors of the summary's covariance.
 fn fit_group(group: MeasuredGroup, summary: Summary, u: Matrix, v: Matrix) -> FitResult {
+  proved require summary.is_line or group.shown_count() >= 3
+  claim is_screened(group, result)
+  claim result is :refused(_) or is_sound(group, result)
+
   if group.refusal() is some(why) { return :refused(why) }
 
   match attempt(group, summary, u, v) {
@@ -109,12 +121,22 @@ fn fit_group(group: MeasuredGroup, summary: Summary, u: Matrix, v: Matrix) -> Fi
 
 // A match is dropped by hiding it. The rest are then summed afresh, so it leaves no trace.
 fn drop_strays(group: MeasuredGroup, first_summary: Summary, first_worst: Size) -> FitResult {
-  proved require group.is_shown(first_worst), group.allows(0.0)
+  proved require group.is_shown(first_worst), group.allows(0.0), group.limit is not none
+  claim is_sound(group, result)
 
   var summary = first_summary, worst = first_worst
   var weights = group.weight_list(), dropped = List<Size>()
-  for _ in 0..min(group.limit?.most_dropped else 0, group.shown_count() - 3) {
+  for count in 0..min(group.limit?.most_dropped else 0, group.shown_count() - 3) {
     invariant worst < weights.size and weights[worst] != 0.0
+    invariant dropped.size == count
+    invariant weights.count(weight => weight != 0.0) + count == group.shown_count()
+    invariant every position in dropped {
+      group.is_shown(position) and dropped.count_of(position) == 1
+    }
+
+    invariant every i in 0..weights.size {
+      (weights[i] != 0.0) == (group.is_shown(i) and not dropped.has(i))
+    }
 
     stray = strays.find(MeasuredGroup { ..group, weights }, summary, worst)
     weights[stray] = 0.0
@@ -124,7 +146,7 @@ fn drop_strays(group: MeasuredGroup, first_summary: Summary, first_worst: Size) 
     summary = rest.summary()
     (u, v) = factor([summary])
     match attempt(rest, summary, u.get(0), v.get(0)) {
-      :settled(:fitted(fit)) => return :fitted(Fit { ..fit, dropped: dropped.sorted() })
+      :settled(:fitted(fit)) => return :fitted(Fit { ..fit, dropped: in_order(dropped) })
       :settled(found) => return found
       :over_limit(position) => worst = position
     }
@@ -133,17 +155,43 @@ fn drop_strays(group: MeasuredGroup, first_summary: Summary, first_worst: Size) 
   :no_fit
 }
 
+fn in_order(positions: [Size]) -> List<Size> {
+  proved require every position in positions { positions.count_of(position) == 1 }
+  claim is_permutation(result, positions)
+  claim every k in 1..result.size { result[k - 1] < result[k] }
+
+  positions.sorted()
+}
+
 // `over_limit` has the position of the match that misses by the most.
 type Attempt = settled(FitResult) | over_limit(Size)
 
 // Fits all the matches that aren't hidden.
 simd fn attempt(group: MeasuredGroup, summary: Summary, u: Matrix, v: Matrix) -> Attempt {
+  proved require summary.is_line or group.shown_count() >= 3
+  claim if result is :settled(found) { is_sound(group, found) } else { group.limit is not none }
+  claim if result is :settled(:fitted(fit)) { fit.dropped.is_empty() }
   claim if result is :over_limit(worst) and group.allows(0.0) { group.is_shown(worst) }
 
   if summary.is_line { return :settled(:collinear) }
 
   (rigid, is_firm) = alignment.solve(summary, u, v)
   if not is_firm { return :settled(:ambiguous) }
+  judge(group, summary, rigid, firmness(summary, u, v))
+}
+
+// Completes the fit that has this rigid motion's rotation, and holds it to the limit.
+inline fn judge(
+  group: MeasuredGroup,
+  summary: Summary,
+  rigid: Motion,
+  roll_firmness: F64,
+) -> Attempt {
+  proved require group.shown_count() >= 3,
+    if rigid.translation.is_finite() { plain.is_finite(rigid.rotation) }
+  claim if result is :settled(found) { is_sound(group, found) } else { group.limit is not none }
+  claim if result is :settled(:fitted(fit)) { fit.dropped.is_empty() }
+  claim if result is :over_limit(worst) and group.allows(0.0) { group.is_shown(worst) }
 
   scale = if group.has_scaling { F32(best_scale(summary, rigid.rotation)) } else { 1.0 }
   motion = if group.has_scaling { after_scaling(summary, rigid.rotation, scale) } else { rigid }
@@ -155,10 +203,12 @@ simd fn attempt(group: MeasuredGroup, summary: Summary, u: Matrix, v: Matrix) ->
     dropped: [],
     error: F32((misses.sum / misses.weight).sqrt()),
     worst_miss: rounded_up(misses.worst_square.sqrt()),
-    play: play(misses.sum, F64(scale) * firmness(summary, u, v)),
+    play: play(misses.sum, F64(scale) * roll_firmness),
   }
 
   if not fit.is_in_range() { return judge_out_of_range(group, summary, rigid.rotation) }
+  prove promises.is_in_range(group, fit)
+  prove if group.allows(misses.worst_square) { promises.meets_limit(group, fit) }
   if group.allows(misses.worst_square) { :settled(:fitted(fit)) } else { :over_limit(misses.worst) }
 }
 
@@ -210,10 +260,18 @@ inline fn squared_miss(motion: Motion, scale: F32, from: Vector, to: Vector) -> 
 
 data Misses { sum: F64 = 0.0, weight: F64 = 0.0, worst: Size = 0, worst_square: F64 = 0.0 }
 
-inline fn measure(group: MeasuredGroup, square_of: fn(Vector, Vector) -> F64) -> Misses {
+inline fn measure(group: MeasuredGroup, square_of: pure fn(Vector, Vector) -> F64) -> Misses {
+  claim identical(result.worst_square, 0.0) or group.is_shown(result.worst)
+  claim result.worst_square.is_nan() or every i in 0..group.from.size {
+    if group.is_shown(i) { square_of(group.from[i], group.to[i]) <= result.worst_square }
+  }
+
   var misses = Misses {}
   for i, point in group.from {
     invariant identical(misses.worst_square, 0.0) or group.is_shown(misses.worst)
+    invariant misses.worst_square.is_nan() or every j in 0..i {
+      if group.is_shown(j) { square_of(group.from[j], group.to[j]) <= misses.worst_square }
+    }
 
     weight = F64(group.weight(i))
     if weight == 0.0 { continue }
@@ -221,7 +279,9 @@ inline fn measure(group: MeasuredGroup, square_of: fn(Vector, Vector) -> F64) ->
     square = square_of(point, group.to[i])
     misses.sum += weight * square
     misses.weight += weight
-    if square > misses.worst_square { (misses.worst, misses.worst_square) = (i, square) }
+    if square > misses.worst_square or square.is_nan() {
+      (misses.worst, misses.worst_square) = (i, square)
+    }
   }
 
   misses

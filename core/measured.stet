@@ -3,6 +3,7 @@
 import ./alignment { Summary }
 import ./matrix { Vector }
 import ./moments { Group, Totals }
+import ./promises
 
 // `from[i]` is matched with `to[i]`. The lists are borrowed, so they can be slices of long ones.
 pub data MeasuredGroup {
@@ -67,9 +68,17 @@ internal inline fn MeasuredGroup.shown_count(self) -> Size {
 
 // The first thing that's wrong with the numbers that were passed in.
 internal inline fn MeasuredGroup.refusal(self) -> Refusal? {
+  claim if result is some(why) {
+    promises.is_first_fault(self, why)
+  } else {
+    promises.is_good_before(self, @from.size)
+  }
+
   if @limit is some(limit) and not is_amount(limit.distance) { return :bad_limit }
 
   for i, point in @from {
+    invariant promises.is_good_before(self, i)
+
     weight = @weight(i)
     if not is_amount(weight) { return :bad_weight(i) }
     if weight != 0.0 and not (point.is_finite() and @to[i].is_finite()) {
@@ -89,6 +98,8 @@ internal inline fn MeasuredGroup.allows(self, square: F64) -> Bool {
 }
 
 internal simd fn MeasuredGroup.summary(self) -> Summary {
+  claim result.is_line or @shown_count() >= 3
+
   points = Group { from: @from, to: @to }
   weights = @weights else return alignment.summarize(Totals.of(points))
   Summary.of(Totals.weighted(points, weights).moments(), is_too_few: @shown_count() < 3)
