@@ -72,7 +72,7 @@ pub spec fn alone(group: Group) -> Alignment {
   verdict(summary.is_line, solve(summary, factors.u, factors.v))
 }
 
-spec fn verdict(is_line: Bool, solved: (Motion, Bool)) -> Alignment {
+pub spec fn verdict(is_line: Bool, solved: (Motion, Bool)) -> Alignment {
   if is_line { :collinear } else if solved.1 { :aligned(solved.0) } else { :ambiguous }
 }
 

@@ -3,12 +3,13 @@
 
 import math { pi }
 import parallel
-import ./alignment { Motion, Summary, narrow_covariance, widen }
+import ./alignment { Alignment, Motion, Summary, narrow_covariance, widen }
 import ./lanes { Matrices, width }
 import ./matrix { Matrix, Vector, yz }
 import ./measured { MeasuredGroup, Refusal }
+import ./moments { Group }
 import ./plain
-import ./promises { is_screened, is_sound }
+import ./promises { agrees, has_no_options, is_screened, is_sound }
 import ./strays
 import ./svd
 
@@ -56,6 +57,13 @@ pub spec fn is_answer(group: MeasuredGroup, found: FitResult) -> Bool {
   identical(found, alone(group))
     and is_screened(group, found)
     and (found is :refused(_) or is_sound(group, found))
+    and if has_no_options(group) {
+      agrees(found, alignment.alone(Group { from: group.from, to: group.to }))
+    }
+}
+
+spec fn verdict(summary: Summary, u: Matrix, v: Matrix) -> Alignment {
+  alignment.verdict(summary.is_line, alignment.solve(summary, u, v))
 }
 
 pub fn fit_all(groups: [MeasuredGroup]) -> List<FitResult> {
@@ -110,6 +118,7 @@ fn fit_group(group: MeasuredGroup, summary: Summary, u: Matrix, v: Matrix) -> Fi
   proved require summary.is_line or group.shown_count() >= 3
   claim is_screened(group, result)
   claim result is :refused(_) or is_sound(group, result)
+  claim if has_no_options(group) { agrees(result, verdict(summary, u, v)) }
 
   if group.refusal() is some(why) { return :refused(why) }
 
@@ -172,6 +181,9 @@ simd fn attempt(group: MeasuredGroup, summary: Summary, u: Matrix, v: Matrix) ->
   claim if result is :settled(found) { is_sound(group, found) } else { group.limit is not none }
   claim if result is :settled(:fitted(fit)) { fit.dropped.is_empty() }
   claim if result is :over_limit(worst) and group.allows(0.0) { group.is_shown(worst) }
+  claim if has_no_options(group) {
+    result is :settled(found) and agrees(found, verdict(summary, u, v))
+  }
 
   if summary.is_line { return :settled(:collinear) }
 
@@ -192,6 +204,7 @@ inline fn judge(
   claim if result is :settled(found) { is_sound(group, found) } else { group.limit is not none }
   claim if result is :settled(:fitted(fit)) { fit.dropped.is_empty() }
   claim if result is :over_limit(worst) and group.allows(0.0) { group.is_shown(worst) }
+  claim if has_no_options(group) { result is :settled(found) and agrees(found, :aligned(rigid)) }
 
   scale = if group.has_scaling { F32(best_scale(summary, rigid.rotation)) } else { 1.0 }
   motion = if group.has_scaling { after_scaling(summary, rigid.rotation, scale) } else { rigid }

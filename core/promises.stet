@@ -1,5 +1,6 @@
 // What `fit` owes its caller, in terms of what the caller can see. It's never built.
 
+import ./alignment { Alignment, Motion }
 import ./fitting { Fit, FitResult }
 import ./measured { MeasuredGroup, Refusal }
 import ./plain
@@ -84,5 +85,21 @@ pub spec fn is_sound(group: MeasuredGroup, found: FitResult) -> Bool {
     :no_fit => group.limit is not none
     :refused(why) => why is :out_of_range
     :collinear | :ambiguous => true
+  }
+}
+
+pub spec fn has_no_options(group: MeasuredGroup) -> Bool {
+  group.weights is none and not group.has_scaling and group.limit is none
+}
+
+// Whether a result has this verdict and motion, or else is a refusal.
+pub spec fn agrees(found: FitResult, verdict: Alignment) -> Bool {
+  match found {
+    :fitted(fit) => verdict is :aligned(motion)
+      and identical(motion, Motion { rotation: fit.rotation, translation: fit.translation })
+    :collinear => verdict is :collinear
+    :ambiguous => verdict is :ambiguous
+    :no_fit => false
+    :refused(_) => true
   }
 }
