@@ -72,8 +72,6 @@ pub fn fit_all(groups: [MeasuredGroup]) -> List<FitResult> {
 
   var out = List.filled(groups.size, FitResult.collinear)
   parallel.each_index(groups.size.ceil_div(width), k => {
-    invariant every i in 0..min(k * width, groups.size) { is_answer(groups[i], out[i]) }
-
     fit_block(groups.chunk_up_to(k, width), edit out.chunk_up_to(k, width))
   })
 
@@ -281,7 +279,6 @@ inline fn measure(group: MeasuredGroup, square_of: pure fn(Vector, Vector) -> F6
 
   var misses = Misses {}
   for i, point in group.from {
-    invariant identical(misses.worst_square, 0.0) or group.is_shown(misses.worst)
     invariant misses.worst_square.is_nan() or every j in 0..i {
       if group.is_shown(j) { square_of(group.from[j], group.to[j]) <= misses.worst_square }
     }

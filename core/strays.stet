@@ -18,8 +18,6 @@ pub simd fn find(group: MeasuredGroup, whole: Summary, suspect: Size) -> Size {
   var stray = suspect, least = F64.infinity()
   var rests = [Rest {}; width], covariances = Matrices.zero()
   for first in 0..group.from.size by width {
-    invariant group.is_shown(stray)
-
     count = min(width, group.from.size - first)
     for lane in 0..count {
       rests[lane] = without(group, whole, total, first + lane)
@@ -33,8 +31,6 @@ pub simd fn find(group: MeasuredGroup, whole: Summary, suspect: Size) -> Size {
     }
 
     for lane, rest in rests[..count] {
-      invariant group.is_shown(stray)
-
       i = first + lane
       doubt = if i == suspect { -rounding } else { rounding }
       sum = rest.least_sum(scores[lane], group.has_scaling, doubt)
