@@ -1,7 +1,8 @@
 // Checks which matches are dropped, against a slow model of the rules for strays.
 
-import jacobi3 { Fit, FitResult, Limit, MeasuredGroup }
+import jacobi3 { Fit, FitResult, Limit, MeasuredGroup, Vector }
 import random
+import vectors { vec3 }
 import ./fit_checks { mean }
 import ./reference
 import ./samples { Measurement }
@@ -52,5 +53,25 @@ test "strays are dropped as the rules say, and leave no trace in the fit" (seed:
   for i, found in jacobi3.fit(groups) {
     expect is_allowed(found, cases[i].0, cases[i].1, [])
     if found is :fitted(fit) { expect fit_checks.fault(groups[i], fit) == none }
+  }
+}
+
+// Every other drop leaves a sum that's far under rounding, so this needs each to an F64's
+// precision.
+test "the one stray in an exact copy is dropped, however little it weighs" (seed: Int) {
+  var rng = random.new(seed)
+  for _ in 0..10 {
+    from: List<Vector> = List.filled_by(rng.between(5, 20), _ => {
+      (samples.any_vector(edit rng) * 100.0).map(x => x.round())
+    })
+
+    stray = rng.below(from.size)
+    var to = from.map(point => vec3(point.y, point.z, point.x + 7.0))
+    var weights = from.map(_ => F32(1.0))
+    to[stray].x += 1.0
+    weights[stray] = samples.power_of_ten(edit rng, -44.0, -20.0)
+    limit = Limit { distance: 0.1, most_dropped: 1 }
+    found = fit_one(MeasuredGroup { from, to, weights, has_scaling: rng.chance(0.5), limit })
+    expect found is :fitted(fit) and fit.dropped == [stray]
   }
 }
