@@ -1,6 +1,6 @@
 // Shows each of the package's calls on a few small examples.
 
-import jacobi3 { Alignment, Group, Matrix, Symmetric, Vector }
+import jacobi3 { Alignment, Group, Limit, Matrix, MeasuredGroup, Symmetric, Vector }
 import vectors { vec3 }
 
 fn show(v: Vector) -> Text { "({v.x.to_fixed(3)}, {v.y.to_fixed(3)}, {v.z.to_fixed(3)})" }
@@ -64,8 +64,26 @@ fn tracked_objects() -> List<Text> {
   ["tray: {describe(found[0])}", "wand: {describe(found[1])}"]
 }
 
+// Where a box has gone, though marker 1 wasn't seen and marker 4 was seen in the wrong place.
+fn measured_box() -> Text {
+  from: List<Vector> = List.filled_by(8, n => vec3(F32(n % 2), F32(n / 2 % 2), F32(n / 4)))
+  var to: List<Vector> = from.map(p => vec3(5.0 - p.y, 6.0 + p.x, 7.0 + p.z))
+  to[1].x = F32.nan()
+  to[4].z += 0.5
+
+  weights = to.map(point => if point.is_finite() { F32(1.0) } else { 0.0 })
+  limit = Limit { distance: 0.01, most_dropped: 2 }
+  match jacobi3.fit([MeasuredGroup { from, to, weights, limit }])[0] {
+    :fitted(fit) =>
+      "box: turned {degrees(fit.rotation)}, dropped {fit.dropped}, error {fit.error.to_fixed(3)}"
+    :collinear | :ambiguous => "box: it has no unique fit"
+    :no_fit => "box: too many of its markers are astray"
+    :refused(why) => "box: {why}"
+  }
+}
+
 fn report() -> Text {
-  (deformations() + [strongest_pull()] + tracked_objects()).join("\n")
+  (deformations() + [strongest_pull()] + tracked_objects() + [measured_box()]).join("\n")
 }
 
 fn main() { Console.print(report()) }

@@ -6,5 +6,6 @@ test "the demo reports what its examples were made to show" {
     "stress: values (3.000, 1.000, -4.000), pulls most along (0.707, 0.707, 0.000)",
     "tray: turned 90.0 degrees, moved (5.000, 6.000, 7.000)",
     "wand: its markers are in a line, so it has no unique alignment",
+    "box: turned 90.0 degrees, dropped [4], error 0.000",
   ]
 }
