@@ -1,6 +1,6 @@
 # jacobi3
 
-Breaks thousands of three-by-three matrices into rotations and stretches, and aligns groups of matched points. It runs Jacobi sweeps side by side, with a matrix in each SIMD lane, until each has settled, and shares a large batch among the cores. Its numbers are F32s.
+Breaks thousands of three-by-three matrices into rotations and stretches, aligns groups of matched points, and fits measured ones. It runs Jacobi sweeps side by side, with a matrix in each SIMD lane, until each has settled, and shares a large batch among the cores. Its numbers are F32s.
 
 Add it to a program with `stet add PATH/TO/THIS/FOLDER local/jacobi3`.
 
@@ -34,13 +34,47 @@ Pass all your matrices in one call, since one alone costs nearly as much as 32. 
 | `nearest_rotations(matrices)` | Just the nearest rotation. |
 | `principal_axes(symmetric_matrices)` | A rotation `axes` whose columns are the eigenvectors, their `values` from greatest to least, `rank` and `sweeps`. |
 | `align(groups)` | `:aligned(motion)`, with the least-squares `rotation` and `translation` from `from` to `to`. It's `:collinear` if either side's points lie along a line, and `:ambiguous` for any other tie, such as a cube with its mirror image. |
+| `fit(measured_groups)` | The same for measured points, with weights, a scale, dropped strays and the fit's quality. See [Fitting measured points](#fitting-measured-points). |
 
 - **Mirrors.** Every returned rotation is right-handed. Stretches go from largest to smallest in size, and a matrix that mirrors space gets a negative last one. Below rank 3, that sign is only rounding.
 - **Accuracy.** The factors multiply back to within 4e-6 of the matrix's Frobenius norm, plus one step of the smallest F32. A rotation's columns are orthonormal to within 4e-6. A search for the worst errors, through about a billion matrices, found 1.6e-6.
 - **Nearest** is measured beside the whole matrix too. For one of rank 1, the roll about its long axis can be anything, even if the matrix is symmetric. Only `decompose` gives the rank that warns of this.
 - **Rank** counts the singular values that are more than 2e-6 (`rank_tolerance`) times the largest.
 - **Lines.** Points lie along a line if their root-mean-square distance from it is within about a millionth of their distance from the origin, since F32s can't say much more. So keep small shapes near the origin: a triangle 16 across is a line if it's 5,000,000 away. Fewer than three points always do.
-- **Bad input.** A call fails with `:not_finite(index)` for a NaN or an infinity, and with `:too_large(index)` if an answer won't fit in an F32. It panics to make a `Group` whose two sides differ in size.
+- **Bad input.** Any call but `fit` fails with `:not_finite(index)` for a NaN or an infinity, and with `:too_large(index)` if an answer won't fit in an F32. It panics to make a group whose two sides, or whose weights, differ in size.
+
+## Fitting measured points
+```stet
+limit = Limit { distance: 0.01, most_dropped: 2 }
+for found in jacobi3.fit([MeasuredGroup { from, to, weights, limit }]) {
+  match found {
+    :fitted(fit) => Console.print("dropped {fit.dropped}, error {fit.error}, play {fit.play}")
+    :collinear | :ambiguous => Console.print("no unique fit")
+    :no_fit => Console.print("too many strays")
+    :refused(why) => Console.print("{why}")
+  }
+}
+```
+
+| Option | What it does |
+|-|-|
+| `weights` | Gives each match a weight, which is otherwise 1. A weight of 0 hides its match, even if that has a NaN. |
+| `has_scaling` | Also finds one positive scale, which is otherwise exactly 1. |
+| `limit` | Gives the `distance` that a kept match may miss by, and the `most_dropped` to meet it. |
+
+`fit.apply(point)` scales a point, turns it and then shifts it. A match's *miss* is the distance from there to its partner, rounding and all, so leave a limit room for a few millionths of your coordinates. A match is *kept* unless it's hidden or dropped. The best fit has the least weighted sum of squared kept misses.
+
+| A fit's field | What it is |
+|-|-|
+| `rotation`, `translation`, `scale` | The best fit. |
+| `dropped` | The dropped matches' positions, increasing. They count from 0, and count hidden matches too. |
+| `error` | The root of the weighted mean of the squared kept misses. |
+| `worst_miss` | The worst kept miss. |
+| `play` | How far the moved points can turn about their loosest axis before the sum doubles, in radians. It's pi if it never does. A noisy wand has a small error, but a large play. |
+
+- **Strays.** While a kept match misses by more than the limit, the match whose removal leaves the least sum is dropped, and the rest are fitted again. If those are a line or a tie, that's the result. If only three are left, or no more may be dropped, it's `:no_fit`.
+- **Lines come first.** They're judged with the weights, before any drop. So a stray that's millions of times farther out than the rest makes its group `:collinear`. Hide a lost marker, and don't park it at 1e30.
+- **Refusals** spoil only their own group. In order, they're `:bad_limit` if it's negative or isn't finite, `:bad_weight(position)` or `:bad_coordinate(position)` for the first bad match, and `:out_of_range` if a fit's number or a moved kept point would overflow, or the scale would be subnormal or 0.
 
 ## Speed
 bench/frames.stet times the frames of a simulation. These are its mean times for a frame, on a shared 2.1 GHz Xeon, where they vary by a fifth or so.
@@ -52,14 +86,25 @@ bench/frames.stet times the frames of a simulation. These are its mean times for
 | `principal_axes` | 20,000 | 0.26 ms | 0.6 ms | 0.30 ms |
 | `align` | 5,000 groups, of 113,000 points in all | 0.31 ms | 0.95 ms | 0.46 ms |
 
-bench/main.stet times each call alone. A call with one item takes 1 or 2 us.
+bench/main.stet times each call alone. A call with one item takes 1 or 2 us. These are its times for 10,000 items, on an AMD EPYC that's two or three times as fast as that Xeon.
 
-A batch of more than 256 matrices or 64 groups is shared among the cores, unless `STET_CORES` is 1. The answers are the same on any number. Each group is summed on one core, however large it is. Besides the list that it returns, a call only needs about 40 KB of stack on each core.
+| Call | Four cores | One core |
+|-|-:|-:|
+| `align`, 8 points each | 0.15 ms | 0.5 ms |
+| `fit`, 8 points each | 0.6 ms | 2.4 ms |
+| `fit`, 64 points each | 1.9 ms | 7.4 ms |
+| `fit`, 8 points with all three options | 0.65 ms | 2.7 ms |
+| The same, with a stray to drop from every group | 4.7 ms | 18 ms |
+| `Motion.apply` | | 5.5 us |
+
+Each drop tries every match of its group, at about 70 ns apiece. So it takes 0.7 s to drop 10 of a million, or 1,000 of 10,000. Applying a motion or a fit is slower for a point beyond 1e19, which is moved in F64.
+
+A batch of more than 256 matrices or 64 groups (16 for `fit`) is shared among the cores, unless `STET_CORES` is 1. The answers are the same on any number. Each group is summed on one core, however large it is. Besides the list that it returns, a call only needs about 40 KB of stack on each core. `fit` also takes 4 KB of heap there, and 8 bytes for each match of a group that it drops from.
 
 Entries that are subnormal, or some twenty orders of magnitude apart within one matrix, can make a batch ten times slower.
 
 ## What's proved and what's tested
-**Proved,** for every batch, by the claims in jacobi3.stet, proved.stet and core/moments.stet. They cover the calls that return or fail.
+**Proved,** for every batch, by the claims in jacobi3.stet, proved.stet, core/moments.stet and core/promises.stet. They cover the calls that return or fail. Of this first list, only the first and last lines cover `fit`.
 - **Each item gets its own answer,** in order. No bit of it depends on the item's place or on what else is in the batch, not even the sign of a zero.
 - **The tuned sweeps equal a plain version's.** Factors, ranks, sweep counts and nearest rotations are bit for bit those of core/plain.stet, which takes one matrix at a time, and shares only `Matrix`'s and `Symmetric`'s own methods with the code. A rank is at most 3. That the plain version's answers are accurate is only tested.
 - **A refusal names the first bad item, and a batch with none is answered.** `:not_finite` means that the item does hold a NaN or an infinity. `:too_large` means that it doesn't, and that its stretches, eigenvalues or translation didn't come out finite. That this happens only when the true ones are too large, or within rounding of it, is only tested. `nearest_rotations` never fails with `:too_large`.
@@ -69,6 +114,13 @@ Entries that are subnormal, or some twenty orders of magnitude apart within one 
 - **A group gets the answer that it would get alone,** from those sums and the plain version's factors. That claim shares the rest of `align`'s arithmetic with the code, so it doesn't say that the motion is the best.
 - **No index, conversion or integer sum can panic,** and the recursion that sums a large group ends.
 
+**Proved of `fit`:**
+- **Every kept match lands within the limit,** when the fit is applied and the squared distance is measured in F64. This is checked on every call.
+- **No number in a fit is a NaN or an infinity,** and its scale is positive and not subnormal. These are checked on every call too. Without scaling, the scale is exactly 1.
+- **A bad limit is refused, or else the first bad match,** with its position and the right reason. A group with neither can only be refused as out of range. That it then really is out of range is only tested.
+- **The dropped positions increase,** none is hidden, there are no more than the limit allows, and at least three matches are kept. Only a group with a limit gets `:no_fit`. Which matches are dropped, and that it doesn't give up early, are only tested.
+- **A group with no options gets `align`'s verdict and motion,** bit for bit, unless it's refused.
+
 **Only tested,** on generated input that favors ties, lost ranks and extreme scales. The matrix calls also get all 19,683 matrices of -1, 0 and 1.
 - The factors multiply back, and every rotation is a true one and no mirror image, as measured in F64.
 - Nearest rotations and alignments meet the conditions for being the best, by a check that uses no decomposition.
@@ -76,7 +128,11 @@ Entries that are subnormal, or some twenty orders of magnitude apart within one 
 - Stretches, eigenvalues, ranks, lines and ties agree with an F64 reference that uses no sweeps (tests/reference.tests). A matrix counts as settled when it's within 2e-7 of its size.
 - Shapes that are made to tie are never aligned, even once they're bent by 4e-7 to hide it, and nudging the points by a rounding step doesn't swing a rotation that's returned.
 - A rigid copy's motion takes each point to its match, anywhere in the range of an F32.
+- A moved point is accurate at any size, and is infinite only if it won't fit.
+- A fit meets the conditions for being the best over its kept matches, and its error, worst miss and play are what's measured by moving the points.
+- Strays are dropped as in a slow model that refits without each match in turn (tests/strays.tests), and the fit is the same as if they'd been hidden.
+- Whole weights make the same lines and ties as repeated matches do, and multiplying the weights only changes the rounding.
 - Rounded lines of up to a million points are reported as lines, and rods 100,000 times as long as they're wide are still aligned.
-- The built code, with real lanes and threads, gives the same bits on one core and on four, with and without AVX-512. That's on 200,000 hard matrices and 10,000 hard groups, and it names the first bad item when several parts of a batch fail (test/built.sh). An ordinary frame still gets the answers that it had before any tuning (test/frames.sh).
+- The built code, with real lanes and threads, gives the same bits on one core and on four, with and without AVX-512. That's on 200,000 hard matrices, 10,000 hard groups to align, 30,000 to fit and one of a million matches, and it names the first bad item when several parts of a batch fail (test/built.sh). An ordinary frame still gets the answers that it had before any tuning (test/frames.sh).
 
 **Checked on every call, and not proved:** that the sweeps settle. This is the one `panic` that `stet add` mentions. It would come at the 30th sweep, and no matrix has been seen to need more than 4.
