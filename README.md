@@ -97,7 +97,7 @@ bench/main.stet times each call alone. A call with one item takes 1 or 2 us. The
 | The same, with a stray to drop from every group | 4.7 ms | 18 ms |
 | `Motion.apply` | | 5.5 us |
 
-Each drop tries every match of its group, at about 70 ns apiece. So it takes 0.7 s to drop 10 of a million, or 1,000 of 10,000. Applying a motion or a fit is slower for a point beyond 1e19, which is moved in F64.
+Each drop tries every match of its group, at about 70 ns apiece. So it takes 0.7 s to drop 10 of a million, or 1,000 of 10,000. Applying a motion or a fit takes five times as long for a point beyond 1e19, which is moved in F64 and needs a small allocation.
 
 A batch of more than 256 matrices or 64 groups (16 for `fit`) is shared among the cores, unless `STET_CORES` is 1. The answers are the same on any number. Each group is summed on one core, however large it is. Besides the list that it returns, a call only needs about 40 KB of stack on each core. `fit` also takes 4 KB of heap there, and 8 bytes for each match of a group that it drops from.
 

@@ -1,7 +1,6 @@
 // Finds the rigid motion that best aligns matched points, by Kabsch's method: its rotation is the
 // one that's nearest to the points' covariance.
 
-import hint
 import vectors { vec3 }
 import ./batches { Job, are_answered, is_each_answered, is_first_fault }
 import ./lanes { Lane, width }
@@ -22,15 +21,18 @@ internal inline fn Motion.apply_scaled(self, point: Vector, scale: F32) -> Vecto
   // Testing the point costs half as much as testing the answer.
   scaled = point * scale
   if scaled.length_squared() < 1e38 { return @rotation.apply(scaled) + @translation }
-
-  hint.cold_path()
   @apply_wide(point.to_f64() * F64(scale))
 }
 
 // A far point can be turned past the largest F32, and then shifted back.
 fn Motion.apply_wide(self, point: Wide) -> Vector {
-  hint.no_inline()
-  (apply(widen(@rotation), point) + @translation.to_f64()).to_f32()
+  claim never panics
+  claim identical(result, (apply(widen(@rotation), point) + @translation.to_f64()).to_f32())
+
+  // This is a List on purpose. With only arithmetic here, the compiler would work out both answers
+  // for every point, and ordinary ones would take nearly four times as long.
+  parts = List.filled_by(3, axis => @rotation.columns[axis].to_f64() * point.component(axis))
+  (parts[0] + parts[1] + parts[2] + @translation.to_f64()).to_f32()
 }
 
 pub type Alignment =
