@@ -1,9 +1,7 @@
 # Notes
 
 ## Open questions about the spec
-- **About which axis is the play measured?** "The smallest further turn that doubles the sum" would be about the axis that the points hold most firmly, which gives 0.7227 for a cross that has doubled. The ticket's cases want 1.0472, about the loosest axis, and only that warns of a wand. So the play is the smallest angle that at least doubles the sum about every axis.
-- **Is a group refused if only a fit on the way is out of range?** It isn't, since one wild stray would then spoil a group that has a limit to drop it. Such a fit is refused if its kept matches are within the limit, give or take rounding. Otherwise a match is dropped, or there's no fit. The alternative is to refuse at once.
-- **What if a fit moves a kept point past the largest F32?** Its miss is infinite when the caller measures it, so the fit counts as out of range, though `align` would return its motion. The alternative is to report a miss that `Fit.apply` can't reproduce.
+None.
 
 ## Rules that must always hold
 1. The factors that I get multiply back to my matrix, within tolerance, however large, small or flat it is.
@@ -18,6 +16,8 @@
 10. My group gets its own result from `fit`, whatever else is in the batch. A refusal spoils only its own group.
 11. Multiplying all my weights by one positive number changes nothing but rounding.
 12. My group with no options gets `align`'s verdict and motion, unless it's refused.
+13. The first and last principal axes that I get each have their largest coordinate positive. If several are exactly as large, the earliest of x, y and z decides.
+14. Pointing the axes only changes signs, so each lies along the line that the sweeps found.
 
 ## Other rules
 - A failure names the first bad item of its batch.
@@ -28,6 +28,7 @@
 - In `align`, every point in a group has the same weight, and a motion never scales.
 - A group counts as a tie if moving each side's points by about half a millionth of their distance from the origin could make it one, whichever turn is the one that ties.
 - `fit` judges lines and ties by weighted means. So a match that outweighs the rest a trillion times can make its group a line.
+- A fit on the way that's out of range refuses its group only if its kept matches are within the limit, give or take rounding. Otherwise a match is dropped, or there's no fit.
 - A weight or a limit of -0 counts as 0.
 - A miss is measured from where `Fit.apply` puts the point, rounding and all. So even an exact copy seldom meets a limit of 0.
 - A worst miss is rounded up, so the same group passes with it as the limit.
