@@ -92,7 +92,8 @@ pub fn principal_axes(matrices: [Symmetric]) -> List<PrincipalAxes> fails Proble
   claim if succeeds { result.size == matrices.size }
   claim if succeeds {
     every i, found in result {
-      identical(symmetric.factors_of(found), plain.principal_axes(matrices[i].to_matrix()))
+      swept = plain.principal_axes(matrices[i].to_matrix())
+      identical(symmetric.factors_of(found), plain.pointed(swept))
         and found.values.is_finite()
         and found.rank <= 3
     }

@@ -179,6 +179,29 @@ inline fn exchanged(is_chosen: Bool, a: Vector, b: Vector) -> (Vector, Vector) {
   (choose(is_chosen, b, a), choose(is_chosen, -a, b))
 }
 
+// The reversals that make the largest coordinates of the first and last axes positive, which can be
+// repeated on another matrix's columns.
+pub data Pointing { reverses_first: Bool, reverses_last: Bool }
+
+pub inline fn Pointing.of(axes: Matrix) -> Pointing {
+  [first, _, last] = axes.columns
+  Pointing { reverses_first: leading(first) < 0.0, reverses_last: leading(last) < 0.0 }
+}
+
+// Reversing just one column would turn a rotation into a mirror image, so the middle one joins it.
+pub inline fn Pointing.apply(self, m: Matrix) -> Matrix {
+  [a, b, c] = m.columns
+  middle = choose(@reverses_first != @reverses_last, -b, b)
+  Matrix { columns: [choose(@reverses_first, -a, a), middle, choose(@reverses_last, -c, c)] }
+}
+
+// The earliest of the coordinates that are farthest from 0.
+inline fn leading(v: Vector) -> F32 { farther(farther(v.x, v.y), v.z) }
+
+inline fn farther(a: F32, b: F32) -> F32 {
+  if b.abs() > a.abs() { b } else { a }
+}
+
 // Powers of two that bring a matrix's largest entry to between 1 and 2, so that products of four
 // entries neither overflow nor vanish. It takes two, since 2^149 isn't an F32.
 pub data Scale { coarse: F32, fine: F32 }

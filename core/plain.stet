@@ -44,6 +44,27 @@ pub spec fn principal_axes(m: Matrix) -> Factors {
   Factors { u: sorted.axes, values, v: sorted.axes, rank: rank(sorted.keys), sweeps: state.sweeps }
 }
 
+// Makes the largest coordinates of v's first and last columns positive. Each is reversed by a half
+// turn about the other, and u turns along with v.
+pub spec fn pointed(factors: Factors) -> Factors {
+  v = factors.v
+  Factors { ..factors, u: pointed_like(v, factors.u), v: pointed_like(v, v) }
+}
+
+spec fn pointed_like(axes: Matrix, m: Matrix) -> Matrix {
+  turned = if points_back(axes.columns[0]) { half_turn(m, xy) } else { m }
+  if points_back(axes.columns[2]) { half_turn(turned, yz) } else { turned }
+}
+
+spec fn points_back(axis: Vector) -> Bool {
+  so_far = if axis.y.abs() > axis.x.abs() { axis.y } else { axis.x }
+  if axis.z.abs() > so_far.abs() { axis.z < 0.0 } else { so_far < 0.0 }
+}
+
+spec fn half_turn(m: Matrix, plane: Plane) -> Matrix {
+  with_columns(m, plane, -m.columns[plane.p], -m.columns[plane.q])
+}
+
 pub spec fn is_finite(m: Matrix) -> Bool {
   m.columns[0].is_finite() and m.columns[1].is_finite() and m.columns[2].is_finite()
 }

@@ -3,7 +3,7 @@
 
 import vectors { vec3 }
 import ./batches { Job, are_answered, is_each_answered, is_first_fault }
-import ./lanes { Lane, Order, Scale, dot, larger, turned }
+import ./lanes { Lane, Order, Pointing, Scale, dot, larger, turned }
 import ./matrix { Matrix, Plane, Vector, yz }
 import ./plain { Factors, Kind, State }
 import ./problem { Problem, most_items }
@@ -33,7 +33,8 @@ pub fn Symmetric.to_matrix(self) -> Matrix {
 
 // The matrix is `axes * diagonal(values) * transposed(axes)`.
 pub data PrincipalAxes {
-  // A rotation, whose columns are the eigenvectors.
+  // A rotation, whose columns are the eigenvectors. The first and last each have their largest
+  // coordinate positive.
   axes: Matrix,
   // The eigenvalue of each axis, with x >= y >= z.
   values: Vector,
@@ -89,7 +90,7 @@ pub Axes is Job {
   }
 
   spec fn is_answer(m: Symmetric, found: PrincipalAxes) -> Bool {
-    identical(factors_of(found), plain.principal_axes(m.to_matrix()))
+    identical(factors_of(found), plain.pointed(plain.principal_axes(m.to_matrix())))
   }
 }
 
@@ -105,7 +106,7 @@ Axes is Call<TwoSided> {
       sweeps: slot.sweeps,
     }
 
-    identical(factors, plain.principal_axes(m.to_matrix()))
+    identical(factors, plain.pointed(plain.principal_axes(m.to_matrix())))
       and slot.largest_entry.is_finite() == plain.is_finite(m.to_matrix())
   }
 
@@ -114,7 +115,10 @@ Axes is Call<TwoSided> {
     block.matrix.set_column(1, lane, vec3(m.yz, m.xz, m.xy))
   }
 
-  inline fn finish(edit _block: Block, _lane: Lane) {}
+  inline fn finish(edit block: Block, lane: Lane) {
+    axes = block.axes.get(lane)
+    block.axes.set(lane, Pointing.of(axes).apply(axes))
+  }
 
   inline fn fits(block: Block, lane: Lane) -> Bool { lanes.is_finite(block.values.get(lane)) }
 

@@ -1,9 +1,10 @@
 #!/bin/sh
 # Tests run on one thread and a lane at a time, so this checks the built code. On any number of
-# cores, and with or without AVX-512, a frame has to get the answers that it had before any tuning.
+# cores, and with or without AVX-512, a frame has to get the answers that it had before any tuning,
+# but for the signs that pointing the axes changed.
 set -eu
 
-wanted="9eb99b63 4cfa1b0e 67f1e138 1180025f"
+wanted="9eb99b63 4cfa1b0e 54b6f008 1180025f"
 folder=$(mktemp -d)
 trap 'rm -rf "$folder"' EXIT
 

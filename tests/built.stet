@@ -50,6 +50,7 @@ fn check_axes(edit digest: Digest, matrices: [Symmetric]) {
     check(bits([found.values]) == bits([wanted.stretches]), "a value", i)
     check(measure.multiplies_back(m, found.axes, found.values, found.axes), "the product", i)
     check(measure.is_rotation(found.axes), "the rotation", i)
+    check(measure.is_pointed(found.axes), "an axis's sign", i)
     digest.add(found.axes.columns)
   }
 }

@@ -36,6 +36,16 @@ pub fn is_rotation(m: Matrix) -> Bool {
   determinant(m) > 0.0
 }
 
+// Whether the earliest of the largest coordinates is positive.
+pub fn points_forward(axis: Vector) -> Bool {
+  [axis.x, axis.y, axis.z].first_where(x => x.abs() == axis.max_abs_component()) is some(largest)
+    and largest > 0.0
+}
+
+pub fn is_pointed(axes: Matrix) -> Bool {
+  points_forward(axes.columns[0]) and points_forward(axes.columns[2])
+}
+
 // The distance from m to u * diagonal(stretches) * transposed(v).
 pub fn product_error(m: Matrix, u: Matrix, stretches: Vector, v: Matrix) -> F64 {
   squares = [0, 1, 2].sum(j => {

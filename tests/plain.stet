@@ -47,6 +47,22 @@ fn exchange(edit columns: [Vector; 3], p: Int, q: Int) {
   (columns[p], columns[q]) = (columns[q], -columns[p])
 }
 
+// Reverses the first or last axis if it points back, and then the middle one if that left a mirror
+// image. U's columns follow, so that the product is the same.
+fn pointed(take factors: Factors) -> Factors {
+  for j in [0, 2] {
+    if not measure.points_forward(factors.v.columns[j]) { factors.reverse_axis(j) }
+  }
+
+  if measure.determinant(factors.v) < 0.0 { factors.reverse_axis(1) }
+  factors
+}
+
+fn Factors.reverse_axis(edit self, j: Int) {
+  @u.columns[j] = -@u.columns[j]
+  @v.columns[j] = -@v.columns[j]
+}
+
 fn rank_of(values: Vector) -> Int {
   [values.x, values.y, values.z].count(x => x.abs() > rank_tolerance * values.max_abs_component())
 }
@@ -135,7 +151,8 @@ pub fn principal_axes(m: Matrix) -> Factors {
 
   values = vec3(sorted[0], sorted[1], sorted[2])
   axes = Matrix { columns: v }
-  Factors { u: axes, stretches: shifted(values, exponent), v: axes, rank: rank_of(values), sweeps }
+  stretches = shifted(values, exponent)
+  pointed(Factors { u: axes, stretches, v: axes, rank: rank_of(values), sweeps })
 }
 
 test "the plain factors are rotations that multiply back" (seed: Int) {

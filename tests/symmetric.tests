@@ -13,6 +13,7 @@ fn check_batch(matrices: [Symmetric]) {
     m = matrices[i].to_matrix()
     expect measure.multiplies_back(m, found.axes, found.values, found.axes)
     expect measure.is_rotation(found.axes)
+    expect measure.is_pointed(found.axes)
     expect found.values.x >= found.values.y >= found.values.z
 
     wanted = plain.principal_axes(m)
