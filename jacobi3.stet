@@ -44,7 +44,7 @@ pub fn decompose(matrices: [Matrix]) -> List<Decomposition> fails Problem {
   claim if succeeds { result.size == matrices.size }
   claim if succeeds {
     every i, found in result {
-      identical(svd.factors_of(found), plain.decompose(matrices[i]))
+      identical(svd.factors_of(found), plain.pointed(plain.decompose(matrices[i])))
         and found.stretches.is_finite()
         and found.rank <= 3
     }

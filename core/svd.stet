@@ -7,7 +7,7 @@
 
 import vectors { vec3 }
 import ./batches { Job, are_answered, is_each_answered, is_first_fault }
-import ./lanes { Lane, Matrices, Order, Scale, choose, dot, larger, turned, width }
+import ./lanes { Lane, Matrices, Order, Pointing, Scale, choose, dot, larger, turned, width }
 import ./matrix { Matrix, Plane, Vector, yz }
 import ./plain { Factors, Kind, State }
 import ./problem { Problem, most_items }
@@ -21,7 +21,8 @@ pub data Decomposition {
   // How far each principal axis is stretched, with x >= y >= |z|. A matrix that mirrors space has
   // a negative z.
   stretches: Vector,
-  // A rotation, whose columns are the principal axes before the matrix is applied.
+  // A rotation, whose columns are the principal axes before the matrix is applied. The first and
+  // last each have their largest coordinate positive.
   v: Matrix,
   // How many singular values are more than `rank_tolerance` times the largest.
   rank: u8,
@@ -107,7 +108,7 @@ pub Decompose is Job {
   spec fn is_finite(m: Matrix) -> Bool { plain.is_finite(m) }
   spec fn is_too_large(m: Matrix) -> Bool { not plain.decompose(m).values.is_finite() }
   spec fn is_answer(m: Matrix, found: Decomposition) -> Bool {
-    identical(factors_of(found), plain.decompose(m))
+    identical(factors_of(found), plain.pointed(plain.decompose(m)))
   }
 }
 
@@ -123,7 +124,8 @@ Decompose is Call<OneSided> {
       sweeps: slot.sweeps,
     }
 
-    identical(factors, plain.decompose(m)) and slot.largest_entry.is_finite() == plain.is_finite(m)
+    identical(factors, plain.pointed(plain.decompose(m)))
+      and slot.largest_entry.is_finite() == plain.is_finite(m)
   }
 
   inline fn put(edit block: Block, lane: Lane, m: Matrix) { block.matrix.set(lane, m) }
@@ -134,8 +136,12 @@ Decompose is Call<OneSided> {
     is_mirror = dot(u.columns[2], block.matrix.column(2, lane)) < 0.0
     last = values.z.sqrt()
     block.set_values(lane, vec3(values.x, values.y.sqrt(), if is_mirror { -last } else { last }))
-    block.matrix.set_column(1, lane, u.columns[1])
-    block.matrix.set_column(2, lane, u.columns[2])
+
+    // U's columns are reversed along with V's, so the product is the same.
+    v = block.axes.get(lane)
+    pointing = Pointing.of(v)
+    block.matrix.set(lane, pointing.apply(u))
+    block.axes.set(lane, pointing.apply(v))
   }
 
   inline fn fits(block: Block, lane: Lane) -> Bool { lanes.is_finite(block.values.get(lane)) }

@@ -4,7 +4,7 @@
 # but for the signs that pointing the axes changed.
 set -eu
 
-wanted="9eb99b63 4cfa1b0e 54b6f008 1180025f"
+wanted="0d670897 4cfa1b0e 54b6f008 1180025f"
 folder=$(mktemp -d)
 trap 'rm -rf "$folder"' EXIT
 

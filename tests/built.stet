@@ -34,6 +34,7 @@ fn check_factors(edit digest: Digest, matrices: [Matrix]) {
     check(found.singular_values() == wanted.stretches.abs(), "a stretch", i)
     check(measure.multiplies_back(m, found.u, found.stretches, found.v), "the product", i)
     check(measure.is_rotation(found.u) and measure.is_rotation(found.v), "a rotation", i)
+    check(measure.is_pointed(found.v), "an axis's sign", i)
     check(bits(rotations[i].columns) == bits(found.nearest_rotation().columns), "the turn", i)
     check(measure.is_nearest(rotations[i], m.columns.map(v => v.to_f64())), "the nearest", i)
     digest.add(found.u.columns)

@@ -13,6 +13,7 @@ fn check_batch(matrices: [Matrix]) {
     found = results[i]
     expect measure.multiplies_back(m, found.u, found.stretches, found.v)
     expect measure.is_rotation(found.u) and measure.is_rotation(found.v)
+    expect measure.is_pointed(found.v)
     expect found.stretches.x >= found.stretches.y >= found.stretches.z.abs()
 
     wanted = plain.decompose(m)

@@ -96,13 +96,13 @@ pub fn decompose(m: Matrix) -> Factors {
   u = directions(b)
   var stretches = vec3(dot(b[0], b[0]).sqrt(), dot(b[1], b[1]).sqrt(), dot(b[2], b[2]).sqrt())
   if dot(u.columns[2], b[2]) < 0.0 { stretches.z = -stretches.z }
-  Factors {
+  pointed(Factors {
     u,
     stretches: shifted(stretches, exponent),
     v: Matrix { columns: v },
     rank: rank_of(stretches),
     sweeps,
-  }
+  })
 }
 
 // The rotation whose first two columns point along the given ones, as far as those have a

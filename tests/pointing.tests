@@ -61,3 +61,16 @@ test "a huge shape and a tiny one point the same way" {
   batch = [F32(1e30), 1e-30].map(size => Symmetric.part_of(samples.scaled(flat, size)))
   expect has_ends(jacobi3.principal_axes(batch)[each(0, 1)].axes, flat_first, flat_last)
 }
+
+test "a decomposition's axes are pointed before the matrix is applied" {
+  turned = Matrix.from_rows([0.0, -2.0, 0.0], [3.0, 0.0, 0.0], [0.0, 0.0, 1.0])
+  found = jacobi3.decompose([turned, Matrix.diagonal(Vector.zero())])
+  expect found[0].stretches == vec3(3.0, 2.0, 1.0) and found[1].rank == 0
+  expect has_ends(found[each(0, 1)].v, vec3(1.0, 0.0, 0.0), vec3(0.0, 0.0, 1.0))
+}
+
+test "a reversed axis takes the middle one and u with it, and a mirror keeps its negative stretch" {
+  found = jacobi3.decompose([Matrix.diagonal(vec3(3.0, -1.0, 2.0))])[0]
+  expect found.v == Matrix.from_rows([1.0, 0.0, 0.0], [0.0, 0.0, 1.0], [0.0, -1.0, 0.0])
+  expect found.u == found.v and found.stretches == vec3(3.0, 2.0, -1.0)
+}
