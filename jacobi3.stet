@@ -8,6 +8,7 @@ pub module
 must only panic explicitly
 
 import ./core/alignment
+import ./core/axis_rules { is_pointed, only_reverses, pointing_works }
 import ./core/fitting
 import ./core/lanes
 import ./core/matrix
@@ -48,6 +49,14 @@ pub fn decompose(matrices: [Matrix]) -> List<Decomposition> fails Problem {
         and found.stretches.is_finite()
         and found.rank <= 3
     }
+  }
+
+  claim if succeeds {
+    every i, found in result {
+      is_pointed(found.v) and only_reverses(plain.decompose(matrices[i]), svd.factors_of(found))
+    }
+  } by {
+    pointing_works(plain.decompose(matrices[i]))
   }
 
   claim if fails :not_finite(i) { i < matrices.size and not is_finite(matrices[i]) }
@@ -97,6 +106,15 @@ pub fn principal_axes(matrices: [Symmetric]) -> List<PrincipalAxes> fails Proble
         and found.values.is_finite()
         and found.rank <= 3
     }
+  }
+
+  claim if succeeds {
+    every i, found in result {
+      swept = plain.principal_axes(matrices[i].to_matrix())
+      is_pointed(found.axes) and only_reverses(swept, symmetric.factors_of(found))
+    }
+  } by {
+    pointing_works(plain.principal_axes(matrices[i].to_matrix()))
   }
 
   claim if fails :not_finite(i) { i < matrices.size and not is_finite(matrices[i].to_matrix()) }

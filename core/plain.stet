@@ -56,7 +56,7 @@ spec fn pointed_like(axes: Matrix, m: Matrix) -> Matrix {
   if points_back(axes.columns[2]) { half_turn(turned, yz) } else { turned }
 }
 
-spec fn points_back(axis: Vector) -> Bool {
+pub spec fn points_back(axis: Vector) -> Bool {
   so_far = if axis.y.abs() > axis.x.abs() { axis.y } else { axis.x }
   if axis.z.abs() > so_far.abs() { axis.z < 0.0 } else { so_far < 0.0 }
 }
