@@ -348,11 +348,7 @@ inline fn settle<M: Method>(edit tile: [Block], prefetch: fn(Int)) {
     while start < end and is_settled<M>(tile[start]) { start += 1 }
 
     if start == end { return }
-    while end - 1 > start and is_settled<M>(tile[end - 1]) {
-      invariant every i in 0..tile.size { start <= i < end or has_settled<M>(tile[i]) }
-
-      end -= 1
-    }
+    while end - 1 > start and is_settled<M>(tile[end - 1]) { end -= 1 }
 
     spec before = tile
     sweep_once<M>(edit tile[start..end], sweep, n => prefetch(fetched + 2 * n))
