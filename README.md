@@ -37,6 +37,8 @@ Pass all your matrices in one call, since one alone costs nearly as much as 32. 
 | `fit(measured_groups)` | The same for measured points, with weights, a scale, dropped strays and the fit's quality. See [Fitting measured points](#fitting-measured-points). |
 
 - **Mirrors.** Every returned rotation is right-handed. Stretches go from largest to smallest in size, and a matrix that mirrors space gets a negative last one. Below rank 3, that sign is only rounding.
+- **Which way the axes point.** In `axes` and in `v`, the first and last columns each have their largest coordinate positive, for every matrix. "Largest" ignores signs, and is judged on the returned numbers. If several are exactly as large, the earliest of x, y and z decides. The middle column points whichever way makes a rotation, and `u`'s columns follow `v`'s.
+- **A slowly turning axis can still flip,** when another of its coordinates becomes the largest: (0.71, -0.70, 0) is followed by (-0.70, 0.71, 0). The middle axis flips with it. Where two coordinates are nearly as large, rounding can decide.
 - **Accuracy.** The factors multiply back to within 4e-6 of the matrix's Frobenius norm, plus one step of the smallest F32. A rotation's columns are orthonormal to within 4e-6. A search for the worst errors, through about a billion matrices, found 1.6e-6.
 - **Nearest** is measured beside the whole matrix too. For one of rank 1, the roll about its long axis can be anything, even if the matrix is symmetric. Only `decompose` gives the rank that warns of this.
 - **Rank** counts the singular values that are more than 2e-6 (`rank_tolerance`) times the largest.
@@ -104,9 +106,11 @@ A batch of more than 256 matrices or 64 groups (16 for `fit`) is shared among th
 Entries that are subnormal, or some twenty orders of magnitude apart within one matrix, can make a batch ten times slower.
 
 ## What's proved and what's tested
-**Proved,** for every batch, by the claims in jacobi3.stet, proved.stet, core/moments.stet and core/promises.stet. They cover the calls that return or fail. Of this first list, only the first and last lines cover `fit`.
+**Proved,** for every batch, by the claims in jacobi3.stet, proved.stet, core/axis_rules.stet, core/moments.stet and core/promises.stet. They cover the calls that return or fail. Of this first list, only the first and last lines cover `fit`.
 - **Each item gets its own answer,** in order. No bit of it depends on the item's place or on what else is in the batch, not even the sign of a zero.
 - **The tuned sweeps equal a plain version's.** Factors, ranks, sweep counts and nearest rotations are bit for bit those of core/plain.stet, which takes one matrix at a time, and shares only `Matrix`'s and `Symmetric`'s own methods with the code. A rank is at most 3. That the plain version's answers are accurate is only tested.
+- **The first and last axes have their largest coordinates positive,** with the earliest deciding a tie, if they're finite and aren't zero. That they always are is only tested.
+- **Pointing the axes only changes signs.** It reverses two of the axes that the plain version's sweeps found, or none, and the same columns of `u`. So each axis stays on its line, and no value, stretch, rank or sweep count changes.
 - **A refusal names the first bad item, and a batch with none is answered.** `:not_finite` means that the item does hold a NaN or an infinity. `:too_large` means that it doesn't, and that its stretches, eigenvalues or translation didn't come out finite. That this happens only when the true ones are too large, or within rounding of it, is only tested. `nearest_rotations` never fails with `:too_large`.
 - **No stretch, eigenvalue or translation that's returned is a NaN or an infinity,** because each is checked on every call. Nor is any entry of a motion's rotation, since it would reach the translation. That the other calls' rotations are finite is only tested.
 - **A group of fewer than three points is never aligned.** Any answer for it is `:collinear`. Finding longer lines, and ties, is only tested.
@@ -133,6 +137,6 @@ Entries that are subnormal, or some twenty orders of magnitude apart within one 
 - Strays are dropped as in a slow model that refits without each match in turn (tests/strays.tests), and the fit is the same as if they'd been hidden.
 - Whole weights make the same lines and ties as repeated matches do, and multiplying the weights only changes the rounding.
 - Rounded lines of up to a million points are reported as lines, and rods 100,000 times as long as they're wide are still aligned.
-- The built code, with real lanes and threads, gives the same bits on one core and on four, with and without AVX-512. That's on 200,000 hard matrices, 10,000 hard groups to align, 30,000 to fit and one of a million matches, and it names the first bad item when several parts of a batch fail (test/built.sh). An ordinary frame still gets the answers that it had before any tuning (test/frames.sh).
+- The built code, with real lanes and threads, gives the same bits on one core and on four, with and without AVX-512. That's on 200,000 hard matrices, 10,000 hard groups to align, 30,000 to fit and one of a million matches, and it names the first bad item when several parts of a batch fail (test/built.sh). An ordinary frame still gets the answers that it had before any tuning, but for the signs that pointing the axes changed (test/frames.sh).
 
 **Checked on every call, and not proved:** that the sweeps settle. This is the one `panic` that `stet add` mentions. It would come at the 30th sweep, and no matrix has been seen to need more than 4.

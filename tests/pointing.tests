@@ -57,6 +57,13 @@ test "the earliest of equally large coordinates decides" {
   expect has_ends(found.axes, first, last)
 }
 
+test "a slowly turning axis flips when another coordinate becomes the largest" {
+  before = Matrix.from_rows([2.01, -1.0, 0.0], [-1.0, 1.99, 0.0], [0.0, 0.0, 0.0])
+  after = Matrix.from_rows([1.99, -1.0, 0.0], [-1.0, 2.01, 0.0], [0.0, 0.0, 0.0])
+  expect has_ends(axes_of(before).axes, vec3(0.7106, -0.7036, 0.0), vec3(0.0, 0.0, 1.0))
+  expect has_ends(axes_of(after).axes, vec3(-0.7036, 0.7106, 0.0), vec3(0.0, 0.0, 1.0))
+}
+
 test "a huge shape and a tiny one point the same way" {
   batch = [F32(1e30), 1e-30].map(size => Symmetric.part_of(samples.scaled(flat, size)))
   expect has_ends(jacobi3.principal_axes(batch)[each(0, 1)].axes, flat_first, flat_last)
