@@ -106,24 +106,32 @@ A batch of more than 256 matrices or 64 groups (16 for `fit`) is shared among th
 Entries that are subnormal, or some twenty orders of magnitude apart within one matrix, can make a batch ten times slower.
 
 ## What's proved and what's tested
-**Proved,** for every batch, by the claims in jacobi3.stet, proved.stet, core/axis_rules.stet, core/moments.stet and core/promises.stet. They cover the calls that return or fail. Of this first list, only the first and last lines cover `fit`.
+No proof says that an answer is accurate. That the factors multiply back, that a rotation is never a mirror image, and that a motion or a fit is the best are only tested.
+
+The proofs cover every batch, unless the call panics because its sweeps don't settle (see the last paragraph). Their claims are in jacobi3.stet, proved.stet, core/axis_rules.stet, core/moments.stet and core/promises.stet.
+
+**Proved of all five calls:**
 - **Each item gets its own answer,** in order. No bit of it depends on the item's place or on what else is in the batch, not even the sign of a zero.
-- **The tuned sweeps equal a plain version's.** Factors, ranks, sweep counts and nearest rotations are bit for bit those of core/plain.stet, which takes one matrix at a time, and shares only `Matrix`'s and `Symmetric`'s own methods with the code. A rank is at most 3. That the plain version's answers are accurate is only tested.
-- **The first and last axes have their largest coordinates positive,** with the earliest deciding a tie, if they're finite and aren't zero. That they always are is only tested.
-- **Pointing the axes only changes signs.** It reverses two of the axes that the plain version's sweeps found, or none, and the same columns of `u`. So each axis stays on its line, and no value, stretch, rank or sweep count changes.
-- **A refusal names the first bad item, and a batch with none is answered.** `:not_finite` means that the item does hold a NaN or an infinity. `:too_large` means that it doesn't, and that its stretches, eigenvalues or translation didn't come out finite. That this happens only when the true ones are too large, or within rounding of it, is only tested. `nearest_rotations` never fails with `:too_large`.
-- **No stretch, eigenvalue or translation that's returned is a NaN or an infinity,** because each is checked on every call. Nor is any entry of a motion's rotation, since it would reach the translation. That the other calls' rotations are finite is only tested.
-- **A group of fewer than three points is never aligned.** Any answer for it is `:collinear`. Finding longer lines, and ties, is only tested.
-- **Each match in a group is summed once.** The centers and the sums of products are bit for bit those of core/plain_sums.stet, which takes one match at a time.
-- **A group gets the answer that it would get alone,** from those sums and the plain version's factors. That claim shares the rest of `align`'s arithmetic with the code, so it doesn't say that the motion is the best.
 - **No index, conversion or integer sum can panic,** and the recursion that sums a large group ends.
 
+**Proved of every call but `fit`:**
+- **Factors, ranks, sweep counts and nearest rotations equal a plain version's,** bit for bit. That's core/plain.stet, which takes one matrix at a time and has its own copy of the sweeps. A decomposition's methods, `nearest_rotation()` and `singular_values()`, are only tested.
+- **The first and last axes have their largest coordinates positive,** with the earliest deciding a tie. The proof leaves out an axis that's zero or isn't finite. That there's never such an axis is only tested.
+- **Pointing the axes only changes signs.** It reverses two axes or none, and the same columns of `u`. So each axis stays on its line, and no value, stretch, rank or sweep count changes.
+- **A failure names the first bad item, and a batch with none is answered.** `:not_finite` means that the item does hold a NaN or an infinity. `:too_large` means that it doesn't, and that its stretches, eigenvalues or translation didn't come out finite. That this happens only when the true ones are too large, or within rounding of it, is only tested. `nearest_rotations` never fails with `:too_large`.
+- **No stretch, eigenvalue or motion has a NaN or an infinity.** This is checked on every call. That the rotations from the three matrix calls are finite is only tested.
+- **A group of fewer than three points is never aligned.** Any answer for it is `:collinear`. Finding longer lines, and ties, is only tested.
+- **`align` counts each match once.** Its centers and sums are bit for bit those of core/plain_sums.stet, which takes one match at a time. Getting the right motion from them is only tested.
+
 **Proved of `fit`:**
-- **Every kept match lands within the limit,** when the fit is applied and the squared distance is measured in F64. This is checked on every call.
+- **Every kept match lands within the limit,** when it's moved by `fit.apply` and the distance is measured in F64. This is checked on every call. That `apply` moves a point as the fit's scale, rotation and translation say is only tested.
 - **No number in a fit is a NaN or an infinity,** and its scale is positive and not subnormal. These are checked on every call too. Without scaling, the scale is exactly 1.
-- **A bad limit is refused, or else the first bad match,** with its position and the right reason. A group with neither can only be refused as out of range. That it then really is out of range is only tested.
-- **The dropped positions increase,** none is hidden, there are no more than the limit allows, and at least three matches are kept. Only a group with a limit gets `:no_fit`. Which matches are dropped, and that it doesn't give up early, are only tested.
+- **A bad limit is refused, or else the first bad match,** with its position and the right reason. A group with neither can only be refused as out of range.
+- **The dropped positions increase,** none is hidden, there are no more than the limit allows, and at least three matches are kept. Which matches are dropped is only tested.
+- **Only a group with a limit gets `:no_fit`.**
 - **A group with no options gets `align`'s verdict and motion,** bit for bit, unless it's refused.
+
+None of these says that a good group gets a fit. That `:collinear`, `:ambiguous`, `:no_fit` and `:out_of_range` are given only when they should be is only tested. So is that each match counts by its weight, and that hidden and dropped matches have no pull.
 
 **Only tested,** on generated input that favors ties, lost ranks and extreme scales. The matrix calls also get all 19,683 matrices of -1, 0 and 1.
 - The factors multiply back, and every rotation is a true one and no mirror image, as measured in F64.
