@@ -295,3 +295,40 @@ test "the wrong number of weights panics, as sides of unequal size do" {
     fit_one(MeasuredGroup { from: cross, to: cross, weights: weights[..size] })
   }) fails tasks.StopReport { .. }
 }
+
+// The corners of the cube from (0, 0, 0) to (1, 1, 1).
+const cube: List<Vector> = List.filled_by(8, n => vec3(F32(n % 2), F32(n / 2 % 2), F32(n / 4)))
+
+test "a doubtful marker that's a stray is dropped alone" {
+  bumpy = cube.map(p => {
+    is_odd = [F32(1.0), 3.0].has(p.x + p.y + p.z)
+    Vector { ..p, z: if is_odd { p.z + 0.01 } else { p.z - 0.01 } }
+  })
+
+  (from, to) = (cube + [vec3(F32(0.5), 0.5, 0.5)], bumpy + [vec3(F32(0.5), 0.5, 0.6)])
+  weights = List.filled(8, F32(1.0)) + [each(F32(0.01), 1e-6, 1.0, 100.0)]
+  fit = fitted(limited(MeasuredGroup { from, to, weights }, 0.03, each(1, 5)))
+  expect fit.dropped == [8]
+  check_motion(fit, Matrix.identity(), Vector.zero())
+  expect fit.error.is_near(0.01, 1e-6) and fit.worst_miss.is_near(0.01, 1e-6)
+}
+
+fn quarter_turned(points: [Vector]) -> List<Vector> { points.map(p => quarter_turn.apply(p)) }
+
+test "a stray beside a hinge is dropped alone" {
+  from: List<Vector> = [
+    vec3(5.0, -5.0, -4.0),
+    vec3(-2.0, 3.0, -2.0),
+    vec3(1.0, 3.0, 0.0),
+    vec3(1.0, -1.0, -3.0),
+    vec3(4.0, 5.0, -3.0),
+  ]
+
+  (heavy, offset) = each((F32(1e9), F32(0.1)), (F32(1e7), F32(0.01)))
+  var to = quarter_turned(from)
+  to[4].z += offset
+  weights = [heavy, heavy, 1.0, 1.0, 1.0]
+  fit = fitted(limited(MeasuredGroup { from, to, weights }, 0.001, each(1, 2)))
+  expect fit.dropped == [4]
+  check_motion(fit, quarter_turn, Vector.zero())
+}
