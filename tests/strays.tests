@@ -15,6 +15,10 @@ fn hiding(made: Measurement, position: Int) -> Measurement {
   rest
 }
 
+fn counted_equally(made: Measurement) -> Measurement {
+  Measurement { ..made, weights: made.weights.map(weight => if weight == 0.0 { 0.0 } else { 1.0 }) }
+}
+
 // The least and the most that the best fit's sum could be, by Horn's method and its rounding.
 fn least_sum(made: Measurement) -> (F64, F64) {
   offsets = fit_checks.centered(fit_checks.shown(made.group()))
@@ -39,7 +43,7 @@ fn is_allowed(found: FitResult, made: Measurement, limit: Limit, dropped: List<S
 
   if kept.size == 3 or dropped.size == limit.most_dropped { return found == :no_fit }
 
-  sums = kept.map(m => (m.position, least_sum(hiding(made, m.position))))
+  sums = kept.map(m => (m.position, least_sum(counted_equally(hiding(made, m.position)))))
   sums.any(((position, (low, _))) => {
     sums.all(((_, (_, high))) => low <= high)
       and is_allowed(found, hiding(made, position), limit, dropped + [position])
@@ -56,8 +60,45 @@ test "strays are dropped as the rules say, and leave no trace in the fit" (seed:
   }
 }
 
-// Every other drop leaves a sum that's far under rounding, so this needs each to an F64's
-// precision.
+// The limit is the tightest that the good matches meet, so losing the stray is just enough.
+test "a noisy copy loses its one stray and nothing else, whatever the weights are" (seed: Int) {
+  var rng = random.new(seed)
+  for _ in 0..20 {
+    (turn, noise) = (samples.any_rotation(edit rng), samples.power_of_ten(edit rng, -6.0, -2.5))
+    from = List.filled_by(rng.between(8, 20), _ => samples.any_vector(edit rng))
+    stray = rng.below(from.size)
+    var to = from.map(point => turn.apply(point) + samples.any_vector(edit rng) * noise)
+    to[stray] += samples.any_vector(edit rng).normalize_or_zero() * noise * 100.0
+    weights = samples.any_weights(edit rng, from.size)
+    made = Measurement { from, to, weights, has_scaling: rng.chance(0.5) }
+
+    :fitted(wanted) = fit_one(hiding(made, stray).group()) else continue
+    :fitted(whole) = fit_one(made.group()) else continue
+    if whole.worst_miss <= wanted.worst_miss { continue }
+    limit = Limit { distance: wanted.worst_miss, most_dropped: rng.between(1, 5) }
+    expect fit_one(MeasuredGroup { ..made.group(), limit })
+      == :fitted(Fit { ..wanted, dropped: [stray] })
+  }
+}
+
+// The last point has swung about the line through the first two, so it only disagrees with the
+// third. Dropping either of them leaves an exact copy.
+test "of two equal choices, the one that misses by more is dropped" {
+  from: List<Vector> = [
+    vec3(0.0, 0.0, -9.0),
+    vec3(0.0, 0.0, 9.0),
+    vec3(5.0, 0.0, 0.0),
+    vec3(0.0, 5.0, 0.0),
+  ]
+  to = from[..3] + [vec3(F32(3.0), 4.0, 0.0)]
+  var weights = [F32(1.0); 4]
+  light = each(2, 3)
+  weights[light] = 0.5
+  limit = Limit { distance: 0.01, most_dropped: 1 }
+  found = fit_one(MeasuredGroup { from, to, weights, has_scaling: each(false, true), limit })
+  expect found is :fitted(fit) and fit.dropped == [light]
+}
+
 test "the one stray in an exact copy is dropped, however little it weighs" (seed: Int) {
   var rng = random.new(seed)
   for _ in 0..10 {
