@@ -18,6 +18,7 @@ None.
 12. My group with no options gets `align`'s verdict and motion, unless it's refused.
 13. The first and last principal axes that I get each have their largest coordinate positive. If several are exactly as large, the earliest of x, y and z decides.
 14. Pointing the axes only changes signs, so each lies along the line that the sweeps found.
+15. Which match is dropped next doesn't depend on the weights of my kept matches, but for choices that are equal within rounding.
 
 ## Other rules
 - A failure names the first bad item of its batch.
@@ -32,4 +33,4 @@ None.
 - A weight or a limit of -0 counts as 0.
 - A miss is measured from where `Fit.apply` puts the point, rounding and all. So even an exact copy seldom meets a limit of 0.
 - A worst miss is rounded up, so the same group passes with it as the limit.
-- Among drops that are equal within rounding, the match that misses by the most is preferred.
+- Among drops that are equal within rounding, the match that misses the weighted fit by the most is preferred.

@@ -74,7 +74,7 @@ for found in jacobi3.fit([MeasuredGroup { from, to, weights, limit }]) {
 | `worst_miss` | The worst kept miss. |
 | `play` | How far the moved points can turn about their loosest axis before the sum doubles, in radians. It's pi if it never does. A noisy wand has a small error, but a large play. |
 
-- **Strays.** While a kept match misses by more than the limit, the match whose removal leaves the least sum is dropped, and the rest are fitted again. If those are a line or a tie, that's the result. If only three are left, or no more may be dropped, it's `:no_fit`.
+- **Strays.** While a kept match misses by more than the limit, one match is dropped, and the rest are fitted again. It's the one whose removal leaves the least sum with every kept match counted equally, whatever it weighs. If the rest are a line or a tie, that's the result. If only three are left, or no more may be dropped, it's `:no_fit`.
 - **Lines come first.** They're judged with the weights, before any drop. So a stray that's millions of times farther out than the rest makes its group `:collinear`. Hide a lost marker, and don't park it at 1e30.
 - **Refusals** spoil only their own group. In order, they're `:bad_limit` if it's negative or isn't finite, `:bad_weight(position)` or `:bad_coordinate(position)` for the first bad match, and `:out_of_range` if a fit's number or a moved kept point would overflow, or the scale would be subnormal or 0.
 
@@ -101,7 +101,7 @@ bench/main.stet times each call alone. A call with one item takes 1 or 2 us. The
 
 Each drop tries every match of its group, at about 70 ns apiece. So it takes 0.7 s to drop 10 of a million, or 1,000 of 10,000. Applying a motion or a fit takes five times as long for a point beyond 1e19, which is moved in F64 and needs a small allocation.
 
-A batch of more than 256 matrices or 64 groups (16 for `fit`) is shared among the cores, unless `STET_CORES` is 1. The answers are the same on any number. Each group is summed on one core, however large it is. Besides the list that it returns, a call only needs about 40 KB of stack on each core. `fit` also takes 4 KB of heap there, and 8 bytes for each match of a group that it drops from.
+A batch of more than 256 matrices or 64 groups (16 for `fit`) is shared among the cores, unless `STET_CORES` is 1. The answers are the same on any number. Each group is summed on one core, however large it is. Besides the list that it returns, a call only needs about 40 KB of stack on each core. `fit` also takes 4 KB of heap there, and 12 bytes for each match of a group that it drops from.
 
 Entries that are subnormal, or some twenty orders of magnitude apart within one matrix, can make a batch ten times slower.
 
@@ -142,7 +142,7 @@ None of these says that a good group gets a fit. That `:collinear`, `:ambiguous`
 - A rigid copy's motion takes each point to its match, anywhere in the range of an F32.
 - A moved point is accurate at any size, and is infinite only if it won't fit.
 - A fit meets the conditions for being the best over its kept matches, and its error, worst miss and play are what's measured by moving the points.
-- Strays are dropped as in a slow model that refits without each match in turn (tests/strays.tests), and the fit is the same as if they'd been hidden.
+- Strays are dropped as in a slow model that refits without each match in turn (tests/strays.tests), and the fit is the same as if they'd been hidden. A noisy copy with one clear stray loses just that, with weights up to 1e12 apart.
 - Whole weights make the same lines and ties as repeated matches do, and multiplying the weights only changes the rounding.
 - Rounded lines of up to a million points are reported as lines, and rods 100,000 times as long as they're wide are still aligned.
 - The built code, with real lanes and threads, gives the same bits on one core and on four, with and without AVX-512. That's on 200,000 hard matrices, 10,000 hard groups to align, 30,000 to fit and one of a million matches, and it names the first bad item when several parts of a batch fail (test/built.sh). An ordinary frame still gets the answers that it had before any tuning, but for the signs that pointing the axes changed (test/frames.sh).

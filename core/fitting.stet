@@ -122,17 +122,16 @@ fn fit_group(group: MeasuredGroup, summary: Summary, u: Matrix, v: Matrix) -> Fi
 
   match attempt(group, summary, u, v) {
     :settled(found) => found
-    :over_limit(worst) => drop_strays(group, summary, worst)
+    :over_limit(worst) => drop_strays(group, worst)
   }
 }
 
 // A match is dropped by hiding it. The rest are then summed afresh, so it leaves no trace.
-fn drop_strays(group: MeasuredGroup, first_summary: Summary, first_worst: Size) -> FitResult {
+fn drop_strays(group: MeasuredGroup, first_worst: Size) -> FitResult {
   proved require group.is_shown(first_worst), group.allows(0.0), group.limit is not none
   claim is_sound(group, result)
 
-  var summary = first_summary, worst = first_worst
-  var weights = group.weight_list(), dropped = List<Size>()
+  var worst = first_worst, weights = group.weight_list(), dropped = List<Size>()
   for count in 0..min(group.limit?.most_dropped else 0, group.shown_count() - 3) {
     invariant worst < weights.size and weights[worst] != 0.0
     invariant dropped.size == count
@@ -145,7 +144,7 @@ fn drop_strays(group: MeasuredGroup, first_summary: Summary, first_worst: Size) 
       (weights[i] != 0.0) == (group.is_shown(i) and not dropped.has(i))
     }
 
-    stray = strays.find(MeasuredGroup { ..group, weights }, summary, worst)
+    stray = strays.find(MeasuredGroup { ..group, weights }, worst)
     weights[stray] = 0.0
     dropped.push(stray)
 

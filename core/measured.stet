@@ -57,10 +57,6 @@ internal inline fn MeasuredGroup.weight_list(self) -> List<F32> {
   if @weights is some(given) { copy given } else { List.filled(@from.size, F32(1.0)) }
 }
 
-internal inline fn MeasuredGroup.total_weight(self) -> F64 {
-  if @weights is some(given) { given.sum(weight => F64(weight)) } else { F64(@from.size) }
-}
-
 // How many matches aren't hidden.
 internal inline fn MeasuredGroup.shown_count(self) -> Size {
   if @weights is some(given) { given.count(weight => weight != 0.0) } else { @from.size }

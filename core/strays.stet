@@ -1,5 +1,6 @@
-// Finds the match whose removal leaves the least sum of squared misses, after refitting. A group's
-// least sum follows from its moments, so each match is tried by taking its share out of those.
+// Finds the match whose removal leaves the least sum of squared misses, after refitting. Every kept
+// match counts equally, since a light stray would hardly show in a weighted sum. A group's least
+// sum follows from its moments, so each match is tried by taking its share out of those.
 
 import ./alignment { Summary, agreement, best_turn, narrow_covariance, times }
 import ./lanes { Matrices, width }
@@ -9,12 +10,18 @@ import ./moments { Wide }
 import ./svd
 
 // `suspect` is the match that misses by the most, and is chosen unless another is better by more
-// than rounding. So a stray is still found if it weighs too little to show in the sums.
-pub simd fn find(group: MeasuredGroup, whole: Summary, suspect: Size) -> Size {
-  proved require group.is_shown(suspect)
-  claim group.is_shown(result)
+// than rounding.
+pub simd fn find(weighted: MeasuredGroup, suspect: Size) -> Size {
+  proved require weighted.is_shown(suspect)
+  claim weighted.is_shown(result)
 
-  total = group.total_weight()
+  var ones = weighted.weight_list()
+  for edit weight in ones {
+    weight = if weight == 0.0 { 0.0 } else { 1.0 }
+  }
+
+  group = MeasuredGroup { ..weighted, weights: ones }
+  (whole, total) = (group.summary(), F64(group.shown_count()))
   var stray = suspect, least = F64.infinity()
   var rests = [Rest {}; width], covariances = Matrices.zero()
   for first in 0..group.from.size by width {
@@ -52,14 +59,15 @@ inline fn Rest.of(summary: Summary) -> Rest {
   Rest { covariance: summary.covariance, from, to }
 }
 
+// The group has `total` matches that weigh 1, and the others are hidden.
 inline fn without(group: MeasuredGroup, whole: Summary, total: F64, i: Size) -> Rest {
   require i < group.from.size
 
-  (all, weight) = (Rest.of(whole), F64(group.weight(i)))
-  if weight == 0.0 { return all }
+  all = Rest.of(whole)
+  if group.weight(i) == 0.0 { return all }
 
   // The centers move away from the match, so it takes more than its own weight with it.
-  share = weight * total / (total - weight)
+  share = total / (total - 1.0)
   (a, b) = (group.from[i].to_f64() - whole.from.center, group.to[i].to_f64() - whole.to.center)
   ([x, y, z], pull) = (all.covariance, b * share)
   rest = Rest {
@@ -70,8 +78,7 @@ inline fn without(group: MeasuredGroup, whole: Summary, total: F64, i: Size) -> 
 
   // If the match held nearly all of a sum, what's left is mostly rounding, so the rest are summed
   // afresh. Only a few matches can be like that.
-  is_accurate = weight < 0.75 * total and rest.from > 0.125 * all.from and rest.to > 0.125 * all.to
-  if is_accurate { return rest }
+  if rest.from > 0.125 * all.from and rest.to > 0.125 * all.to { return rest }
 
   var weights = group.weight_list()
   weights[i] = 0.0

@@ -137,7 +137,9 @@ pub fn power_of_ten(edit rng: Rng, low: F64, high: F64) -> F32 {
 
 // Weights that are all far apart, or all 1 but for a few that are much lighter or heavier.
 pub fn any_weights(edit rng: Rng, count: Size) -> List<F32> {
-  if rng.chance(0.25) { return List.filled_by(count, _ => power_of_ten(edit rng, -6.0, 6.0)) }
+  if rng.chance(0.25) {
+    return List.filled_by(count, _ => power_of_ten(edit rng, -6.0, 6.0))
+  }
 
   var weights = List.filled(count, F32(1.0))
   unusual = power_of_ten(edit rng, -12.0, 12.0)
