@@ -332,3 +332,31 @@ test "a stray beside a hinge is dropped alone" {
   expect fit.dropped == [4]
   check_motion(fit, quarter_turn, Vector.zero())
 }
+
+test "a far stray that makes a tie is dropped, if a drop is allowed" {
+  middle: Vector = vec3(10000.0, 0.0, 0.0)
+  from = cube.map(p => middle + p * 2.0 - 1.0) + [middle]
+  group = MeasuredGroup { from, to: from[..8] + [Vector { ..middle, z: 10000.0 }] }
+  expect fit_one(limited(group, 0.1, 0)) == :ambiguous
+
+  fit = fitted(limited(group, 0.1, 1))
+  expect fit.dropped == [8]
+  expect measure.distance(fit.rotation, Matrix.identity()) < 1e-6
+
+  // A step of an F32 is 0.001 out there.
+  expect fit.translation.length() < 0.002 and fit.error < 0.001
+}
+
+test "a tie stays if its error is within the limit, or if no match may be dropped" {
+  (from, to) = (star(vec3(1.0, 1.0, 1.0)), star(vec3(1.0, 1.0, -1.0)))
+  group = MeasuredGroup { from, to }
+  expect fit_one(group) == :ambiguous
+  expect fit_one(limited(group, each(1.5, 1.155), 2)) == :ambiguous
+  expect fit_one(limited(group, 0.01, 0)) == :ambiguous
+}
+
+test "a line is the result before any drop" {
+  from: List<Vector> = List.filled_by(4, i => vec3(F32(i), 0.0, 0.0))
+  to = from[..3] + [vec3(F32(3.0), 5.0, 0.0)]
+  expect fit_one(limited(MeasuredGroup { from, to }, 0.01, 1)) == :collinear
+}
