@@ -178,3 +178,43 @@ pub fn any_strays(edit rng: Rng) -> (Measurement, Limit) {
   distance = size * scale * noise * power_of_ten(edit rng, 0.0, 1.0)
   (made, Limit { distance, most_dropped: rng.below(5) })
 }
+
+// A cube that's up to 50,000 sides from the origin, and a moved copy. One marker is lost, and is
+// reported at the origin or somewhere far off. That often makes a tie.
+pub fn any_lost_marker(edit rng: Rng) -> (Measurement, Size) {
+  place = any_vector(edit rng).normalize_or_zero() * power_of_ten(edit rng, 3.0, 4.7)
+  corners: List<Vector> = List.filled_by(8, n => vec3(F32(n % 2), F32(n / 2 % 2), F32(n / 4)))
+  (turn, lost, start) = (any_rotation(edit rng), rng.below(8), place * F32(rng.below(2)))
+  var made = Measurement {
+    from: corners.map(corner => corner + start),
+    to: corners.map(corner => turn.apply(corner) + place),
+    weights: corners.map(_ => F32(0.5 + rng.float())),
+    has_scaling: rng.chance(0.5),
+  }
+
+  far_off = any_vector(edit rng) * power_of_ten(edit rng, 3.0, 7.0)
+  edit side = if rng.chance(0.3) { made.from } else { made.to }
+  side[lost] = if rng.chance(0.5) and side[lost].length() > 100.0 { Vector.zero() } else { far_off }
+  (made, lost)
+}
+
+// The ends of three axes, whose partners are a mirror image or agree along one axis or none. It
+// may instead be a group with a lost marker, which is only sometimes a tie.
+pub fn any_tie(edit rng: Rng) -> Measurement {
+  if rng.chance(0.25) { return any_lost_marker(edit rng).0 }
+
+  (long, size) = (power_of_ten(edit rng, 0.0, 4.0), power_of_ten(edit rng, -20.0, 20.0))
+  axes = Matrix.diagonal(vec3(long, 1.0, 1.0) * size).columns
+  [x, y, z] = axes
+  ends = [[x, -x, y, -y, -z, z], [x, -x, y, y, z, z], [x, x, y, y, z, z]][rng.below(3)]
+  turn = if rng.chance(0.25) { Matrix.identity() } else { any_rotation(edit rng) }
+  (lengthwise, across) = (power_of_ten(edit rng, 0.0, 2.0), power_of_ten(edit rng, -2.0, 0.0))
+  has_scaling = rng.chance(0.5)
+  scale = if has_scaling { power_of_ten(edit rng, -5.0, 5.0) } else { 1.0 }
+  Measurement {
+    from: axes.flat_map(axis => [axis, -axis]),
+    to: ends.map(end => turn.apply(end) * scale),
+    weights: [lengthwise, lengthwise, across, across, across, across],
+    has_scaling,
+  }
+}

@@ -35,13 +35,20 @@ fn least_sum(made: Measurement) -> (F64, F64) {
 // no limit, which fit_rules.tests checks.
 fn is_allowed(found: FitResult, made: Measurement, limit: Limit, dropped: List<Size>) -> Bool {
   kept = fit_checks.shown(made.group())
-  best = fit_one(made.group())
-  :fitted(fit) = best else return found == best
-  if kept.all(m => fit_checks.miss(fit, m) <= limit.distance) {
-    return found == :fitted(Fit { ..fit, dropped: dropped.sorted() })
-  }
+  may_drop = kept.size > 3 and dropped.size < limit.most_dropped
+  match fit_one(made.group()) {
+    :fitted(fit) if kept.all(m => fit_checks.miss(fit, m) <= limit.distance) =>
+      return found == :fitted(Fit { ..fit, dropped: dropped.sorted() })
+    :fitted(_) => if not may_drop { return found == :no_fit }
+    :ambiguous if may_drop => {
+      (low, high) = least_sum(made)
+      allowed = F64(limit.distance).powi(2) * kept.sum(m => m.weight)
+      if low <= allowed and found == :ambiguous { return true }
+      if high <= allowed { return false }
+    }
 
-  if kept.size == 3 or dropped.size == limit.most_dropped { return found == :no_fit }
+    other => return found == other
+  }
 
   sums = kept.map(m => (m.position, least_sum(counted_equally(hiding(made, m.position)))))
   sums.any(((position, (low, _))) => {
@@ -50,13 +57,43 @@ fn is_allowed(found: FitResult, made: Measurement, limit: Limit, dropped: List<S
   })
 }
 
-test "strays are dropped as the rules say, and leave no trace in the fit" (seed: Int) {
-  var rng = random.new(seed)
-  cases = List.filled_by(20, _ => samples.any_strays(edit rng))
+fn check_against_model(cases: [(Measurement, Limit)]) {
   groups = cases.map(((made, limit)) => MeasuredGroup { ..made.group(), limit })
   for i, found in jacobi3.fit(groups) {
     expect is_allowed(found, cases[i].0, cases[i].1, [])
     if found is :fitted(fit) { expect fit_checks.fault(groups[i], fit) == none }
+  }
+}
+
+test "strays are dropped as the rules say, and leave no trace in the fit" (seed: Int) {
+  var rng = random.new(seed)
+  check_against_model(List.filled_by(20, _ => samples.any_strays(edit rng)))
+}
+
+test "a tie loses a match just when its error is over the limit and one may be dropped" (
+  seed: Int,
+) {
+  var rng = random.new(seed)
+  check_against_model(List.filled_by(5, _ => {
+    made = samples.any_tie(edit rng)
+    error = (least_sum(made).1 / made.weights.sum(weight => F64(weight))).sqrt()
+    gap = F64(samples.power_of_ten(edit rng, -6.0, 0.0)) * if rng.chance(0.5) { 1.0 } else { -1.0 }
+    (made, Limit { distance: F32(error * (1.0 + gap)), most_dropped: rng.below(3) })
+  }))
+}
+
+test "a lost marker is dropped wherever it's reported, unless it makes a line" (seed: Int) {
+  var rng = random.new(seed)
+  for _ in 0..20 {
+    (made, lost) = samples.any_lost_marker(edit rng)
+    :fitted(wanted) = fit_one(hiding(made, lost).group()) else panic("the rest have no fit")
+    limit = Limit { distance: wanted.worst_miss, most_dropped: rng.between(1, 3) }
+    found = fit_one(MeasuredGroup { ..made.group(), limit })
+    if fit_one(made.group()) == :collinear {
+      expect found == :collinear
+    } else {
+      expect found == :fitted(Fit { ..wanted, dropped: [lost] })
+    }
   }
 }
 
