@@ -19,6 +19,7 @@ None.
 13. The first and last principal axes that I get each have their largest coordinate positive. If several are exactly as large, the earliest of x, y and z decides.
 14. Pointing the axes only changes signs, so each lies along the line that the sweeps found.
 15. Which match is dropped next doesn't depend on the weights of my kept matches, but for choices that are equal within rounding.
+16. While a match may still be dropped, I'm not given a tie whose error is over my limit by more than rounding.
 
 ## Other rules
 - A failure names the first bad item of its batch.
@@ -28,9 +29,9 @@ None.
 - `Motion.apply` and `Fit.apply` give an infinity only if the moved point won't fit in an F32. Short of that, they round as F32 arithmetic does. `Matrix.apply` and `Matrix.times` are plain F32 arithmetic, and can overflow partway.
 - In `align`, every point in a group has the same weight, and a motion never scales.
 - A group counts as a tie if moving each side's points by about half a millionth of their distance from the origin could make it one, whichever turn is the one that ties.
-- `fit` judges lines and ties by weighted means. So a match that outweighs the rest a trillion times can make its group a line.
+- `fit` judges lines and ties by weighted means, so whole weights count as repeated matches do.
 - A fit on the way that's out of range refuses its group only if its kept matches are within the limit, give or take rounding. Otherwise a match is dropped, or there's no fit.
 - A weight or a limit of -0 counts as 0.
 - A miss is measured from where `Fit.apply` puts the point, rounding and all. So even an exact copy seldom meets a limit of 0.
 - A worst miss is rounded up, so the same group passes with it as the limit.
-- Among drops that are equal within rounding, the match that misses the weighted fit by the most is preferred.
+- Among drops that are equal within rounding, the match that misses the weighted fit by the most is preferred. For a tie, that's under one of the fits that tie.

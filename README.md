@@ -74,8 +74,17 @@ for found in jacobi3.fit([MeasuredGroup { from, to, weights, limit }]) {
 | `worst_miss` | The worst kept miss. |
 | `play` | How far the moved points can turn about their loosest axis before the sum doubles, in radians. It's pi if it never does. A noisy wand has a small error, but a large play. |
 
-- **Strays.** While a kept match misses by more than the limit, one match is dropped, and the rest are fitted again. It's the one whose removal leaves the least sum with every kept match counted equally, whatever it weighs. If the rest are a line or a tie, that's the result. If only three are left, or no more may be dropped, it's `:no_fit`.
-- **Lines come first.** They're judged with the weights, before any drop. So a stray that's millions of times farther out than the rest makes its group `:collinear`. Hide a lost marker, and don't park it at 1e30.
+- **Strays.** While a kept match misses by more than the limit, one match is dropped, and the rest are fitted again. It's the one whose removal leaves the least sum with every kept match counted equally, whatever it weighs. If only three are left, or no more may be dropped, it's `:no_fit`.
+- **Ties.** A stray can make a tie. So if even a tie's least error is over the limit, and a match may still be dropped, one is dropped in the same way. An error within rounding of the limit may go either way. Any other tie is `:ambiguous`.
+- **Lines come first.** If the kept matches are a line, that's the result, before any drop and after each. So hide a lost marker, and don't park it at 1e30.
+- **A stray or a heavy match makes a line or a tie sooner far from the origin.** Both are judged with the weights, and beside the points' distance from the origin. These are enough to do it, for a shape that's 2 across:
+
+  | Its distance from the origin | A stray that's this far off | One match that's this many times heavier |
+  |-:|-|-|
+  | 0 | 1e7 makes a line | 1e13 makes a line |
+  | 1,000 | 1e5 makes a tie | 1e7 makes a line |
+  | 10,000 | 1e4 makes a tie | 1e5 makes a line |
+
 - **Refusals** spoil only their own group. In order, they're `:bad_limit` if it's negative or isn't finite, `:bad_weight(position)` or `:bad_coordinate(position)` for the first bad match, and `:out_of_range` if a fit's number or a moved kept point would overflow, or the scale would be subnormal or 0.
 
 ## Speed
@@ -143,6 +152,7 @@ None of these says that a good group gets a fit. That `:collinear`, `:ambiguous`
 - A moved point is accurate at any size, and is infinite only if it won't fit.
 - A fit meets the conditions for being the best over its kept matches, and its error, worst miss and play are what's measured by moving the points.
 - Strays are dropped as in a slow model that refits without each match in turn (tests/strays.tests), and the fit is the same as if they'd been hidden. A noisy copy with one clear stray loses just that, with weights up to 1e12 apart.
+- A tie loses a match just when its error is over the limit and one may be dropped. A marker that's lost far from the origin is dropped, unless it makes a line.
 - Whole weights make the same lines and ties as repeated matches do, and multiplying the weights only changes the rounding.
 - Rounded lines of up to a million points are reported as lines, and rods 100,000 times as long as they're wide are still aligned.
 - The built code, with real lanes and threads, gives the same bits on one core and on four, with and without AVX-512. That's on 200,000 hard matrices, 10,000 hard groups to align, 30,000 to fit and one of a million matches, and it names the first bad item when several parts of a batch fail (test/built.sh). An ordinary frame still gets the answers that it had before any tuning, but for the signs that pointing the axes changed (test/frames.sh).

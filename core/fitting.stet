@@ -7,9 +7,10 @@ import ./alignment { Alignment, Motion, Summary, narrow_covariance, widen }
 import ./lanes { Matrices, width }
 import ./matrix { Matrix, Vector, yz }
 import ./measured { MeasuredGroup, Refusal }
-import ./moments { Group }
+import ./moments { Group, Wide }
 import ./plain
 import ./promises { agrees, has_no_options, is_screened, is_sound }
+import ./refining
 import ./strays
 import ./svd
 
@@ -39,7 +40,8 @@ pub type FitResult =
   | fitted(Fit)
   // One side's kept points lie along a line.
   | collinear
-  // Neither side is a line, but several rotations tie.
+  // Neither side is a line, but several rotations tie. Either their error is within the limit, or
+  // no more may be dropped.
   | ambiguous
   // A kept match misses by more than the limit, and no more may be dropped.
   | no_fit
@@ -120,7 +122,7 @@ fn fit_group(group: MeasuredGroup, summary: Summary, u: Matrix, v: Matrix) -> Fi
 
   if group.refusal() is some(why) { return :refused(why) }
 
-  match attempt(group, summary, u, v) {
+  match attempt(group, summary, u, v, dropped_count: 0) {
     :settled(found) => found
     :over_limit(worst) => drop_strays(group, worst)
   }
@@ -151,7 +153,7 @@ fn drop_strays(group: MeasuredGroup, first_worst: Size) -> FitResult {
     rest = MeasuredGroup { ..group, weights }
     summary = rest.summary()
     (u, v) = factor([summary])
-    match attempt(rest, summary, u.get(0), v.get(0)) {
+    match attempt(rest, summary, u.get(0), v.get(0), dropped.size) {
       :settled(:fitted(fit)) => return :fitted(Fit { ..fit, dropped: in_order(dropped) })
       :settled(found) => return found
       :over_limit(position) => worst = position
@@ -173,7 +175,13 @@ fn in_order(positions: [Size]) -> List<Size> {
 type Attempt = settled(FitResult) | over_limit(Size)
 
 // Fits all the matches that aren't hidden.
-simd fn attempt(group: MeasuredGroup, summary: Summary, u: Matrix, v: Matrix) -> Attempt {
+simd fn attempt(
+  group: MeasuredGroup,
+  summary: Summary,
+  u: Matrix,
+  v: Matrix,
+  dropped_count: Size,
+) -> Attempt {
   proved require summary.is_line or group.shown_count() >= 3
   claim if result is :settled(found) { is_sound(group, found) } else { group.limit is not none }
   claim if result is :settled(:fitted(fit)) { fit.dropped.is_empty() }
@@ -185,8 +193,24 @@ simd fn attempt(group: MeasuredGroup, summary: Summary, u: Matrix, v: Matrix) ->
   if summary.is_line { return :settled(:collinear) }
 
   (rigid, is_firm) = alignment.solve(summary, u, v)
-  if not is_firm { return :settled(:ambiguous) }
-  judge(group, summary, rigid, firmness(summary, u, v))
+  if is_firm { return judge(group, summary, rigid, firmness(summary, u, v)) }
+
+  may_drop = dropped_count < (group.limit?.most_dropped else 0) and group.shown_count() > 3
+  if may_drop { judge_tie(group, summary, u, v) } else { :settled(:ambiguous) }
+}
+
+// A stray can make a tie, so one only stands if its error is within the limit. All of the rotations
+// that tie have the same error, so any one of them will do.
+fn judge_tie(group: MeasuredGroup, summary: Summary, u: Matrix, v: Matrix) -> Attempt {
+  claim if result is :over_limit(worst) and group.allows(0.0) { group.is_shown(worst) }
+
+  rotation = refining.best_rotation(summary.covariance, u, v)
+  misses = measure_wide(group, summary, rotation, slack: 0.0)
+  if group.allows(misses.worst_square) or group.allows(misses.sum / misses.weight) {
+    :settled(:ambiguous)
+  } else {
+    :over_limit(misses.worst)
+  }
 }
 
 // Completes the fit that has this rigid motion's rotation, and holds it to the limit.
@@ -203,7 +227,7 @@ inline fn judge(
   claim if result is :over_limit(worst) and group.allows(0.0) { group.is_shown(worst) }
   claim if has_no_options(group) { result is :settled(found) and agrees(found, :aligned(rigid)) }
 
-  scale = if group.has_scaling { F32(best_scale(summary, rigid.rotation)) } else { 1.0 }
+  scale = if group.has_scaling { F32(best_scale(summary, widen(rigid.rotation))) } else { 1.0 }
   motion = if group.has_scaling { after_scaling(summary, rigid.rotation, scale) } else { rigid }
   misses = measure(group, (from, to) => squared_miss(motion, scale, from, to))
   fit = Fit {
@@ -230,13 +254,7 @@ const rotation_tolerance = 4e-6
 fn judge_out_of_range(group: MeasuredGroup, summary: Summary, rotation: Matrix) -> Attempt {
   claim if result is :over_limit(worst) and group.allows(0.0) { group.is_shown(worst) }
 
-  scale = if group.has_scaling { best_scale(summary, rotation) } else { 1.0 }
-  misses = measure(group, (from, to) => {
-    moved = alignment.apply(widen(rotation), from.to_f64() - summary.from.center) * scale
-    miss = (moved - (to.to_f64() - summary.to.center)).length()
-    max(miss - rotation_tolerance * moved.length(), 0.0).powi(2)
-  })
-
+  misses = measure_wide(group, summary, widen(rotation), slack: rotation_tolerance)
   if group.allows(misses.worst_square) {
     :settled(:refused(:out_of_range))
   } else {
@@ -244,9 +262,22 @@ fn judge_out_of_range(group: MeasuredGroup, summary: Summary, rotation: Matrix) 
   }
 }
 
+// The misses of the best fit that has this rotation, in F64. Each is let off the share `slack` of
+// its moved point's distance from the center.
+fn measure_wide(group: MeasuredGroup, summary: Summary, rotation: [Wide; 3], slack: F64) -> Misses {
+  claim identical(result.worst_square, 0.0) or group.is_shown(result.worst)
+
+  scale = if group.has_scaling { best_scale(summary, rotation) } else { 1.0 }
+  measure(group, (from, to) => {
+    moved = alignment.apply(rotation, from.to_f64() - summary.from.center) * scale
+    miss = (moved - (to.to_f64() - summary.to.center)).length()
+    max(miss - slack * moved.length(), 0.0).powi(2)
+  })
+}
+
 // It's positive for any group that isn't a tie.
-inline fn best_scale(summary: Summary, rotation: Matrix) -> F64 {
-  alignment.agreement(widen(rotation), summary.covariance) / summary.from.spread_squared()
+inline fn best_scale(summary: Summary, rotation: [Wide; 3]) -> F64 {
+  alignment.agreement(rotation, summary.covariance) / summary.from.spread_squared()
 }
 
 // The motion that brings the scaled center to its partner.

@@ -2,11 +2,11 @@
 // match counts equally, since a light stray would hardly show in a weighted sum. A group's least
 // sum follows from its moments, so each match is tried by taking its share out of those.
 
-import ./alignment { Summary, agreement, best_turn, narrow_covariance, times }
+import ./alignment { Summary, narrow_covariance }
 import ./lanes { Matrices, width }
-import ./matrix { Matrix, Plane, xy, xz, yz }
 import ./measured { MeasuredGroup }
 import ./moments { Wide }
+import ./refining { best_agreement }
 import ./svd
 
 // `suspect` is the match that misses by the most, and is chosen unless another is better by more
@@ -90,25 +90,3 @@ inline fn Rest.least_sum(self, score: F64, has_scaling: Bool, doubt: F64) -> F64
   if not has_scaling { return (@from + @to) * (1.0 + doubt) - 2.0 * score }
   @to * (1.0 + doubt) - if @from > 0.0 { score * score / @from } else { 0.0 }
 }
-
-// The most that any rotation agrees with the covariance, even for a line or a tie. The F32 factors
-// would hide misses of under a thousandth of the shape, so they're given one more sweep in F64.
-inline fn best_agreement(covariance: [Wide; 3], u: Matrix, v: Matrix) -> F64 {
-  pulls = times(covariance, squared_up(v))
-  rolled = improved(squared_up(u), pulls, yz)
-  agreement(improved(improved(rolled, pulls, xy), pulls, xz), pulls)
-}
-
-inline fn improved(axes: [Wide; 3], pulls: [Wide; 3], plane: Plane) -> [Wide; 3] {
-  (turned, firmness) = best_turn(axes, pulls, plane)
-  if firmness > 0.0 { turned } else { axes }
-}
-
-// Makes a rotation's columns orthonormal to an F64's precision.
-inline fn squared_up(rotation: Matrix) -> [Wide; 3] {
-  x = unit(rotation.columns[0].to_f64())
-  z = unit(x.cross(rotation.columns[1].to_f64()))
-  [x, z.cross(x), z]
-}
-
-inline fn unit(v: Wide) -> Wide { v * (1.0 / v.length_squared().sqrt()) }

@@ -360,3 +360,20 @@ test "a line is the result before any drop" {
   to = from[..3] + [vec3(F32(3.0), 5.0, 0.0)]
   expect fit_one(limited(MeasuredGroup { from, to }, 0.01, 1)) == :collinear
 }
+
+test "a stray or a heavy match makes a line or a tie sooner far from the origin" {
+  (distance, offset, strayed, weight) = each(
+    (F32(0.0), F32(1e7), FitResult.collinear, F32(1e13)),
+    (F32(1e3), F32(1e5), FitResult.ambiguous, F32(1e7)),
+    (F32(1e4), F32(1e4), FitResult.ambiguous, F32(1e5)),
+  )
+
+  middle = cross[0] * distance
+  from = cube.map(p => middle + p * 2.0 - 1.0) + [middle]
+  expect fit_one(MeasuredGroup { from, to: from[..8] + [Vector { ..middle, z: offset }] })
+    == strayed
+
+  far = cross.map(point => middle + point)
+  expect fit_one(MeasuredGroup { from: far, to: far, weights: [weight, 1.0, 1.0, 1.0] })
+    == :collinear
+}
