@@ -377,3 +377,17 @@ test "a stray or a heavy match makes a line or a tie sooner far from the origin"
   expect fit_one(MeasuredGroup { from: far, to: far, weights: [weight, 1.0, 1.0, 1.0] })
     == :collinear
 }
+
+const hinged: [[Vector; 4]; 2] = [
+  [vec3(-5.0, -5.0, 3.0), vec3(2.0, 4.0, -5.0), vec3(0.0, 2.0, -2.0), vec3(-3.0, -4.0, 1.0)],
+  [vec3(4.0, -2.0, 4.0), vec3(-5.0, 5.0, -2.0), vec3(2.0, 0.0, 3.0), vec3(0.0, 5.0, -1.0)],
+]
+
+test "an exact copy with a hinge gets its motion, with or without a limit" {
+  (from, heavy, distance) =
+    each((hinged[0], F32(1e9), F32(0.0002)), (hinged[1], F32(1e11), F32(0.01)))
+  group = MeasuredGroup { from, to: quarter_turned(from), weights: [heavy, heavy, 1.0, 1.0] }
+  fit = fitted(each(limited(group, distance, 0), limited(group, distance, 1), group))
+  expect fit.dropped == [] and fit.worst_miss < 2e-6
+  check_motion(fit, quarter_turn, Vector.zero())
+}
