@@ -119,6 +119,16 @@ fn check_large_fits(edit digest: Digest, edit rng: Rng) {
   )
 }
 
+// With no weights, a million matches at the ends of a hinge still outweigh the one beside it.
+fn check_crowded_hinge() {
+  end: Vector = vec3(455.0, 824.0, 445.0)
+  var from = List.filled_by(1_000_000, i => if i % 2 == 0 { end } else { -end })
+  from.push(vec3(-1.0, 0.0, -1.0))
+  group = MeasuredGroup { from, to: from.map(point => vec3(-point.y, point.x, point.z)) }
+  limit = Limit { distance: fit_checks.advised_limit(group) }
+  check(jacobi3.fit([MeasuredGroup { ..group, limit }])[0] is :fitted(_), "a crowded hinge", 0)
+}
+
 // Spoils some items all over a batch, and expects the first to be named. Most lie just before or
 // after the start of a part, so that a later one is often found sooner.
 fn check_refusals<T: Copy>(
@@ -215,5 +225,6 @@ fn main() {
   check_group_refusals(edit rng, groups[..2001])
   check_mixed_fits(edit digest, edit rng)
   check_large_fits(edit digest, edit rng)
+  check_crowded_hinge()
   Console.print(digest.hash.hex(8))
 }

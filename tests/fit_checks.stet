@@ -1,6 +1,6 @@
-// Judges a fit in F64, straight from the definitions. Of the package, it only calls `Fit.apply`.
+// Judges a fit in F64, straight from the definitions. `fault` calls only `Fit.apply`.
 
-import jacobi3 { Fit, MeasuredGroup }
+import jacobi3 { Fit, Limit, MeasuredGroup }
 import vectors { Vec3 }
 import ./measure
 
@@ -86,4 +86,20 @@ pub fn fault(group: MeasuredGroup, fit: Fit) -> Text? {
 
 fn is_rounded(found: F32, exact: F64) -> Bool {
   F64(found).is_near(exact, 1.2e-7 * exact + measure.smallest_step)
+}
+
+// The least limit that README.md advises for an exact copy.
+pub fn advised_limit(group: MeasuredGroup) -> F32 {
+  farthest = shown(group).map(m => max(m.from.length(), m.to.length())).max() else 0.0
+  F32(4e-6 * farthest + 1e-44)
+}
+
+// Whether an exact copy that's no line or tie gets a true fit, and the same one when it has the
+// advised limit and may lose a match.
+pub fn is_copy_fitted(group: MeasuredGroup) -> Bool {
+  limit = Limit { distance: advised_limit(group), most_dropped: 1 }
+  limited = MeasuredGroup { ..group, limit }
+  found = jacobi3.fit([group, limited])
+  if found[0] is :collinear | :ambiguous { return found[1] == found[0] }
+  found[1] is :fitted(fit) and fit.dropped.is_empty() and fault(limited, fit) is none
 }

@@ -218,3 +218,42 @@ pub fn any_tie(edit rng: Rng) -> Measurement {
     has_scaling,
   }
 }
+
+fn whole_vector(edit rng: Rng, most: Int) -> Vector {
+  vec3(F32(rng.between(-most, most)), F32(rng.between(-most, most)), F32(rng.between(-most, most)))
+}
+
+// A rotation times a whole number, and that number. Its entries are whole, since it comes from a
+// quaternion whose parts are.
+fn any_whole_turn(edit rng: Rng) -> (Matrix, F32) {
+  (axis, w) = (whole_vector(edit rng, 3), F32(rng.between(1, 3)))
+  var turn = Matrix.identity()
+  for edit e in turn.columns {
+    e = e * (w * w - axis.length_squared()) + (axis * axis.dot(e) + axis.cross(e) * w) * 2.0
+  }
+
+  (turn, w * w + axis.length_squared())
+}
+
+// Whole points, of which the first `on_line` lie along a line, and a copy that has no rounding at
+// all. Either side may be far from the origin.
+pub fn any_exact_copy(
+  edit rng: Rng,
+  on_line: Size,
+  off_line: Size,
+) -> (List<Vector>, List<Vector>) {
+  (turn, factor) = any_whole_turn(edit rng)
+  (direction, length) = (whole_vector(edit rng, 9), [3, 30, 3000][rng.below(3)])
+  width = [1, 5, 100][rng.below(3)]
+  points = List.filled_by(on_line, _ => direction * F32(rng.between(-length, length)))
+    + List.filled_by(off_line, _ => whole_vector(edit rng, width))
+
+  (start, end) = (any_whole_shift(edit rng), any_whole_shift(edit rng))
+  size = F32(1.0).ldexp(rng.between(-140, 100))
+  (points.map(p => (p * factor + start) * size), points.map(p => (turn.apply(p) + end) * size))
+}
+
+fn any_whole_shift(edit rng: Rng) -> Vector {
+  most = [0, 0, 100, 100_000][rng.below(4)]
+  whole_vector(edit rng, most)
+}
