@@ -20,6 +20,7 @@ None.
 14. Pointing the axes only changes signs, so each lies along the line that the sweeps found.
 15. Which match is dropped next doesn't depend on the weights of my kept matches, but for choices that are equal within rounding.
 16. While a match may still be dropped, I'm not given a tie whose error is over my limit by more than rounding.
+17. An exact copy that's no line or tie gets its fit and loses no match, if my limit and weights follow README.md's advice.
 
 ## Other rules
 - A failure names the first bad item of its batch.
@@ -34,4 +35,5 @@ None.
 - A weight or a limit of -0 counts as 0.
 - A miss is measured from where `Fit.apply` puts the point, rounding and all. So even an exact copy seldom meets a limit of 0.
 - A worst miss is rounded up, so the same group passes with it as the limit.
+- A group with no weights gets `align`'s rotation if that meets its limit. If it doesn't, and the group has over 2,000 matches that are nearly all on one line, a finer one is tried before any drop.
 - Among drops that are equal within rounding, the match that misses the weighted fit by the most is preferred. For a tie, that's under one of the fits that tie.

@@ -1,5 +1,5 @@
-// Fits groups of measured points, and says how good each fit is. The rotation, and the tests for a
-// line and a tie, are alignment.stet's.
+// Fits groups of measured points, and says how good each fit is. The tests for a line and a tie are
+// alignment.stet's, and so is the rotation, unless it needs refining.
 
 import math { pi }
 import parallel
@@ -193,10 +193,31 @@ simd fn attempt(
   if summary.is_line { return :settled(:collinear) }
 
   (rigid, is_firm) = alignment.solve(summary, u, v)
-  if is_firm { return judge(group, summary, rigid, firmness(summary, u, v)) }
+  if not is_firm {
+    may_drop = dropped_count < (group.limit?.most_dropped else 0) and group.shown_count() > 3
+    return if may_drop { judge_tie(group, summary, u, v) } else { :settled(:ambiguous) }
+  }
 
-  may_drop = dropped_count < (group.limit?.most_dropped else 0) and group.shown_count() > 3
-  if may_drop { judge_tie(group, summary, u, v) } else { :settled(:ambiguous) }
+  // A group with no weights keeps `align`'s rotation, unless that misses its limit.
+  roll_firmness = firmness(summary, u, v)
+  found = judge(group, summary, rigid, roll_firmness)
+  may_refine = group.weights is not none or found is :over_limit(_)
+  if may_refine and refining.is_hinge(group, summary, roll_firmness) {
+    judge_hinge(group, summary, u, v)
+  } else {
+    found
+  }
+}
+
+fn judge_hinge(group: MeasuredGroup, summary: Summary, u: Matrix, v: Matrix) -> Attempt {
+  proved require group.shown_count() >= 3
+  claim if result is :settled(found) { is_sound(group, found) } else { group.limit is not none }
+  claim if result is :settled(:fitted(fit)) { fit.dropped.is_empty() }
+  claim if result is :over_limit(worst) and group.allows(0.0) { group.is_shown(worst) }
+
+  (rotation, roll_firmness) = refining.hinge_rotation(group, summary, u, v)
+  translation = alignment.shift(rotation, summary.from.center, summary.to.center)
+  judge(group, summary, Motion { rotation, translation }, roll_firmness)
 }
 
 // A stray can make a tie, so one only stands if its error is within the limit. All of the rotations

@@ -57,6 +57,18 @@ internal inline fn MeasuredGroup.weight_list(self) -> List<F32> {
   if @weights is some(given) { copy given } else { List.filled(@from.size, F32(1.0)) }
 }
 
+// The total weight, over that of the lightest match that isn't hidden.
+internal fn MeasuredGroup.unevenness(self) -> F64 {
+  given = @weights else return F64(@from.size)
+  var total = 0.0, lightest = F64.infinity()
+  for weight in given {
+    total += F64(weight)
+    if weight != 0.0 { lightest = min(lightest, F64(weight)) }
+  }
+
+  total / lightest
+}
+
 // How many matches aren't hidden.
 internal inline fn MeasuredGroup.shown_count(self) -> Size {
   if @weights is some(given) { given.count(weight => weight != 0.0) } else { @from.size }

@@ -91,14 +91,13 @@ fn is_rounded(found: F32, exact: F64) -> Bool {
 // The least limit that README.md advises for an exact copy.
 pub fn advised_limit(group: MeasuredGroup) -> F32 {
   farthest = shown(group).map(m => max(m.from.length(), m.to.length())).max() else 0.0
-  F32(4e-6 * farthest + 1e-44)
+  F32(4e-6 * max(farthest, 1e-37))
 }
 
-// Whether an exact copy that's no line or tie gets a true fit, and the same one when it has the
-// advised limit and may lose a match.
-pub fn is_copy_fitted(group: MeasuredGroup) -> Bool {
-  limit = Limit { distance: advised_limit(group), most_dropped: 1 }
-  limited = MeasuredGroup { ..group, limit }
+// Whether a copy gets a true fit within this distance, and loses no match though it may. A line or
+// a tie has to stay one.
+pub fn is_copy_fitted(group: MeasuredGroup, distance: F32) -> Bool {
+  limited = MeasuredGroup { ..group, limit: Limit { distance, most_dropped: 1 } }
   found = jacobi3.fit([group, limited])
   if found[0] is :collinear | :ambiguous { return found[1] == found[0] }
   found[1] is :fitted(fit) and fit.dropped.is_empty() and fault(limited, fit) is none
