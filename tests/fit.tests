@@ -5,6 +5,7 @@ import math { pi }
 import sim
 import tasks
 import vectors { vec3 }
+import ./fit_checks
 import ./measure
 
 fn fit_one(group: MeasuredGroup) -> FitResult { jacobi3.fit([group])[0] }
@@ -390,4 +391,25 @@ test "an exact copy with a hinge gets its motion, with or without a limit" {
   fit = fitted(each(limited(group, distance, 0), limited(group, distance, 1), group))
   expect fit.dropped == [] and fit.worst_miss < 2e-6
   check_motion(fit, quarter_turn, Vector.zero())
+}
+
+test "an exact copy that's scaled from kilometers to meters meets the advised limit" {
+  from: List<Vector> = [
+    vec3(2001.0, 0.0, 1.0),
+    vec3(2001.0, 1.0, 1.0),
+    vec3(2000.0, 0.0, 0.0),
+    vec3(2001.0, 0.0, 0.0),
+  ]
+  to: List<Vector> = [
+    vec3(600.0, 800.0, 1000.0),
+    vec3(-200.0, 1400.0, 1000.0),
+    vec3(0.0, 0.0, 0.0),
+    vec3(600.0, 800.0, 0.0),
+  ]
+  group = MeasuredGroup { from, to, has_scaling: true }
+  fit = fitted(limited(group, fit_checks.advised_limit(group), 1))
+  expect fit.dropped == []
+  expect fit.scale.is_near(1000.0, 1e-3)
+  turn = Matrix.from_rows([0.6, -0.8, 0.0], [0.8, 0.6, 0.0], [0.0, 0.0, 1.0])
+  expect measure.distance(fit.rotation, turn) < 1e-6
 }
