@@ -235,22 +235,37 @@ fn any_whole_turn(edit rng: Rng) -> (Matrix, F32) {
   (turn, w * w + axis.length_squared())
 }
 
-// Whole points, of which the first `on_line` lie along a line, and a copy that has no rounding at
-// all. Either side may be far from the origin.
-pub fn any_exact_copy(
-  edit rng: Rng,
-  on_line: Size,
-  off_line: Size,
-) -> (List<Vector>, List<Vector>) {
-  (turn, factor) = any_whole_turn(edit rng)
+// Whole points, a copy that has no rounding at all, and its scale. Either side may be far from the
+// origin. The first few points lie along a line, and are often heavy.
+pub fn any_exact_copy(edit rng: Rng) -> (Measurement, F64) {
   (direction, length) = (whole_vector(edit rng, 9), [3, 30, 3000][rng.below(3)])
-  width = [1, 5, 100][rng.below(3)]
+  (on_line, width) = (rng.between(2, 4), [1, 5, 100][rng.below(3)])
   points = List.filled_by(on_line, _ => direction * F32(rng.between(-length, length)))
-    + List.filled_by(off_line, _ => whole_vector(edit rng, width))
+    + List.filled_by(rng.between(1, 4), _ => whole_vector(edit rng, width))
 
+  var weights = any_weights(edit rng, points.size)
+  if rng.chance(0.5) {
+    for edit weight in weights[..on_line] { weight = power_of_ten(edit rng, 6.0, 13.0) }
+  }
+
+  ((turn, factor), has_scaling) = (any_whole_turn(edit rng), rng.chance(0.5))
   (start, end) = (any_whole_shift(edit rng), any_whole_shift(edit rng))
-  size = F32(1.0).ldexp(rng.between(-140, 100))
-  (points.map(p => (p * factor + start) * size), points.map(p => (turn.apply(p) + end) * size))
+  exponent = rng.between(-140, 100)
+  from_size = F32(1.0).ldexp(exponent)
+  (from_factor, to_size) = if has_scaling {
+    (F32(1.0), F32(1.0).ldexp((exponent + rng.between(-60, 60)).clamp(-140, 100)))
+  } else {
+    (factor, from_size)
+  }
+
+  made = Measurement {
+    from: points.map(point => (point * from_factor + start) * from_size),
+    to: points.map(point => (turn.apply(point) + end) * to_size),
+    weights,
+    has_scaling,
+  }
+
+  (made, F64(factor * to_size) / F64(from_factor * from_size))
 }
 
 fn any_whole_shift(edit rng: Rng) -> Vector {
