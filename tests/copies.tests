@@ -4,27 +4,28 @@
 import jacobi3 { MeasuredGroup }
 import random
 import ./fit_checks
-import ./samples
+import ./samples { Measurement }
 
 test "an exact copy meets the advised limit, whatever its weights and scale are" (seed: Int) {
   var rng = random.new(seed)
   for _ in 0..20 {
-    made = samples.any_exact_copy(edit rng).0
-    expect fit_checks.is_copy_fitted(made.group(), fit_checks.advised_limit(made.group()))
+    (made, scale) = samples.any_exact_copy(edit rng)
+    expect fit_checks.is_copy_fitted(made.group(), fit_checks.advised_limit(made.group(), scale))
   }
 }
 
 test "a rounded copy meets it too, once it's widened for uneven weights as advised" (seed: Int) {
   var rng = random.new(seed)
   for _ in 0..20 {
-    var made = samples.any_exact_copy(edit rng).0
+    (exact, scale) = samples.any_exact_copy(edit rng)
     factor = F32(0.5 + rng.float())
-    (made.from, made.to) = (made.from.map(p => p * factor), made.to.map(p => p * factor))
+    (from, to) = (exact.from.map(p => p * factor), exact.to.map(p => p * factor))
+    made = Measurement { ..exact, from, to }
     lightest = made.weights.min() else panic("there are no weights")
     widening = max(made.weights.sum() / lightest / 400.0, 1.0).sqrt()
 
     // An infinite limit would be refused.
-    distance = min(fit_checks.advised_limit(made.group()) * widening, F32.max_value())
+    distance = min(fit_checks.advised_limit(made.group(), scale) * widening, F32.max_value())
     expect fit_checks.is_copy_fitted(made.group(), distance)
   }
 }

@@ -407,7 +407,7 @@ test "an exact copy that's scaled from kilometers to meters meets the advised li
     vec3(600.0, 800.0, 0.0),
   ]
   group = MeasuredGroup { from, to, has_scaling: true }
-  fit = fitted(limited(group, fit_checks.advised_limit(group), 1))
+  fit = fitted(limited(group, fit_checks.advised_limit(group, scale: 1000.0), 1))
   expect fit.dropped == []
   expect fit.scale.is_near(1000.0, 1e-3)
   turn = Matrix.from_rows([0.6, -0.8, 0.0], [0.8, 0.6, 0.0], [0.0, 0.0, 1.0])

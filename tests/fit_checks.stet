@@ -89,9 +89,10 @@ fn is_rounded(found: F32, exact: F64) -> Bool {
 }
 
 // The least limit that README.md advises for an exact copy.
-pub fn advised_limit(group: MeasuredGroup) -> F32 {
-  farthest = shown(group).map(m => max(m.from.length(), m.to.length())).max() else 0.0
-  F32(4e-6 * max(farthest, 1e-37))
+pub fn advised_limit(group: MeasuredGroup, scale: F64 = 1.0) -> F32 {
+  distances =
+    shown(group).flat_map(m => [scale * max(m.from.length(), 1e-37), max(m.to.length(), 1e-37)])
+  F32(4e-6 * (distances.max() else 0.0))
 }
 
 // Whether a copy gets a true fit within this distance, and loses no match though it may. A line or
