@@ -154,7 +154,12 @@ fn drop_strays(group: MeasuredGroup, first_worst: Size) -> FitResult {
     summary = rest.summary()
     (u, v) = factor([summary])
     match attempt(rest, summary, u.get(0), v.get(0), dropped.size) {
-      :settled(:fitted(fit)) => return :fitted(Fit { ..fit, dropped: in_order(dropped) })
+      :settled(:fitted(fit)) => {
+        positions = in_order(dropped)
+        proof promises.dropping_is_hiding(group, rest, fit, positions)
+        return :fitted(Fit { ..fit, dropped: positions })
+      }
+
       :settled(found) => return found
       :over_limit(position) => worst = position
     }

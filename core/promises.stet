@@ -55,6 +55,22 @@ pub spec fn meets_limit(group: MeasuredGroup, fit: Fit) -> Bool {
   }
 }
 
+// A fit that meets the limit with some matches hidden also meets it with those dropped.
+pub proof fn dropping_is_hiding(
+  group: MeasuredGroup,
+  rest: MeasuredGroup,
+  fit: Fit,
+  dropped: List<Size>,
+) {
+  require identical((rest.from, rest.to, rest.limit), (group.from, group.to, group.limit))
+  require every i in 0..group.from.size {
+    if group.is_shown(i) and not dropped.has(i) { rest.is_shown(i) }
+  }
+
+  require fit.dropped.is_empty(), meets_limit(rest, fit)
+  claim meets_limit(group, Fit { ..fit, dropped })
+}
+
 pub spec fn is_in_range(group: MeasuredGroup, fit: Fit) -> Bool {
   plain.is_finite(fit.rotation)
     and fit.translation.is_finite()
