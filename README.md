@@ -75,7 +75,7 @@ for found in jacobi3.fit([MeasuredGroup { from, to, weights, limit }]) {
 | `play` | How far the moved points can turn about their loosest axis before the sum doubles, in radians. It's pi if it never does. A noisy wand has a small error, but a large play. |
 
 - **A safe limit** leaves room for rounding, on top of your noise: `4e-6 * max(scale * a, b)`. There `a` and `b` are the farthest that a kept `from` and `to` point are from the origin, or 1e-37 if that's more. So points 2,000 out that are scaled by 1,000 need a limit of 8, however near their partners are to the origin. To use less, move `from` near the origin first. An exact copy meets the safe limit whatever its weights, unless it's a line, a tie or out of range.
-- **Uneven weights magnify noise.** A small error in a heavy match can swing the best fit, and the light matches with it. The most that it can grow is the root of the *unevenness*, which is the total kept weight over the lightest. Rounding your points to F32s is such an error. The safe limit covers that up to an unevenness of 400. Beyond it, multiply the limit by `sqrt(unevenness / 400)`.
+- **Uneven weights magnify noise.** A small error in a heavy match can swing the best fit, and the light matches with it. The most that it can grow is the root of the *unevenness*, which is the total kept weight over the lightest. Rounding your points to F32s is such an error. The safe limit covers that up to an unevenness of 400. Beyond it, multiply the limit by `sqrt(unevenness / 400)` to cover the worst case, which is a short hinge with a light match far from it.
 - **Strays.** While a kept match misses by more than the limit, one match is dropped, and the rest are fitted again. It's the one whose removal leaves the least sum with every kept match counted equally, whatever it weighs. If only three are left, or no more may be dropped, it's `:no_fit`.
 - **Ties.** A stray can make a tie. So if even a tie's least error is over the limit, and a match may still be dropped, one is dropped in the same way. An error within rounding of the limit may go either way. Any other tie is `:ambiguous`.
 - **Lines come first.** If the kept matches are a line, that's the result, before any drop and after each. So hide a lost marker, and don't park it at 1e30.
@@ -158,6 +158,6 @@ None of these says that a good group gets a fit. That `:collinear`, `:ambiguous`
 - An exact copy meets the safe limit and loses no match, at any scale, and with any weights that leave it no line or tie. So does a rounded one, once the limit is widened for its weights (tests/copies.tests).
 - Whole weights make the same lines and ties as repeated matches do, and multiplying the weights only changes the rounding.
 - Rounded lines of up to a million points are reported as lines, and rods 100,000 times as long as they're wide are still aligned.
-- The built code, with real lanes and threads, gives the same bits on one core and on four, with and without AVX-512. That's on 200,000 hard matrices, 10,000 hard groups to align, 30,000 to fit and one of a million matches, and it names the first bad item when several parts of a batch fail (test/built.sh). An ordinary frame still gets the answers that it had before any tuning, but for the signs that pointing the axes changed (test/frames.sh).
+- The built code, with real lanes and threads, gives the same bits on one core and on four, with and without AVX-512. That's on 200,000 hard matrices, 10,000 hard groups to align, 30,000 to fit and a few of a million matches, and it names the first bad item when several parts of a batch fail (test/built.sh). An ordinary frame still gets the answers that it had before any tuning, but for the signs that pointing the axes changed (test/frames.sh).
 
 **Checked on every call, and not proved:** that the sweeps settle. This is the one `panic` that `stet add` mentions. It would come at the 30th sweep, and no matrix has been seen to need more than 4.

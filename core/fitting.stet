@@ -135,6 +135,7 @@ fn drop_strays(group: MeasuredGroup, first_worst: Size) -> FitResult {
 
   var worst = first_worst, weights = group.weight_list(), dropped = List<Size>()
   for count in 0..min(group.limit?.most_dropped else 0, group.shown_count() - 3) {
+    // The suspect is a kept match, and each pass hides exactly one more.
     invariant worst < weights.size and weights[worst] != 0.0
     invariant dropped.size == count
     invariant weights.count(weight => weight != 0.0) + count == group.shown_count()

@@ -19,10 +19,10 @@ pub fn best_rotation(covariance: [Wide; 3], u: Matrix, v: Matrix) -> [Wide; 3] {
   times(swept(squared_up(u), times(covariance, starts)), transposed(starts))
 }
 
-// Whether matches along one line so outweigh the rest that the F32 factors may have misplaced
-// those. The factors' rounding adds up to 3e-14 of the line's pull to the roll about it. That can
-// move a light match by 3e-8 of the points' reach, times the root of how far the group outweighs
-// it.
+// Whether matches along one line so outweigh the rest that the F32 factors may misplace those. The
+// factors' rounding leaks about 3e-14 of the line's pull into the roll about it. That can move a
+// light match by `3e-8 * sqrt(unevenness)` of the points' distance from the origin, which is about
+// a millionth at 2,000.
 pub inline fn is_hinge(group: MeasuredGroup, summary: Summary, roll_firmness: F64) -> Bool {
   roll_firmness < 1e-6 * summary.from.spread() * summary.to.spread() and group.unevenness() > 2000.0
 }
