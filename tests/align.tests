@@ -1,11 +1,12 @@
 import jacobi3 { Alignment, Group, Matrix, Motion, Vector }
 import random { Rng }
-import vectors { Vec3, vec3 }
+import vectors { vec3 }
+import ./calls { align_one }
 import ./measure
 import ./plain_align
+import ./reference { center }
 import ./samples
-
-fn align_one(from: [Vector], to: [Vector]) -> Alignment { jacobi3.align([Group { from, to }])[0] }
+import ./shapes { cross, cube, quarter_turn }
 
 // Points that are spread by `extent` along three random axes, about `offset` from the origin.
 fn cloud(edit rng: Rng, count: Size, extent: Vector, offset: F32) -> List<Vector> {
@@ -22,12 +23,6 @@ fn any_motion(edit rng: Rng, offset: F32) -> Motion {
 
 fn moved(points: [Vector], motion: Motion) -> List<Vector> { points.map(p => motion.apply(p)) }
 
-fn center(points: [Vector]) -> Vec3<F64> {
-  var total = vec3(0.0, 0.0, 0.0)
-  for point in points { total += point.to_f64() }
-  total / F64(points.size)
-}
-
 fn farthest(points: [Vector]) -> F64 {
   points.map(point => point.to_f64().length()).max() else panic("there are no points")
 }
@@ -36,15 +31,8 @@ fn farthest(points: [Vector]) -> F64 {
 // to the covariance.
 fn check_is_best(motion: Motion, from: [Vector], to: [Vector]) {
   (start, end) = (center(from), center(to))
-  var covariance = [vec3(0.0, 0.0, 0.0); 3]
-  for i, point in from {
-    for j in 0..3 {
-      covariance[j] += (to[i].to_f64() - end) * (point.to_f64() - start).component(j)
-    }
-  }
-
   expect measure.is_rotation(motion.rotation)
-  expect measure.is_nearest(motion.rotation, covariance)
+  expect measure.is_nearest(motion.rotation, reference.covariance(from, to))
   miss = measure.apply(motion.rotation, start) + motion.translation.to_f64() - end
   expect miss.length() <= 1e-7 * motion.translation.to_f64().length() + 1e-12 * farthest(from)
 }
@@ -62,7 +50,6 @@ const triangle: List<Vector> = [vec3(0.0, 0.0, 0.0), vec3(2.0, 0.0, 0.0), vec3(0
 test "a triangle's quarter turn and shift are found" {
   to: List<Vector> = [vec3(5.0, 6.0, 7.0), vec3(5.0, 8.0, 7.0), vec3(4.0, 6.0, 7.0)]
   :aligned(motion) = align_one(triangle, to) else panic("not aligned")
-  quarter_turn = Matrix.from_rows([0.0, -1.0, 0.0], [1.0, 0.0, 0.0], [0.0, 0.0, 1.0])
   expect measure.distance(motion.rotation, quarter_turn) < 1e-6
   expect (motion.translation - to[0]).length() < 1e-6
 }
@@ -142,8 +129,7 @@ test "a group that's summed in halves is aligned" {
 test "a square post and its mirror image are a tie" (seed: Int) {
   var rng = random.new(seed)
   for length in [F32(1.0), 3.0, 1e3] {
-    post: List<Vector> =
-      List.filled_by(8, n => vec3(F32(n % 2) * length, F32(n / 2 % 2), F32(n / 4)))
+    post = cube.map(corner => Vector { ..corner, x: corner.x * length })
     for offset in [F32(0.0), 100.0] {
       from = moved(post.map(p => p - vec3(length / 2.0, 0.5, 0.5)), any_motion(edit rng, offset))
       mirrored = moved(from.map(point => -point), any_motion(edit rng, offset))
@@ -153,13 +139,7 @@ test "a square post and its mirror image are a tie" (seed: Int) {
 }
 
 test "matches that agree only along one axis are a tie" {
-  from: List<Vector> = [
-    vec3(1.0, 0.0, 0.0),
-    vec3(-1.0, 0.0, 0.0),
-    vec3(0.0, 1.0, 0.0),
-    vec3(0.0, -1.0, 0.0),
-  ]
-  expect align_one(from, [from[0], from[1], from[2], from[2]]) == :ambiguous
+  expect align_one(cross, [cross[0], cross[1], cross[2], cross[2]]) == :ambiguous
 }
 
 test "a result doesn't depend on the other groups" {

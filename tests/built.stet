@@ -10,6 +10,7 @@ import ./measure { bits }
 import ./plain
 import ./plain_align
 import ./samples
+import ./shapes
 
 // Neither is a whole number of blocks.
 const matrix_count = 100_003
@@ -124,7 +125,7 @@ fn check_crowded_hinge() {
   end: Vector = vec3(455.0, 824.0, 445.0)
   var from = List.filled_by(1_000_000, i => if i % 2 == 0 { end } else { -end })
   from.push(vec3(-1.0, 0.0, -1.0))
-  group = MeasuredGroup { from, to: from.map(point => vec3(-point.y, point.x, point.z)) }
+  group = MeasuredGroup { from, to: shapes.quarter_turned(from) }
   limit = Limit { distance: fit_checks.advised_limit(group) }
   check(jacobi3.fit([MeasuredGroup { ..group, limit }])[0] is :fitted(_), "a crowded hinge", 0)
 }

@@ -5,23 +5,16 @@ import math { pi }
 import sim
 import tasks
 import vectors { vec3 }
+import ./calls { fit_one }
 import ./fit_checks
 import ./measure
-
-fn fit_one(group: MeasuredGroup) -> FitResult { jacobi3.fit([group])[0] }
+import ./shapes { cross, cube, quarter_turn, quarter_turned, star }
 
 fn fitted(group: MeasuredGroup) -> Fit {
   found = fit_one(group)
   :fitted(fit) = found else panic("expected a fit, and got {found}")
   fit
 }
-
-const cross: List<Vector> = [
-  vec3(1.0, 0.0, 0.0),
-  vec3(-1.0, 0.0, 0.0),
-  vec3(0.0, 1.0, 0.0),
-  vec3(0.0, -1.0, 0.0),
-]
 
 fn times(points: [Vector], factor: F32) -> List<Vector> { points.map(point => point * factor) }
 
@@ -107,8 +100,6 @@ const sightings: List<Vector> = [
   vec3(4.0, 6.0, 7.0),
 ]
 
-const quarter_turn = Matrix.from_rows([0.0, -1.0, 0.0], [1.0, 0.0, 0.0], [0.0, 0.0, 1.0])
-
 test "a hidden marker is ignored, and each group in the batch gets its own result" {
   choices: [[F32; 4]; 4] = [
     [1.0, 1.0, 1.0, 1.0],
@@ -166,11 +157,6 @@ test "a fit scales a point, then turns it, and then shifts it" {
   })
 
   expect (fit.apply(vec3(1.0, 2.0, 3.0)) - vec3(F32(6.0), 14.0, 20.0)).length() < 1e-5
-}
-
-// The two ends of each axis.
-fn star(extent: Vector) -> List<Vector> {
-  Matrix.diagonal(extent).columns.flat_map(point => [point, -point])
 }
 
 test "a mirror image gets a true rotation and a positive scale, or is a tie" {
@@ -297,9 +283,6 @@ test "the wrong number of weights panics, as sides of unequal size do" {
   }) fails tasks.StopReport { .. }
 }
 
-// The corners of the cube from (0, 0, 0) to (1, 1, 1).
-const cube: List<Vector> = List.filled_by(8, n => vec3(F32(n % 2), F32(n / 2 % 2), F32(n / 4)))
-
 test "a doubtful marker that's a stray is dropped alone" {
   bumpy = cube.map(p => {
     is_odd = [F32(1.0), 3.0].has(p.x + p.y + p.z)
@@ -313,8 +296,6 @@ test "a doubtful marker that's a stray is dropped alone" {
   check_motion(fit, Matrix.identity(), Vector.zero())
   expect fit.error.is_near(0.01, 1e-6) and fit.worst_miss.is_near(0.01, 1e-6)
 }
-
-fn quarter_turned(points: [Vector]) -> List<Vector> { points.map(p => quarter_turn.apply(p)) }
 
 test "a stray beside a hinge is dropped alone" {
   from: List<Vector> = [

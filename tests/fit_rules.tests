@@ -4,6 +4,7 @@ import jacobi3 { FitResult, Group, Limit, MeasuredGroup, Vector }
 import math { pi }
 import random { Rng }
 import vectors { vec3 }
+import ./calls { fit_one }
 import ./fit_checks
 import ./measure
 import ./reference { Wide }
@@ -25,8 +26,6 @@ test "a group with no options gets align's verdict and motion" (seed: Int) {
     }
   }
 }
-
-fn fit_one(group: MeasuredGroup) -> FitResult { jacobi3.fit([group])[0] }
 
 // Whether the best scale, by the reference, can take one center so far from the other that an F32
 // can't shift it back.

@@ -2,13 +2,12 @@
 
 import jacobi3 { Matrix, PrincipalAxes, Symmetric, Vector }
 import vectors { vec3 }
+import ./calls { axes_of }
 import ./samples
 
 const flat = Matrix.from_rows([5.0, -1.0, 0.0], [-1.0, 1.0, 2.0], [0.0, 2.0, 5.0])
 const flat_first: Vector = vec3(-0.4082, 0.4082, 0.8165)
 const flat_last: Vector = vec3(0.1826, 0.9129, -0.3651)
-
-fn axes_of(m: Matrix) -> PrincipalAxes { jacobi3.principal_axes([Symmetric.part_of(m)])[0] }
 
 // The wanted numbers have four decimal places.
 fn is_near(found: Vector, wanted: Vector) -> Bool { (found - wanted).length() < 1e-4 }

@@ -81,10 +81,15 @@ pub fn is_rank(rank: Int, values: Wide) -> Bool {
   sizes.count(size => size > 1.25 * limit) <= rank <= sizes.count(size => size > 0.75 * limit)
 }
 
-fn centered(points: [Vector]) -> List<Wide> {
+pub fn center(points: [Vector]) -> Wide {
   var total = Wide.zero()
   for point in points { total += point.to_f64() }
-  points.map(point => point.to_f64() - total / F64(points.size))
+  total / F64(points.size)
+}
+
+fn centered(points: [Vector]) -> List<Wide> {
+  middle = center(points)
+  points.map(point => point.to_f64() - middle)
 }
 
 pub fn covariance(from: [Vector], to: [Vector]) -> Columns {

@@ -3,6 +3,7 @@
 import jacobi3 { Limit, Matrix, MeasuredGroup, Symmetric, Vector }
 import random { Rng }
 import vectors { vec3 }
+import ./shapes { cube }
 
 pub fn any_vector(edit rng: Rng) -> Vector {
   vec3(rng.normal(), rng.normal(), rng.normal()).to_f32()
@@ -183,12 +184,11 @@ pub fn any_strays(edit rng: Rng) -> (Measurement, Limit) {
 // reported at the origin or somewhere far off. That often makes a tie.
 pub fn any_lost_marker(edit rng: Rng) -> (Measurement, Size) {
   place = any_vector(edit rng).normalize_or_zero() * power_of_ten(edit rng, 3.0, 4.7)
-  corners: List<Vector> = List.filled_by(8, n => vec3(F32(n % 2), F32(n / 2 % 2), F32(n / 4)))
   (turn, lost, start) = (any_rotation(edit rng), rng.below(8), place * F32(rng.below(2)))
   var made = Measurement {
-    from: corners.map(corner => corner + start),
-    to: corners.map(corner => turn.apply(corner) + place),
-    weights: corners.map(_ => F32(0.5 + rng.float())),
+    from: cube.map(corner => corner + start),
+    to: cube.map(corner => turn.apply(corner) + place),
+    weights: cube.map(_ => F32(0.5 + rng.float())),
     has_scaling: rng.chance(0.5),
   }
 

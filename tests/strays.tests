@@ -3,11 +3,10 @@
 import jacobi3 { Fit, FitResult, Limit, MeasuredGroup, Vector }
 import random
 import vectors { vec3 }
+import ./calls { fit_one }
 import ./fit_checks { mean }
 import ./reference
 import ./samples { Measurement }
-
-fn fit_one(group: MeasuredGroup) -> FitResult { jacobi3.fit([group])[0] }
 
 fn hiding(made: Measurement, position: Int) -> Measurement {
   var rest = copy made

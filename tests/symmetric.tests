@@ -1,10 +1,9 @@
 import jacobi3 { Matrix, PrincipalAxes, Symmetric }
 import vectors { vec3 }
+import ./calls { axes_of }
 import ./measure { bits }
 import ./plain
 import ./samples
-
-fn axes_of(m: Matrix) -> PrincipalAxes { jacobi3.principal_axes([Symmetric.part_of(m)])[0] }
 
 fn check_batch(matrices: [Symmetric]) {
   results = jacobi3.principal_axes(matrices)

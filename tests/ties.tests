@@ -3,11 +3,10 @@
 import jacobi3 { Alignment, Group, Motion, Vector }
 import random { Rng }
 import vectors { vec3 }
+import ./calls { align_one }
 import ./measure
 import ./reference
 import ./samples { power_of_ten }
-
-fn align_one(from: [Vector], to: [Vector]) -> Alignment { jacobi3.align([Group { from, to }])[0] }
 
 // Turns and shifts the points in F64, so that each is rounded only once.
 fn placed(edit rng: Rng, points: [Vector], offset: F32) -> List<Vector> {
