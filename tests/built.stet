@@ -11,6 +11,7 @@ import ./plain
 import ./plain_align
 import ./samples
 import ./shapes
+import ./sample_groups
 
 // Neither is a whole number of blocks.
 const matrix_count = 100_003
@@ -84,8 +85,8 @@ fn check_fits(edit digest: Digest, groups: [MeasuredGroup]) {
 
 // Hard groups of every kind, mixed with refused ones.
 fn check_mixed_fits(edit digest: Digest, edit rng: Rng) {
-  weighted = List.filled_by(group_count, _ => samples.any_measurement(edit rng))
-  strayed = List.filled_by(group_count, _ => samples.any_strays(edit rng))
+  weighted = List.filled_by(group_count, _ => sample_groups.any_measurement(edit rng))
+  strayed = List.filled_by(group_count, _ => sample_groups.any_strays(edit rng))
   var groups = List<MeasuredGroup>()
   for i, (made, limit) in strayed {
     groups.push(MeasuredGroup { ..made.group(), limit })
@@ -216,7 +217,7 @@ fn main() {
   matrices = samples.matrices(2, matrix_count) + samples.signed_zeros()
   tensors = samples.symmetric_matrices(3, matrix_count)
     + samples.signed_zeros().map(m => Symmetric.part_of(m))
-  matches = List.filled_by(group_count, _ => samples.any_matches(edit rng))
+  matches = List.filled_by(group_count, _ => sample_groups.any_matches(edit rng))
   groups = matches.map(pair => Group { from: pair.0, to: pair.1 })
 
   check_factors(edit digest, matrices)

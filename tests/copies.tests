@@ -4,12 +4,12 @@
 import jacobi3 { MeasuredGroup }
 import random
 import ./fit_checks
-import ./samples { Measurement }
+import ./sample_groups { Measurement }
 
 test "an exact copy meets the advised limit, whatever its weights and scale are" (seed: Int) {
   var rng = random.new(seed)
   for _ in 0..20 {
-    (made, scale) = samples.any_exact_copy(edit rng)
+    (made, scale) = sample_groups.any_exact_copy(edit rng)
     expect fit_checks.is_copy_fitted(made.group(), fit_checks.advised_limit(made.group(), scale))
   }
 }
@@ -17,7 +17,7 @@ test "an exact copy meets the advised limit, whatever its weights and scale are"
 test "a rounded copy meets it too, once it's widened for uneven weights as advised" (seed: Int) {
   var rng = random.new(seed)
   for _ in 0..20 {
-    (exact, scale) = samples.any_exact_copy(edit rng)
+    (exact, scale) = sample_groups.any_exact_copy(edit rng)
     factor = F32(0.5 + rng.float())
     (from, to) = (exact.from.map(p => p * factor), exact.to.map(p => p * factor))
     made = Measurement { ..exact, from, to }

@@ -9,10 +9,11 @@ import ./fit_checks
 import ./measure
 import ./reference { Wide }
 import ./samples
+import ./sample_groups
 
 test "a group with no options gets align's verdict and motion" (seed: Int) {
   var rng = random.new(seed)
-  matches = List.filled_by(40, _ => samples.any_matches(edit rng))
+  matches = List.filled_by(40, _ => sample_groups.any_matches(edit rng))
   alignments = jacobi3.align(matches.map(pair => Group { from: pair.0, to: pair.1 }))
   for i, found in jacobi3.fit(matches.map(pair => MeasuredGroup { from: pair.0, to: pair.1 })) {
     match alignments[i] {
@@ -40,7 +41,7 @@ fn is_scaled_out_of_reach(group: MeasuredGroup) -> Bool {
 
 fn check_batch(seed: Int) {
   var rng = random.new(seed)
-  made = List.filled_by(20, _ => samples.any_measurement(edit rng))
+  made = List.filled_by(20, _ => sample_groups.any_measurement(edit rng))
   groups = made.map(measurement => measurement.group())
   for i, found in jacobi3.fit(groups) {
     expect found == fit_one(groups[i])
@@ -65,7 +66,7 @@ test "a small, far shape that's scaled up can need a translation that's out of r
 test "whole weights make the same lines and ties as repeating each match that often" (seed: Int) {
   var rng = random.new(seed)
   for _ in 0..10 {
-    (from, to) = samples.any_matches(edit rng)
+    (from, to) = sample_groups.any_matches(edit rng)
     counts = from.map(_ => rng.below(4))
     repeated = List.filled_by(from.size, i => i).flat_map(i => List.filled(counts[i], i))
     (many_from, many_to) = (repeated.map(i => from[i]), repeated.map(i => to[i]))
@@ -82,7 +83,7 @@ test "whole weights make the same lines and ties as repeating each match that of
 test "equal weights give the same result as none" (seed: Int) {
   var rng = random.new(seed)
   for _ in 0..10 {
-    (from, to) = samples.any_matches(edit rng)
+    (from, to) = sample_groups.any_matches(edit rng)
 
     // A power of four changes no rounding, even under a square root.
     weights = List.filled(from.size, F32(1.0).ldexp(2 * rng.between(-74, 63)))
@@ -130,7 +131,7 @@ test "a turn by the play doubles the sum about the loosest axis, and does no les
 test "the tightest limit that a group meets is its worst miss" (seed: Int) {
   var rng = random.new(seed)
   for _ in 0..10 {
-    made = samples.any_measurement(edit rng)
+    made = sample_groups.any_measurement(edit rng)
     :fitted(fit) = fit_one(made.group()) else continue
     (enough, less) =
       (Limit { distance: fit.worst_miss }, Limit { distance: fit.worst_miss.nextafter(0.0) })

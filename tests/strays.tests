@@ -6,7 +6,8 @@ import vectors { vec3 }
 import ./calls { fit_one }
 import ./fit_checks { mean }
 import ./reference
-import ./samples { Measurement }
+import ./samples
+import ./sample_groups { Measurement }
 
 fn hiding(made: Measurement, position: Int) -> Measurement {
   var rest = copy made
@@ -66,7 +67,7 @@ fn check_against_model(cases: [(Measurement, Limit)]) {
 
 test "strays are dropped as the rules say, and leave no trace in the fit" (seed: Int) {
   var rng = random.new(seed)
-  check_against_model(List.filled_by(20, _ => samples.any_strays(edit rng)))
+  check_against_model(List.filled_by(20, _ => sample_groups.any_strays(edit rng)))
 }
 
 test "a tie loses a match just when its error is over the limit and one may be dropped" (
@@ -74,7 +75,7 @@ test "a tie loses a match just when its error is over the limit and one may be d
 ) {
   var rng = random.new(seed)
   check_against_model(List.filled_by(5, _ => {
-    made = samples.any_tie(edit rng)
+    made = sample_groups.any_tie(edit rng)
     error = (least_sum(made).1 / made.weights.sum(weight => F64(weight))).sqrt()
     gap = F64(samples.power_of_ten(edit rng, -6.0, 0.0)) * if rng.chance(0.5) { 1.0 } else { -1.0 }
     (made, Limit { distance: F32(error * (1.0 + gap)), most_dropped: rng.below(3) })
@@ -84,7 +85,7 @@ test "a tie loses a match just when its error is over the limit and one may be d
 test "a lost marker is dropped wherever it's reported, unless it makes a line" (seed: Int) {
   var rng = random.new(seed)
   for _ in 0..20 {
-    (made, lost) = samples.any_lost_marker(edit rng)
+    (made, lost) = sample_groups.any_lost_marker(edit rng)
     :fitted(wanted) = fit_one(hiding(made, lost).group()) else panic("the rest have no fit")
     limit = Limit { distance: wanted.worst_miss, most_dropped: rng.between(1, 3) }
     found = fit_one(MeasuredGroup { ..made.group(), limit })
@@ -105,7 +106,7 @@ test "a noisy copy loses its one stray and nothing else, whatever the weights ar
     stray = rng.below(from.size)
     var to = from.map(point => turn.apply(point) + samples.any_vector(edit rng) * noise)
     to[stray] += samples.any_vector(edit rng).normalize_or_zero() * noise * 100.0
-    weights = samples.any_weights(edit rng, from.size)
+    weights = sample_groups.any_weights(edit rng, from.size)
     made = Measurement { from, to, weights, has_scaling: rng.chance(0.5) }
 
     :fitted(wanted) = fit_one(hiding(made, stray).group()) else continue
