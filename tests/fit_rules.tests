@@ -1,4 +1,4 @@
-// Checks `fit` on generated groups.
+// Checks on generated groups that a fit is the best one, and reports its quality truly.
 
 import jacobi3 { FitResult, Group, Limit, MeasuredGroup, Vector }
 import math { pi }

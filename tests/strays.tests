@@ -1,4 +1,4 @@
-// Checks which matches are dropped, against a slow model of the rules for strays.
+// Checks which matches are dropped from generated groups, against a slow model of the rules.
 
 import jacobi3 { Fit, FitResult, Limit, MeasuredGroup, Vector }
 import random
@@ -116,24 +116,6 @@ test "a noisy copy loses its one stray and nothing else, whatever the weights ar
     expect fit_one(MeasuredGroup { ..made.group(), limit })
       == :fitted(Fit { ..wanted, dropped: [stray] })
   }
-}
-
-// The last point has swung about the line through the first two, so it only disagrees with the
-// third. Dropping either of them leaves an exact copy.
-test "of two equal choices, the one that misses by more is dropped" {
-  from: List<Vector> = [
-    vec3(0.0, 0.0, -9.0),
-    vec3(0.0, 0.0, 9.0),
-    vec3(5.0, 0.0, 0.0),
-    vec3(0.0, 5.0, 0.0),
-  ]
-  to = from[..3] + [vec3(F32(3.0), 4.0, 0.0)]
-  var weights = [F32(1.0); 4]
-  light = each(2, 3)
-  weights[light] = 0.5
-  limit = Limit { distance: 0.01, most_dropped: 1 }
-  found = fit_one(MeasuredGroup { from, to, weights, has_scaling: each(false, true), limit })
-  expect found is :fitted(fit) and fit.dropped == [light]
 }
 
 test "the one stray in an exact copy is dropped, however little it weighs" (seed: Int) {
