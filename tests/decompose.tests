@@ -94,6 +94,15 @@ test "a shear stretches by the golden ratio, and takes one sweep" {
   expect found.sweeps == 1
 }
 
+test "a matrix of rank 1 has one stretch, and still gets two true rotations" {
+  found = decompose_one(Matrix.from_rows([2.0, 3.0, -6.0], [4.0, 6.0, -12.0], [4.0, 6.0, -12.0]))
+  expect found.rank == 1
+  expect (found.stretches.to_f64() - vec3(21.0, 0.0, 0.0)).length() < 1e-5
+  expect (measure.column(found.v, 0) - vec3(-2.0, -3.0, 6.0) / 7.0).length() < 1e-6
+  expect (measure.column(found.u, 0) - vec3(-1.0, -2.0, -2.0) / 3.0).length() < 1e-6
+  expect measure.is_rotation(found.u) and measure.is_rotation(found.v)
+}
+
 test "the zero matrix has rank 0, and no turn" {
   found = decompose_one(Matrix.diagonal(vec3(0.0, 0.0, 0.0)))
   expect found.rank == 0 and found.u == Matrix.identity() and found.v == Matrix.identity()

@@ -1,12 +1,12 @@
 // Worked examples of `fit`, by subject. The generated groups are in fit_rules.tests for a fit's own
 // rules, in strays.tests for drops, and in copies.tests for the safe limit.
 
-import jacobi3 { Fit, FitResult, Limit, Matrix, MeasuredGroup, Vector }
+import jacobi3 { Fit, FitResult, Limit, Matrix, MeasuredGroup, Refusal, Vector }
 import math { pi }
 import sim
 import tasks
 import vectors { vec3 }
-import ./calls { fit_one }
+import ./calls { align_one, fit_one }
 import ./fit_checks
 import ./measure
 import ./shapes { cross, cube, quarter_turn, quarter_turned, star }
@@ -110,6 +110,16 @@ test "an exact copy with a hinge gets its motion, with or without a limit" {
   check_motion(fit, quarter_turn, Vector.zero())
 }
 
+test "a hinge's error and worst miss follow its scale, and its play doesn't" {
+  (scale, has_scaling) = each((F32(1.0), false), (F32(3.0), true))
+  to = times(cross[..2] + times(cross[2..], 2.0), scale)
+  fit = fitted(MeasuredGroup { from: cross, to, weights: [1e9, 1e9, 1.0, 1.0], has_scaling })
+  check_motion(fit, Matrix.identity(), Vector.zero())
+  expect fit.scale.is_near(scale, 1e-6)
+  expect fit.error.is_near(if has_scaling { 9.487e-5 } else { 3.162e-5 }, 5e-9)
+  expect fit.worst_miss.is_near(scale, 1e-6) and fit.play.is_near(0.7227, 5e-5)
+}
+
 // --- Scaling ---
 
 test "with scaling, a cross that has doubled fits exactly" {
@@ -203,6 +213,21 @@ test "a stray is dropped, though another match misses by more" {
   check_motion(fit, quarter_turn, vec3(5.0, 6.0, 7.0))
   check_quality(fit, error: 0.0, worst_miss: 0.0, play: 0.0)
   expect fit_one(limited(group, 0.01, 0)) == :no_fit
+}
+
+test "two strays are dropped from a scaled copy that has a hidden match" {
+  var to = cube.map(p => vec3(5.0 - 2.0 * p.y, 6.0 + 2.0 * p.x, 7.0 + 2.0 * p.z))
+  var weights = [F32(1.0); 8]
+  (to[1].x, weights[1]) = (F32.nan(), 0.0)
+  to[2].z += 0.5
+  to[7].z += 30.0
+  group = MeasuredGroup { from: cube, to, weights, has_scaling: true }
+  expect fit_one(limited(group, 0.01, 1)) == :no_fit
+
+  fit = fitted(limited(group, 0.01, each(2, 5)))
+  expect fit.dropped == [2, 7]
+  check_motion(fit, quarter_turn, vec3(5.0, 6.0, 7.0))
+  expect fit.scale.is_near(2.0, 1e-6) and fit.error < 1e-6
 }
 
 // The last point has swung about the line through the first two, so it only disagrees with the
@@ -317,6 +342,15 @@ test "a tie stays if its error is within the limit, or if no match may be droppe
   expect fit_one(limited(group, 0.01, 0)) == :ambiguous
 }
 
+// The least error is 0.9428 with scaling, and 1.1547 without.
+test "a tie's error counts its scale" {
+  (from, to) = (star(vec3(1.0, 1.0, 1.0)), star(vec3(1.0, 1.0, -1.0)))
+  scaled = MeasuredGroup { from, to, has_scaling: true }
+  expect fit_one(limited(scaled, each(1.0, 0.9429), 1)) == :ambiguous
+  expect fit_one(limited(scaled, each(0.9, 0.9427), 1)) == :no_fit
+  expect fit_one(limited(MeasuredGroup { from, to }, each(1.0, 1.1546), 1)) == :no_fit
+}
+
 test "a far stray that makes a tie is dropped, if a drop is allowed" {
   middle: Vector = vec3(10000.0, 0.0, 0.0)
   from = cube.map(p => middle + p * 2.0 - 1.0) + [middle]
@@ -348,7 +382,28 @@ test "a stray or a heavy match makes a line or a tie sooner far from the origin"
     == :collinear
 }
 
+test "a line or a tie comes before a shift that won't fit, as it does for align" {
+  line: List<Vector> = [vec3(-1e37, 0.0, 0.0), Vector.zero(), vec3(1e37, 0.0, 0.0)]
+  (even, mirrored) = (star(vec3(1e37, 1e37, 1e37)), star(vec3(1e37, 1e37, -1e37)))
+  up: Vector = vec3(0.0, 0.0, 3e38)
+
+  (low_line, high_line) = (line.map(p => p - up), line.map(p => p + up))
+  expect align_one(low_line, high_line) == :collinear
+  expect fit_one(MeasuredGroup { from: low_line, to: high_line }) == :collinear
+
+  (low_star, high_star) = (even.map(p => p - up), mirrored.map(p => p + up))
+  expect align_one(low_star, high_star) == :ambiguous
+  expect fit_one(MeasuredGroup { from: low_star, to: high_star }) == :ambiguous
+}
+
 // --- Refusals ---
+
+test "a refusal says what's wrong" {
+  expect "{Refusal.bad_limit}" == "the limit is negative or isn't finite"
+  expect "{Refusal.bad_weight(2)}" == "match 2 has a weight that's negative or isn't finite"
+  expect "{Refusal.bad_coordinate(7)}" == "match 7 has a coordinate that isn't finite"
+  expect "{Refusal.out_of_range}" == "the fit is out of an F32's range"
+}
 
 test "a bad limit is refused before a bad match, and even with no matches" {
   (bad, size) = (each(F32(-1e-45), F32.nan(), F32.infinity()), each(0, 4))
