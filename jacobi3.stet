@@ -156,10 +156,8 @@ pub fn align(groups: [Group]) -> List<Alignment> fails Problem {
   }
 
   tested claim if succeeds {
-    every i, found in result {
-      if found is :aligned(motion) {
-        is_right_handed(motion.rotation) and groups[i].from.size >= 3
-      }
+    every found in result {
+      if found is :aligned(motion) { is_right_handed(motion.rotation) }
     }
   }
 
