@@ -5,11 +5,12 @@ import vectors { vec3 }
 import ./batches { Job, are_answered, is_each_answered, is_first_fault }
 import ./lanes { Lane, width }
 import ./matrix { Matrix, Plane, Vector, yz }
-import ./moments { Cloud, Group, Moments, Sums, Totals, Wide }
+import ./moments { Cloud, Group, Moments, Sums, Totals }
 import ./plain
 import ./problem { Problem, most_items }
 import ./svd { OneSided }
 import ./sweeps { Block }
+import ./wide { Wide, WideMatrix, widen }
 
 // A turn about the origin, and then a shift.
 pub data Motion { rotation: Matrix, translation: Vector }
@@ -27,7 +28,7 @@ internal inline fn Motion.apply_scaled(self, point: Vector, scale: F32) -> Vecto
 // A far point can be turned past the largest F32, and then shifted back.
 fn Motion.apply_wide(self, point: Wide) -> Vector {
   claim never panics
-  claim identical(result, (apply(widen(@rotation), point) + @translation.to_f64()).to_f32())
+  claim identical(result, (widen(@rotation).apply(point) + @translation.to_f64()).to_f32())
 
   // This is a List on purpose. With only arithmetic here, the compiler would work out both answers
   // for every point, and ordinary ones would take nearly four times as long.
@@ -285,7 +286,7 @@ inline fn find_motions(edit block: Block, summaries: Summaries) -> [u32; width] 
 }
 
 // What's kept of a group while its covariance is factored.
-pub data Summary { covariance: [Wide; 3], from: Cloud, to: Cloud, is_line: Bool, is_finite: Bool }
+pub data Summary { covariance: WideMatrix, from: Cloud, to: Cloud, is_line: Bool, is_finite: Bool }
 
 pub inline fn summarize(totals: Totals) -> Summary {
   claim result.is_finite == moments.is_finite(totals.centers)
@@ -341,7 +342,7 @@ inline fn Summaries.set_cloud(edit self, n: Int, lane: Lane, cloud: Cloud) {
 
 inline fn Summaries.get(self, lane: Lane) -> Summary {
   Summary {
-    covariance: [@vector(0, lane), @vector(1, lane), @vector(2, lane)],
+    covariance: WideMatrix { columns: [@vector(0, lane), @vector(1, lane), @vector(2, lane)] },
     from: @cloud(3, lane, @from_reach[lane]),
     to: @cloud(6, lane, @to_reach[lane]),
     is_line: @is_line[lane] != 0,
@@ -355,9 +356,9 @@ inline fn Summaries.set(edit self, lane: Lane, summary: Summary) {
     other == lane or identical(@get(other), (old self).get(other))
   }
 
-  @set_vector(0, lane, summary.covariance[0])
-  @set_vector(1, lane, summary.covariance[1])
-  @set_vector(2, lane, summary.covariance[2])
+  @set_vector(0, lane, summary.covariance.columns[0])
+  @set_vector(1, lane, summary.covariance.columns[1])
+  @set_vector(2, lane, summary.covariance.columns[2])
   @set_cloud(3, lane, summary.from)
   @set_cloud(6, lane, summary.to)
   (@from_reach[lane], @to_reach[lane]) = (summary.from.reach, summary.to.reach)
@@ -369,11 +370,8 @@ inline fn is_line(cloud: Cloud) -> Bool { cloud.is_thinner_than(resolution * clo
 
 // Scales the covariance to fit in F32s, which doesn't change its nearest rotation. If it's zero or
 // isn't finite, this has NaNs, and so is never turned. Its group is then a tie, a line or refused.
-pub inline fn narrow_covariance(covariance: [Wide; 3]) -> Matrix {
-  [x, y, z] = covariance
-  size = (x.length_squared() + y.length_squared() + z.length_squared()).sqrt()
-  scale = 1.0 / size
-  Matrix { columns: [(x * scale).to_f32(), (y * scale).to_f32(), (z * scale).to_f32()] }
+pub inline fn narrow_covariance(covariance: WideMatrix) -> Matrix {
+  covariance.normalized().rounded()
 }
 
 // Returns the best motion, given the covariance's factors, and whether no other is as good.
@@ -385,35 +383,35 @@ pub inline fn solve(summary: Summary, left: Matrix, right: Matrix) -> (Motion, B
   // The covariance holds squares of lengths, so for a shape that's a thousand times as long as it
   // is wide, F32s give only its long axis. The roll about that axis is found again from the F64s.
   (u, v) = (widen(left), widen(right))
-  pulls = times(covariance, v)
+  pulls = covariance.times(v)
   (rolled, firmness) = best_turn(u, pulls, yz)
-  [x, y, z] = widen(right.transposed())
-  rotation = Matrix {
-    columns: [apply(rolled, x).to_f32(), apply(rolled, y).to_f32(), apply(rolled, z).to_f32()],
-  }
+  rotation = rolled.times(v.transposed()).rounded()
 
   // There's a tie if rounding the points could account for all that some turn matters. No turn
   // matters less than the roll, and `tilt` is the least that one across it does. But a shape can be
   // long in a direction that its match ignores, and then that turn may be the noisier one.
-  lengthwise = u[0].dot(pulls[0])
-  tilt = lengthwise + rolled[2].dot(pulls[2])
-  is_firm = (firmness > noise(summary, from.distance_from(v[0]), to.distance_from(u[0])))
+  lengthwise = u.columns[0].dot(pulls.columns[0])
+  tilt = lengthwise + rolled.columns[2].dot(pulls.columns[2])
+  is_firm = (firmness
+      > noise(summary, from.distance_from(v.columns[0]), to.distance_from(u.columns[0])))
     & (tilt > noise(summary, from.spread(), to.spread()))
-    & (firmness > lost_by_tilting(summary, tilt, lengthwise + rolled[1].dot(pulls[1])))
+    & (firmness
+      > lost_by_tilting(summary, tilt, lengthwise + rolled.columns[1].dot(pulls.columns[1])))
   (Motion { rotation, translation: shift(rotation, from.center, to.center) }, is_firm)
 }
 
 // Turns two axes in their plane until they agree best with their pulls, and returns how well that
 // is. A turn by an angle scores `cos * along + sin * across`.
-pub inline fn best_turn(axes: [Wide; 3], pulls: [Wide; 3], plane: Plane) -> ([Wide; 3], F64) {
+pub inline fn best_turn(axes: WideMatrix, pulls: WideMatrix, plane: Plane) -> (WideMatrix, F64) {
   (p, q) = (plane.p, plane.q)
-  along = axes[p].dot(pulls[p]) + axes[q].dot(pulls[q])
-  across = axes[q].dot(pulls[p]) - axes[p].dot(pulls[q])
+  (a, b) = (axes.columns[p], axes.columns[q])
+  along = a.dot(pulls.columns[p]) + b.dot(pulls.columns[q])
+  across = b.dot(pulls.columns[p]) - a.dot(pulls.columns[q])
   firmness = (along * along + across * across).sqrt()
   (cos, sin) = (along / firmness, across / firmness)
   var turned = axes
-  turned[p] = axes[p] * cos + axes[q] * sin
-  turned[q] = axes[q] * cos - axes[p] * sin
+  turned.columns[p] = a * cos + b * sin
+  turned.columns[q] = b * cos - a * sin
   (turned, firmness)
 }
 
@@ -427,7 +425,7 @@ pub inline fn shift(rotation: Matrix, start: Wide, end: Wide) -> Vector {
     row_is_finite(vec3(a.z, b.z, c.z), start, end.z)
   }
 
-  (end - apply(widen(rotation), start)).to_f32()
+  (end - widen(rotation).apply(start)).to_f32()
 }
 
 // A NaN or an infinity in a row of the rotation would reach the translation.
@@ -462,22 +460,4 @@ inline fn noise(summary: Summary, from_distance: F64, to_distance: F64) -> F64 {
 inline fn lost_by_tilting(summary: Summary, least: F64, most: F64) -> F64 {
   (a, b) = (noise(summary, 0.0, summary.to.spread()), noise(summary, summary.from.spread(), 0.0))
   ((a + b) * (a + b) / least - (a - b) * (a - b) / most) * 0.25
-}
-
-pub inline fn widen(m: Matrix) -> [Wide; 3] {
-  [m.columns[0].to_f64(), m.columns[1].to_f64(), m.columns[2].to_f64()]
-}
-
-pub inline fn apply(columns: [Wide; 3], v: Wide) -> Wide {
-  columns[0] * v.x + columns[1] * v.y + columns[2] * v.z
-}
-
-pub inline fn times(left: [Wide; 3], right: [Wide; 3]) -> [Wide; 3] {
-  [apply(left, right[0]), apply(left, right[1]), apply(left, right[2])]
-}
-
-// The sum of the products of two matrices' entries. The best rotation agrees most with the
-// covariance.
-pub inline fn agreement(a: [Wide; 3], b: [Wide; 3]) -> F64 {
-  a[0].dot(b[0]) + a[1].dot(b[1]) + a[2].dot(b[2])
 }

@@ -3,16 +3,17 @@
 
 import math { pi }
 import parallel
-import ./alignment { Alignment, Motion, Summary, narrow_covariance, widen }
+import ./alignment { Alignment, Motion, Summary, narrow_covariance }
 import ./lanes { Matrices, width }
 import ./matrix { Matrix, Vector, yz }
 import ./measured { MeasuredGroup, Refusal }
-import ./moments { Group, Wide }
+import ./moments { Group }
 import ./plain
 import ./promises { agrees, has_no_options, is_screened, is_sound }
 import ./refining
 import ./strays
 import ./svd
+import ./wide { WideMatrix, widen }
 
 // A match's miss is the distance from its moved point to its partner. "The sum" is the weighted sum
 // of the kept matches' squared misses, and no other fit has a smaller one.
@@ -291,20 +292,25 @@ fn judge_out_of_range(group: MeasuredGroup, summary: Summary, rotation: Matrix) 
 
 // The misses of the best fit that has this rotation, in F64. Each is let off the share `slack` of
 // its moved point's distance from the center.
-fn measure_wide(group: MeasuredGroup, summary: Summary, rotation: [Wide; 3], slack: F64) -> Misses {
+fn measure_wide(
+  group: MeasuredGroup,
+  summary: Summary,
+  rotation: WideMatrix,
+  slack: F64,
+) -> Misses {
   claim identical(result.worst_square, 0.0) or group.is_shown(result.worst)
 
   scale = if group.has_scaling { best_scale(summary, rotation) } else { 1.0 }
   measure(group, (from, to) => {
-    moved = alignment.apply(rotation, from.to_f64() - summary.from.center) * scale
+    moved = rotation.apply(from.to_f64() - summary.from.center) * scale
     miss = (moved - (to.to_f64() - summary.to.center)).length()
     max(miss - slack * moved.length(), 0.0).powi(2)
   })
 }
 
 // It's positive for any group that isn't a tie.
-inline fn best_scale(summary: Summary, rotation: [Wide; 3]) -> F64 {
-  alignment.agreement(rotation, summary.covariance) / summary.from.spread_squared()
+inline fn best_scale(summary: Summary, rotation: WideMatrix) -> F64 {
+  rotation.agreement(summary.covariance) / summary.from.spread_squared()
 }
 
 // The motion that brings the scaled center to its partner.
@@ -361,7 +367,7 @@ inline fn rounded_up(x: F64) -> F32 {
 
 // How firmly the points hold the turn that matters least, which is the roll about the first axis.
 inline fn firmness(summary: Summary, u: Matrix, v: Matrix) -> F64 {
-  alignment.best_turn(widen(u), alignment.times(summary.covariance, widen(v)), yz).1
+  alignment.best_turn(widen(u), summary.covariance.times(widen(v)), yz).1
 }
 
 // A roll by an angle adds `4 * firmness * sin(angle / 2)^2` to the sum.

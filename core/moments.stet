@@ -2,12 +2,11 @@
 // F64s, which hold any product of F32s without overflow, and keep a thin shape's width from being
 // lost beside its length.
 
-import vectors { Vec3, vec3 }
+import vectors { vec3 }
 import ./lanes { Lane }
 import ./matrix { Vector }
 import ./plain_sums { ProductSums, Scatter }
-
-pub type Wide = Vec3<F64>
+import ./wide { Wide, WideMatrix }
 
 // `from[i]` is matched with `to[i]`. The points are borrowed, so they can be slices of long lists.
 pub data Group { from: [Vector], to: [Vector] } where from.size == to.size
@@ -47,8 +46,8 @@ pub inline fn Cloud.distance_from(self, axis: Wide) -> F64 {
 pub data Moments {
   from: Cloud,
   to: Cloud,
-  // The columns of the sum of `to[i] * transposed(from[i])`, with each measured from its center.
-  covariance: [Wide; 3],
+  // The sum of `to[i] * transposed(from[i])`, with each measured from its center.
+  covariance: WideMatrix,
 }
 
 // A match as one vector: the x, y and z of `from` and then of `to`, and then the two x's again.
@@ -109,7 +108,7 @@ spec fn Moments.product_sums(self) -> ProductSums {
   ProductSums {
     from: Scatter { on: @from.on, off: @from.off },
     to: Scatter { on: @to.on, off: @to.off },
-    covariance: @covariance,
+    covariance: @covariance.columns,
   }
 }
 
@@ -277,11 +276,13 @@ pub inline fn Totals.moments(self) -> Moments {
   Moments {
     from: cloud(@count, side(@centers, 0), side(squares, 0), side(near, 0)),
     to: cloud(@count, side(@centers, 3), side(squares, 3), side(near, 3)),
-    covariance: [
-      vec3(far[0], near[6], far[6]),
-      vec3(near[7], far[1], far[5]),
-      vec3(far[3], far[4], far[2]),
-    ],
+    covariance: WideMatrix {
+      columns: [
+        vec3(far[0], near[6], far[6]),
+        vec3(near[7], far[1], far[5]),
+        vec3(far[3], far[4], far[2]),
+      ],
+    },
   }
 }
 

@@ -1,22 +1,21 @@
 // Takes a covariance's F32 factors, `u` and `v`, further in F64. As they are, they can't give a
 // least sum whose misses are under a thousandth of the shape, or the roll about a heavy hinge.
 
-import vectors { vec3 }
-import ./alignment { Summary, agreement, apply, best_turn, times }
+import ./alignment { Summary, best_turn }
 import ./matrix { Matrix, Plane, xy, xz, yz }
 import ./measured { MeasuredGroup }
-import ./moments { Wide }
+import ./wide { WideMatrix }
 
 // The most that any rotation agrees with the covariance, even for a line or a tie.
-pub inline fn best_agreement(covariance: [Wide; 3], u: Matrix, v: Matrix) -> F64 {
-  pulls = times(covariance, squared_up(v))
-  agreement(swept(squared_up(u), pulls), pulls)
+pub inline fn best_agreement(covariance: WideMatrix, u: Matrix, v: Matrix) -> F64 {
+  pulls = covariance.times(squared_up(v))
+  swept(squared_up(u), pulls).agreement(pulls)
 }
 
 // One of the rotations that agree that much.
-pub fn best_rotation(covariance: [Wide; 3], u: Matrix, v: Matrix) -> [Wide; 3] {
+pub fn best_rotation(covariance: WideMatrix, u: Matrix, v: Matrix) -> WideMatrix {
   starts = squared_up(v)
-  times(swept(squared_up(u), times(covariance, starts)), transposed(starts))
+  swept(squared_up(u), covariance.times(starts)).times(starts.transposed())
 }
 
 // Whether matches along one line so outweigh the rest that the F32 factors may misplace those. The
@@ -37,46 +36,32 @@ pub fn hinge_rotation(
   v: Matrix,
 ) -> (Matrix, F64) {
   starts = squared_up(v)
-  ends = frame(apply(summary.covariance, starts[0]), u.columns[1].to_f64())
-  var pulls = [Wide.zero(); 3]
+  ends = WideMatrix.frame(summary.covariance.apply(starts.columns[0]), u.columns[1].to_f64())
+  hinge = ends.columns[0]
+  var pulls = WideMatrix.zero()
   for i, point in group.from {
     weight = F64(group.weight(i))
     if weight == 0.0 { continue }
 
     (a, b) = (point.to_f64() - summary.from.center, group.to[i].to_f64() - summary.to.center)
-    across = (b - ends[0] * b.dot(ends[0])) * weight
-    for k in 1..3 { pulls[k] += across * a.dot(starts[k]) }
+    across = (b - hinge * b.dot(hinge)) * weight
+    for k in 1..3 { pulls.columns[k] += across * a.dot(starts.columns[k]) }
   }
 
   (rolled, firmness) = best_turn(ends, pulls, yz)
-  [x, y, z] = times(rolled, transposed(starts))
-  (Matrix { columns: [x.to_f32(), y.to_f32(), z.to_f32()] }, firmness)
+  (rolled.times(starts.transposed()).rounded(), firmness)
 }
 
-inline fn swept(axes: [Wide; 3], pulls: [Wide; 3]) -> [Wide; 3] {
+inline fn swept(axes: WideMatrix, pulls: WideMatrix) -> WideMatrix {
   improved(improved(improved(axes, pulls, yz), pulls, xy), pulls, xz)
 }
 
-inline fn improved(axes: [Wide; 3], pulls: [Wide; 3], plane: Plane) -> [Wide; 3] {
+inline fn improved(axes: WideMatrix, pulls: WideMatrix, plane: Plane) -> WideMatrix {
   (turned, firmness) = best_turn(axes, pulls, plane)
   if firmness > 0.0 { turned } else { axes }
 }
 
 // Makes a rotation's columns orthonormal to an F64's precision.
-inline fn squared_up(rotation: Matrix) -> [Wide; 3] {
-  frame(rotation.columns[0].to_f64(), rotation.columns[1].to_f64())
-}
-
-// The rotation whose first column is along `first`, and whose second is nearest to `second`.
-inline fn frame(first: Wide, second: Wide) -> [Wide; 3] {
-  x = unit(first)
-  z = unit(x.cross(second))
-  [x, z.cross(x), z]
-}
-
-inline fn unit(v: Wide) -> Wide { v * (1.0 / v.length_squared().sqrt()) }
-
-inline fn transposed(columns: [Wide; 3]) -> [Wide; 3] {
-  [a, b, c] = columns
-  [vec3(a.x, b.x, c.x), vec3(a.y, b.y, c.y), vec3(a.z, b.z, c.z)]
+inline fn squared_up(rotation: Matrix) -> WideMatrix {
+  WideMatrix.frame(rotation.columns[0].to_f64(), rotation.columns[1].to_f64())
 }

@@ -5,9 +5,9 @@
 import ./alignment { Summary, narrow_covariance }
 import ./lanes { Matrices, width }
 import ./measured { MeasuredGroup }
-import ./moments { Wide }
 import ./refining { best_agreement }
 import ./svd
+import ./wide { WideMatrix }
 
 // `suspect` is the match that misses by the most, and is chosen unless another is better by more
 // than rounding.
@@ -52,7 +52,7 @@ pub simd fn find(weighted: MeasuredGroup, suspect: Size) -> Size {
 const rounding = 16.0 * F64.epsilon()
 
 // The moments of all the matches but one. `from` and `to` are the squares of the sides' spreads.
-data Rest { covariance: [Wide; 3] = [Wide.zero(); 3], from: F64 = 0.0, to: F64 = 0.0 }
+data Rest { covariance: WideMatrix = WideMatrix.zero(), from: F64 = 0.0, to: F64 = 0.0 }
 
 inline fn Rest.of(summary: Summary) -> Rest {
   (from, to) = (summary.from.spread_squared(), summary.to.spread_squared())
@@ -69,9 +69,9 @@ inline fn without(group: MeasuredGroup, whole: Summary, total: F64, i: Size) -> 
   // The centers move away from the match, so it takes more than its own weight with it.
   share = total / (total - 1.0)
   (a, b) = (group.from[i].to_f64() - whole.from.center, group.to[i].to_f64() - whole.to.center)
-  ([x, y, z], pull) = (all.covariance, b * share)
+  ([x, y, z], pull) = (all.covariance.columns, b * share)
   rest = Rest {
-    covariance: [x - pull * a.x, y - pull * a.y, z - pull * a.z],
+    covariance: WideMatrix { columns: [x - pull * a.x, y - pull * a.y, z - pull * a.z] },
     from: all.from - share * a.length_squared(),
     to: all.to - share * b.length_squared(),
   }
