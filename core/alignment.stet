@@ -72,11 +72,12 @@ pub spec fn alone(group: Group) -> Alignment {
   totals = Totals.of(group)
   factors = plain.decompose(narrow_covariance(totals.moments().covariance))
   summary = summarize(totals)
-  verdict(summary.is_line, solve(summary, factors.u, factors.v))
+  solution = solve(summary, factors.u, factors.v)
+  verdict(summary.is_line, solution.is_tie, solution.motion)
 }
 
-pub spec fn verdict(is_line: Bool, solved: (Motion, Bool)) -> Alignment {
-  if is_line { :collinear } else if solved.1 { :aligned(solved.0) } else { :ambiguous }
+pub spec fn verdict(is_line: Bool, is_tie: Bool, motion: Motion) -> Alignment {
+  if is_line { :collinear } else if is_tie { :ambiguous } else { :aligned(motion) }
 }
 
 pub type Align {}
@@ -191,20 +192,20 @@ inline fn unload(
   claim if succeeds { are_answered<Align>(groups, out, 0, groups.size) }
   claim if fails problem { is_first_fault<Align>(groups, first, problem) }
 
-  verdicts = find_motions(edit block, summaries)
-  prove every lane in 0..groups.size { is_solved(block, summaries, verdicts, lane, groups[lane]) }
-  take_answers(block, summaries, verdicts, first, groups, edit out)
+  is_tie = find_motions(edit block, summaries)
+  prove every lane in 0..groups.size { is_solved(block, summaries, is_tie, lane, groups[lane]) }
+  take_answers(block, summaries, is_tie, first, groups, edit out)
 }
 
 spec fn is_solved(
   block: Block,
   summaries: Summaries,
-  verdicts: [u32; width],
+  is_tie: [u32; width],
   lane: Lane,
   group: Group,
 ) -> Bool {
   is_line = summaries.is_line[lane] != 0
-  identical(verdict(is_line, solution(block, verdicts, lane)), alone(group))
+  identical(verdict(is_line, is_tie[lane] != 0, motion_in(block, lane)), alone(group))
     and (summaries.is_finite[lane] != 0) == Align.is_finite(group)
     and (group.from.size >= 3 or is_line)
 }
@@ -212,14 +213,14 @@ spec fn is_solved(
 inline fn take_answers(
   block: Block,
   summaries: Summaries,
-  verdicts: [u32; width],
+  is_tie: [u32; width],
   first: Size,
   groups: [Group],
   edit out: [Alignment],
 ) fails Problem {
   require out.size == groups.size <= width, first + out.size <= most_items
   proved require every lane in 0..groups.size {
-    is_solved(block, summaries, verdicts, lane, groups[lane])
+    is_solved(block, summaries, is_tie, lane, groups[lane])
   }
 
   claim if succeeds { are_answered<Align>(groups, out, 0, groups.size) }
@@ -231,7 +232,7 @@ inline fn take_answers(
     if summaries.is_finite[lane] == 0 { fail :not_finite(first + lane) }
     if summaries.is_line[lane] != 0 {
       answer = :collinear
-    } else if verdicts[lane] == 0 {
+    } else if is_tie[lane] != 0 {
       answer = :ambiguous
     } else {
       translation = block.values.get(lane)
@@ -241,18 +242,21 @@ inline fn take_answers(
   }
 }
 
-spec fn solution(block: Block, verdicts: [u32; width], lane: Lane) -> (Motion, Bool) {
-  (
-    Motion { rotation: block.matrix.get(lane), translation: block.values.get(lane) },
-    verdicts[lane] != 0,
-  )
+spec fn motion_in(block: Block, lane: Lane) -> Motion {
+  Motion { rotation: block.matrix.get(lane), translation: block.values.get(lane) }
 }
 
-// Leaves each lane's motion in its matrix and values. Returns 1 for each that isn't a tie.
+spec fn holds(block: Block, is_tie: [u32; width], lane: Lane, solution: Solution) -> Bool {
+  identical(motion_in(block, lane), solution.motion) and (is_tie[lane] != 0) == solution.is_tie
+}
+
+// Leaves each lane's motion in its matrix and values. Returns 1 for each that's a tie.
 inline fn find_motions(edit block: Block, summaries: Summaries) -> [u32; width] {
   claim every lane in 0..width {
-    identical(
-      solution(block, result, lane),
+    holds(
+      block,
+      result,
+      lane,
       solve(summaries.get(lane), svd.directions(old block, lane), (old block).axes.get(lane)),
     )
   }
@@ -265,24 +269,21 @@ inline fn find_motions(edit block: Block, summaries: Summaries) -> [u32; width] 
   }
 
   spec turned = block
-  var verdicts = [u32(0); width]
+  var is_tie = [u32(0); width]
   for lane in 0..width {
     invariant every k in 0..lane {
-      identical(
-        solution(block, verdicts, k),
-        solve(summaries.get(k), turned.matrix.get(k), turned.axes.get(k)),
-      )
+      holds(block, is_tie, k, solve(summaries.get(k), turned.matrix.get(k), turned.axes.get(k)))
     }
 
     invariant every k in lane..width { identical(block.matrix.get(k), turned.matrix.get(k)) }
 
-    (motion, is_firm) = solve(summaries.get(lane), block.matrix.get(lane), block.axes.get(lane))
-    block.matrix.set(lane, motion.rotation)
-    block.values.set(lane, motion.translation)
-    verdicts[lane] = u32(is_firm)
+    solution = solve(summaries.get(lane), block.matrix.get(lane), block.axes.get(lane))
+    block.matrix.set(lane, solution.motion.rotation)
+    block.values.set(lane, solution.motion.translation)
+    is_tie[lane] = u32(solution.is_tie)
   }
 
-  verdicts
+  is_tie
 }
 
 // What's kept of a group while its covariance is factored.
@@ -374,9 +375,17 @@ pub inline fn narrow_covariance(covariance: WideMatrix) -> Matrix {
   covariance.normalized().rounded()
 }
 
-// Returns the best motion, given the covariance's factors, and whether no other is as good.
-pub inline fn solve(summary: Summary, left: Matrix, right: Matrix) -> (Motion, Bool) {
-  claim if result.0.translation.is_finite() { plain.is_finite(result.0.rotation) }
+pub data Solution {
+  motion: Motion,
+  // How firmly the points hold the turn that matters least, which is the roll about the first axis.
+  roll_firmness: F64,
+  // Whether other rotations are as good, within rounding.
+  is_tie: Bool,
+}
+
+// Finds the best motion, given the covariance's factors.
+pub inline fn solve(summary: Summary, left: Matrix, right: Matrix) -> Solution {
+  claim if result.motion.translation.is_finite() { plain.is_finite(result.motion.rotation) }
 
   (covariance, from, to) = (summary.covariance, summary.from, summary.to)
 
@@ -384,7 +393,7 @@ pub inline fn solve(summary: Summary, left: Matrix, right: Matrix) -> (Motion, B
   // is wide, F32s give only its long axis. The roll about that axis is found again from the F64s.
   (u, v) = (widen(left), widen(right))
   pulls = covariance.times(v)
-  (rolled, firmness) = best_turn(u, pulls, yz)
+  BestTurn { axes: rolled, firmness } = best_turn(u, pulls, yz)
   rotation = rolled.times(v.transposed()).rounded()
 
   // There's a tie if rounding the points could account for all that some turn matters. No turn
@@ -397,12 +406,16 @@ pub inline fn solve(summary: Summary, left: Matrix, right: Matrix) -> (Motion, B
     & (tilt > noise(summary, from.spread(), to.spread()))
     & (firmness
       > lost_by_tilting(summary, tilt, lengthwise + rolled.columns[1].dot(pulls.columns[1])))
-  (Motion { rotation, translation: shift(rotation, from.center, to.center) }, is_firm)
+  motion = Motion { rotation, translation: shift(rotation, from.center, to.center) }
+  Solution { motion, roll_firmness: firmness, is_tie: not is_firm }
 }
 
-// Turns two axes in their plane until they agree best with their pulls, and returns how well that
-// is. A turn by an angle scores `cos * along + sin * across`.
-pub inline fn best_turn(axes: WideMatrix, pulls: WideMatrix, plane: Plane) -> (WideMatrix, F64) {
+// `firmness` is how well the two axes that were turned now agree with their pulls.
+pub data BestTurn { axes: WideMatrix, firmness: F64 }
+
+// Turns two axes in their plane until they agree best with their pulls. A turn by an angle scores
+// `cos * along + sin * across`.
+pub inline fn best_turn(axes: WideMatrix, pulls: WideMatrix, plane: Plane) -> BestTurn {
   (p, q) = (plane.p, plane.q)
   (a, b) = (axes.columns[p], axes.columns[q])
   along = a.dot(pulls.columns[p]) + b.dot(pulls.columns[q])
@@ -412,7 +425,7 @@ pub inline fn best_turn(axes: WideMatrix, pulls: WideMatrix, plane: Plane) -> (W
   var turned = axes
   turned.columns[p] = a * cos + b * sin
   turned.columns[q] = b * cos - a * sin
-  (turned, firmness)
+  BestTurn { axes: turned, firmness }
 }
 
 // The translation that brings a turned `start` to `end`. It uses the rotation as it was rounded, so

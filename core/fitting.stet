@@ -3,9 +3,9 @@
 
 import math { pi }
 import parallel
-import ./alignment { Alignment, Motion, Summary, narrow_covariance }
+import ./alignment { Alignment, Motion, Solution, Summary, narrow_covariance }
 import ./lanes { Matrices, width }
-import ./matrix { Matrix, Vector, yz }
+import ./matrix { Matrix, Vector }
 import ./measured { MeasuredGroup, Refusal }
 import ./moments { Group }
 import ./plain
@@ -66,7 +66,8 @@ pub spec fn is_answer(group: MeasuredGroup, found: FitResult) -> Bool {
 }
 
 spec fn verdict(summary: Summary, u: Matrix, v: Matrix) -> Alignment {
-  alignment.verdict(summary.is_line, alignment.solve(summary, u, v))
+  solution = alignment.solve(summary, u, v)
+  alignment.verdict(summary.is_line, solution.is_tie, solution.motion)
 }
 
 pub fn fit_all(groups: [MeasuredGroup]) -> List<FitResult> {
@@ -199,17 +200,16 @@ simd fn attempt(
 
   if summary.is_line { return :settled(:collinear) }
 
-  (rigid, is_firm) = alignment.solve(summary, u, v)
-  if not is_firm {
+  solution = alignment.solve(summary, u, v)
+  if solution.is_tie {
     may_drop = dropped_count < (group.limit?.most_dropped else 0) and group.shown_count() > 3
     return if may_drop { judge_tie(group, summary, u, v) } else { :settled(:ambiguous) }
   }
 
   // A group with no weights keeps `align`'s rotation, unless that misses its limit.
-  roll_firmness = firmness(summary, u, v)
-  found = judge(group, summary, rigid, roll_firmness)
+  found = judge(group, summary, solution)
   may_refine = group.weights is not none or found is :over_limit(_)
-  if may_refine and refining.is_hinge(group, summary, roll_firmness) {
+  if may_refine and refining.is_hinge(group, summary, solution.roll_firmness) {
     judge_hinge(group, summary, u, v)
   } else {
     found
@@ -222,9 +222,7 @@ fn judge_hinge(group: MeasuredGroup, summary: Summary, u: Matrix, v: Matrix) -> 
   claim if result is :settled(:fitted(fit)) { fit.dropped.is_empty() }
   claim if result is :over_limit(worst) and group.allows(0.0) { group.is_shown(worst) }
 
-  (rotation, roll_firmness) = refining.hinge_rotation(group, summary, u, v)
-  translation = alignment.shift(rotation, summary.from.center, summary.to.center)
-  judge(group, summary, Motion { rotation, translation }, roll_firmness)
+  judge(group, summary, refining.solve_hinge(group, summary, u, v))
 }
 
 // A stray can make a tie, so one only stands if its error is within the limit. All of the rotations
@@ -241,20 +239,18 @@ fn judge_tie(group: MeasuredGroup, summary: Summary, u: Matrix, v: Matrix) -> At
   }
 }
 
-// Completes the fit that has this rigid motion's rotation, and holds it to the limit.
-inline fn judge(
-  group: MeasuredGroup,
-  summary: Summary,
-  rigid: Motion,
-  roll_firmness: F64,
-) -> Attempt {
+// Completes the fit that has this solution's rotation, and holds it to the limit.
+inline fn judge(group: MeasuredGroup, summary: Summary, solution: Solution) -> Attempt {
   proved require group.shown_count() >= 3,
-    if rigid.translation.is_finite() { plain.is_finite(rigid.rotation) }
+    if solution.motion.translation.is_finite() { plain.is_finite(solution.motion.rotation) }
   claim if result is :settled(found) { is_sound(group, found) } else { group.limit is not none }
   claim if result is :settled(:fitted(fit)) { fit.dropped.is_empty() }
   claim if result is :over_limit(worst) and group.allows(0.0) { group.is_shown(worst) }
-  claim if has_no_options(group) { result is :settled(found) and agrees(found, :aligned(rigid)) }
+  claim if has_no_options(group) {
+    result is :settled(found) and agrees(found, :aligned(solution.motion))
+  }
 
+  rigid = solution.motion
   scale = if group.has_scaling { F32(best_scale(summary, widen(rigid.rotation))) } else { 1.0 }
   motion = if group.has_scaling { after_scaling(summary, rigid.rotation, scale) } else { rigid }
   misses = measure(group, (from, to) => squared_miss(motion, scale, from, to))
@@ -265,7 +261,7 @@ inline fn judge(
     dropped: [],
     error: F32((misses.sum / misses.weight).sqrt()),
     worst_miss: rounded_up(misses.worst_square.sqrt()),
-    play: play(misses.sum, F64(scale) * roll_firmness),
+    play: play(misses.sum, F64(scale) * solution.roll_firmness),
   }
 
   if not fit.is_in_range() { return judge_out_of_range(group, summary, rigid.rotation) }
@@ -363,11 +359,6 @@ inline fn measure(group: MeasuredGroup, square_of: pure fn(Vector, Vector) -> F6
 inline fn rounded_up(x: F64) -> F32 {
   nearest = F32(x)
   if F64(nearest) < x { nearest.nextafter(F32.infinity()) } else { nearest }
-}
-
-// How firmly the points hold the turn that matters least, which is the roll about the first axis.
-inline fn firmness(summary: Summary, u: Matrix, v: Matrix) -> F64 {
-  alignment.best_turn(widen(u), summary.covariance.times(widen(v)), yz).1
 }
 
 // A roll by an angle adds `4 * firmness * sin(angle / 2)^2` to the sum.

@@ -1,9 +1,10 @@
 // Takes a covariance's F32 factors, `u` and `v`, further in F64. As they are, they can't give a
 // least sum whose misses are under a thousandth of the shape, or the roll about a heavy hinge.
 
-import ./alignment { Summary, best_turn }
+import ./alignment { Motion, Solution, Summary, best_turn, shift }
 import ./matrix { Matrix, Plane, xy, xz, yz }
 import ./measured { MeasuredGroup }
+import ./plain
 import ./wide { WideMatrix }
 
 // The most that any rotation agrees with the covariance, even for a line or a tie.
@@ -18,23 +19,28 @@ pub fn best_rotation(covariance: WideMatrix, u: Matrix, v: Matrix) -> WideMatrix
   swept(squared_up(u), covariance.times(starts)).times(starts.transposed())
 }
 
-// Whether matches along one line so outweigh the rest that the F32 factors may misplace those. The
-// factors' rounding leaks about 3e-14 of the line's pull into the roll about it. That can move a
-// light match by `3e-8 * sqrt(unevenness)` of the points' distance from the origin, which is about
-// a millionth at 2,000.
+// The factors' rounding leaks about 3e-14 of the pull along the first axis into the roll about it.
+// While the roll's firmness is at least this share of that pull, the leak turns it by no more than
+// 3e-8 radians, which is lost in rounding a rotation to F32s. It has nothing to do with how finely
+// the points were rounded, which `resolution` is about.
+const least_safe_roll = 1e-6
+
+// However loose the roll is, the leak moves a light match by only `3e-8 * sqrt(unevenness)` of the
+// points' distance from the origin. That's about a millionth at this unevenness.
+const most_safe_unevenness = 2000.0
+
+// Whether matches along one line so outweigh the rest that the F32 factors may misplace those.
 pub inline fn is_hinge(group: MeasuredGroup, summary: Summary, roll_firmness: F64) -> Bool {
-  roll_firmness < 1e-6 * summary.from.spread() * summary.to.spread() and group.unevenness() > 2000.0
+  roll_firmness < least_safe_roll * summary.from.spread() * summary.to.spread()
+    and group.unevenness() > most_safe_unevenness
 }
 
-// The best rotation for a hinge that's no tie, and how firmly its roll is held. Even the F64
-// covariance has rounded away much of the light matches' pull, so that's summed again, across the
-// hinge, where the heavy ones add next to nothing.
-pub fn hinge_rotation(
-  group: MeasuredGroup,
-  summary: Summary,
-  u: Matrix,
-  v: Matrix,
-) -> (Matrix, F64) {
+// Finds the best motion for a hinge that's no tie. Even the F64 covariance has rounded away much of
+// the light matches' pull, so that's summed again, across the hinge, where the heavy ones add next
+// to nothing.
+pub fn solve_hinge(group: MeasuredGroup, summary: Summary, u: Matrix, v: Matrix) -> Solution {
+  claim if result.motion.translation.is_finite() { plain.is_finite(result.motion.rotation) }
+
   starts = squared_up(v)
   ends = WideMatrix.frame(summary.covariance.apply(starts.columns[0]), u.columns[1].to_f64())
   hinge = ends.columns[0]
@@ -48,8 +54,10 @@ pub fn hinge_rotation(
     for k in 1..3 { pulls.columns[k] += across * a.dot(starts.columns[k]) }
   }
 
-  (rolled, firmness) = best_turn(ends, pulls, yz)
-  (rolled.times(starts.transposed()).rounded(), firmness)
+  roll = best_turn(ends, pulls, yz)
+  rotation = roll.axes.times(starts.transposed()).rounded()
+  motion = Motion { rotation, translation: shift(rotation, summary.from.center, summary.to.center) }
+  Solution { motion, roll_firmness: roll.firmness, is_tie: false }
 }
 
 inline fn swept(axes: WideMatrix, pulls: WideMatrix) -> WideMatrix {
@@ -57,8 +65,8 @@ inline fn swept(axes: WideMatrix, pulls: WideMatrix) -> WideMatrix {
 }
 
 inline fn improved(axes: WideMatrix, pulls: WideMatrix, plane: Plane) -> WideMatrix {
-  (turned, firmness) = best_turn(axes, pulls, plane)
-  if firmness > 0.0 { turned } else { axes }
+  turn = best_turn(axes, pulls, plane)
+  if turn.firmness > 0.0 { turn.axes } else { axes }
 }
 
 // Makes a rotation's columns orthonormal to an F64's precision.
