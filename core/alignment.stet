@@ -69,15 +69,17 @@ pub spec fn alone(group: Group) -> Alignment {
     plain.is_finite(motion.rotation)
   }
 
-  totals = Totals.of(group)
-  factors = plain.decompose(narrow_covariance(totals.moments().covariance))
-  summary = summarize(totals)
-  solution = solve(summary, factors.u, factors.v)
-  verdict(summary.is_line, solution.is_tie, solution.motion)
+  moments = moments_of(group)
+  factors = plain.decompose(narrow_covariance(moments.covariance))
+  verdict(group.from.size, moments, factors.u, factors.v)
 }
 
-pub spec fn verdict(is_line: Bool, is_tie: Bool, motion: Motion) -> Alignment {
-  if is_line { :collinear } else if is_tie { :ambiguous } else { :aligned(motion) }
+// What a group of `count` matches gets, given its moments and their covariance's factors.
+pub spec fn verdict(count: Size, moments: Moments, u: Matrix, v: Matrix) -> Alignment {
+  if is_too_few(count) or has_line(moments) { return :collinear }
+
+  solution = solve(moments, u, v)
+  if solution.is_tie { :ambiguous } else { :aligned(solution.motion) }
 }
 
 pub type Align {}
@@ -103,15 +105,15 @@ simd fn align_into(offset: Size, groups: [Group], edit out: [Alignment]) fails P
   claim if fails problem { is_first_fault<Align>(groups, offset, problem) }
 
   var tile = [sweeps.empty; part_blocks]
-  var summaries = [Summaries {}; part_blocks]
+  var moments = [MomentsByLane {}; part_blocks]
   var sums = Sums.zero()
   edit blocks = tile[..groups.size.ceil_div(width)]
   for i, edit block in blocks {
     invariant every j in 0..i {
-      is_loaded(blocks[j], summaries[j], groups.chunk_up_to(j, width))
+      is_loaded(blocks[j], moments[j], groups.chunk_up_to(j, width))
     }
 
-    load(edit block, edit summaries[i], edit sums, groups.chunk_up_to(i, width))
+    load(edit block, edit moments[i], edit sums, groups.chunk_up_to(i, width))
   }
 
   sweeps.factor<OneSided>(edit blocks, i => out.prefetch(i))
@@ -121,7 +123,7 @@ simd fn align_into(offset: Size, groups: [Group], edit out: [Alignment]) fails P
 
     unload(
       edit block,
-      summaries[i],
+      moments[i],
       offset + i * width,
       groups.chunk_up_to(i, width),
       edit out.chunk_up_to(i, width),
@@ -129,39 +131,35 @@ simd fn align_into(offset: Size, groups: [Group], edit out: [Alignment]) fails P
   }
 }
 
-spec fn is_summary(summary: Summary, group: Group) -> Bool {
-  identical(summary, summarize(Totals.of(group)))
-    and summary.is_finite == Align.is_finite(group)
-    and (group.from.size >= 3 or summary.is_line)
+spec fn moments_of(group: Group) -> Moments { Totals.of(group).moments() }
+
+spec fn are_moments(moments: Moments, group: Group) -> Bool {
+  identical(moments, moments_of(group)) and moments.is_finite() == Align.is_finite(group)
 }
 
-spec fn covariance_of(group: Group) -> Matrix {
-  narrow_covariance(Totals.of(group).moments().covariance)
-}
+spec fn covariance_of(group: Group) -> Matrix { narrow_covariance(moments_of(group).covariance) }
 
-spec fn is_loaded(block: Block, summaries: Summaries, groups: [Group]) -> Bool {
+spec fn is_loaded(block: Block, moments: MomentsByLane, groups: [Group]) -> Bool {
   every lane in 0..min(width, groups.size) {
-    is_summary(summaries.get(lane), groups[lane])
+    are_moments(moments.get(lane), groups[lane])
       and identical(block.slot(lane).matrix, covariance_of(groups[lane]))
   }
 }
 
-spec fn is_factored(block: Block, summaries: Summaries, groups: [Group]) -> Bool {
+spec fn is_factored(block: Block, moments: MomentsByLane, groups: [Group]) -> Bool {
   every lane in 0..min(width, groups.size) {
-    is_summary(summaries.get(lane), groups[lane])
+    are_moments(moments.get(lane), groups[lane])
       and sweeps.is_factored<OneSided>(block.slot(lane), covariance_of(groups[lane]))
   }
 }
 
 // Spare lanes keep an earlier group's sums, and their answers aren't used.
-inline fn load(edit block: Block, edit summaries: Summaries, edit sums: Sums, groups: [Group]) {
+inline fn load(edit block: Block, edit moments: MomentsByLane, edit sums: Sums, groups: [Group]) {
   require groups.size <= width
-  claim is_loaded(block, summaries, groups)
+  claim is_loaded(block, moments, groups)
 
   for lane, group in groups {
-    invariant every k in 0..lane {
-      identical(sums.at(k), Totals.of(groups[k])) and is_summary(summarize(sums.at(k)), groups[k])
-    }
+    invariant every k in 0..lane { are_moments(sums.at(k).moments(), groups[k]) }
 
     sums.set(lane, Totals.of(group))
   }
@@ -169,96 +167,79 @@ inline fn load(edit block: Block, edit summaries: Summaries, edit sums: Sums, gr
   side_by_side = sums.side_by_side()
   for lane in 0..width {
     invariant every k in 0..lane {
-      identical(summaries.get(k), summarize(sums.at(k)))
+      identical(moments.get(k), sums.at(k).moments())
         and identical(block.matrix.get(k), narrow_covariance(sums.at(k).moments().covariance))
     }
 
-    totals = side_by_side.get(lane)
-    summaries.set(lane, summarize(totals))
-    block.matrix.set(lane, narrow_covariance(totals.moments().covariance))
+    found = side_by_side.get(lane).moments()
+    moments.set(lane, found)
+    block.matrix.set(lane, narrow_covariance(found.covariance))
   }
 }
 
 // Takes a factored block's answers, or fails for its first bad group. Lane 0 holds group `first`.
 inline fn unload(
   edit block: Block,
-  summaries: Summaries,
+  moments: MomentsByLane,
   first: Size,
   groups: [Group],
   edit out: [Alignment],
 ) fails Problem {
   require out.size == groups.size <= width, first + out.size <= most_items
-  proved require is_factored(block, summaries, groups)
+  proved require is_factored(block, moments, groups)
   claim if succeeds { are_answered<Align>(groups, out, 0, groups.size) }
   claim if fails problem { is_first_fault<Align>(groups, first, problem) }
 
-  is_tie = find_motions(edit block, summaries)
-  prove every lane in 0..groups.size { is_solved(block, summaries, is_tie, lane, groups[lane]) }
-  take_answers(block, summaries, is_tie, first, groups, edit out)
+  findings = find_motions(edit block, moments)
+  prove every lane in 0..groups.size { is_solved(block, findings, lane, groups[lane]) }
+  take_answers(block, findings, first, groups, edit out)
 }
 
-spec fn is_solved(
-  block: Block,
-  summaries: Summaries,
-  is_tie: [u32; width],
-  lane: Lane,
-  group: Group,
-) -> Bool {
-  is_line = summaries.is_line[lane] != 0
-  identical(verdict(is_line, is_tie[lane] != 0, motion_in(block, lane)), alone(group))
-    and (summaries.is_finite[lane] != 0) == Align.is_finite(group)
-    and (group.from.size >= 3 or is_line)
-}
-
-inline fn take_answers(
-  block: Block,
-  summaries: Summaries,
-  is_tie: [u32; width],
-  first: Size,
-  groups: [Group],
-  edit out: [Alignment],
-) fails Problem {
-  require out.size == groups.size <= width, first + out.size <= most_items
-  proved require every lane in 0..groups.size {
-    is_solved(block, summaries, is_tie, lane, groups[lane])
-  }
-
-  claim if succeeds { are_answered<Align>(groups, out, 0, groups.size) }
-  claim if fails problem { is_first_fault<Align>(groups, first, problem) }
-
-  for lane, edit answer in out {
-    invariant are_answered<Align>(groups, out, 0, lane)
-
-    if summaries.is_finite[lane] == 0 { fail :not_finite(first + lane) }
-    if summaries.is_line[lane] != 0 {
-      answer = :collinear
-    } else if is_tie[lane] != 0 {
-      answer = :ambiguous
-    } else {
-      translation = block.values.get(lane)
-      if not translation.is_finite() { fail :too_large(first + lane) }
-      answer = :aligned(Motion { rotation: block.matrix.get(lane), translation })
-    }
-  }
+// For each lane, these are 1 or 0.
+data Findings {
+  is_finite: [u32; width] = [0; width],
+  has_line: [u32; width] = [0; width],
+  is_tie: [u32; width] = [0; width],
 }
 
 spec fn motion_in(block: Block, lane: Lane) -> Motion {
   Motion { rotation: block.matrix.get(lane), translation: block.values.get(lane) }
 }
 
-spec fn holds(block: Block, is_tie: [u32; width], lane: Lane, solution: Solution) -> Bool {
-  identical(motion_in(block, lane), solution.motion) and (is_tie[lane] != 0) == solution.is_tie
+// Whether a lane has what follows from these moments, and their covariance's factors.
+spec fn is_found(
+  block: Block,
+  findings: Findings,
+  lane: Lane,
+  moments: Moments,
+  u: Matrix,
+  v: Matrix,
+) -> Bool {
+  solution = solve(moments, u, v)
+  identical(motion_in(block, lane), solution.motion)
+    and (findings.is_finite[lane] != 0) == moments.is_finite()
+    and (findings.has_line[lane] != 0) == has_line(moments)
+    and (findings.is_tie[lane] != 0) == solution.is_tie
 }
 
-// Leaves each lane's motion in its matrix and values. Returns 1 for each that's a tie.
-inline fn find_motions(edit block: Block, summaries: Summaries) -> [u32; width] {
+// Whether a lane has all that its group's answer needs.
+spec fn is_solved(block: Block, findings: Findings, lane: Lane, group: Group) -> Bool {
+  found: Alignment = if is_too_few(group.from.size) or findings.has_line[lane] != 0 {
+    :collinear
+  } else if findings.is_tie[lane] != 0 {
+    :ambiguous
+  } else {
+    :aligned(motion_in(block, lane))
+  }
+
+  identical(found, alone(group)) and (findings.is_finite[lane] != 0) == Align.is_finite(group)
+}
+
+// Leaves each lane's motion in its matrix and values.
+inline fn find_motions(edit block: Block, moments: MomentsByLane) -> Findings {
   claim every lane in 0..width {
-    holds(
-      block,
-      result,
-      lane,
-      solve(summaries.get(lane), svd.directions(old block, lane), (old block).axes.get(lane)),
-    )
+    (u, v) = (svd.directions(old block, lane), (old block).axes.get(lane))
+    is_found(block, result, lane, moments.get(lane), u, v)
   }
 
   for lane in 0..width {
@@ -269,103 +250,111 @@ inline fn find_motions(edit block: Block, summaries: Summaries) -> [u32; width] 
   }
 
   spec turned = block
-  var is_tie = [u32(0); width]
+  var findings = Findings {}
   for lane in 0..width {
     invariant every k in 0..lane {
-      holds(block, is_tie, k, solve(summaries.get(k), turned.matrix.get(k), turned.axes.get(k)))
+      is_found(block, findings, k, moments.get(k), turned.matrix.get(k), turned.axes.get(k))
     }
 
     invariant every k in lane..width { identical(block.matrix.get(k), turned.matrix.get(k)) }
 
-    solution = solve(summaries.get(lane), block.matrix.get(lane), block.axes.get(lane))
+    own = moments.get(lane)
+    solution = solve(own, block.matrix.get(lane), block.axes.get(lane))
     block.matrix.set(lane, solution.motion.rotation)
     block.values.set(lane, solution.motion.translation)
-    is_tie[lane] = u32(solution.is_tie)
+    findings.is_finite[lane] = u32(own.is_finite())
+    findings.has_line[lane] = u32(has_line(own))
+    findings.is_tie[lane] = u32(solution.is_tie)
   }
 
-  is_tie
+  findings
 }
 
-// What's kept of a group while its covariance is factored.
-pub data Summary { covariance: WideMatrix, from: Cloud, to: Cloud, is_line: Bool, is_finite: Bool }
+inline fn take_answers(
+  block: Block,
+  findings: Findings,
+  first: Size,
+  groups: [Group],
+  edit out: [Alignment],
+) fails Problem {
+  require out.size == groups.size <= width, first + out.size <= most_items
+  proved require every lane in 0..groups.size { is_solved(block, findings, lane, groups[lane]) }
+  claim if succeeds { are_answered<Align>(groups, out, 0, groups.size) }
+  claim if fails problem { is_first_fault<Align>(groups, first, problem) }
 
-pub inline fn summarize(totals: Totals) -> Summary {
-  claim result.is_finite == moments.is_finite(totals.centers)
-  claim if totals.count < 3.0 { result.is_line }
+  for lane, edit answer in out {
+    invariant are_answered<Align>(groups, out, 0, lane)
 
-  Summary.of(totals.moments(), is_too_few: totals.count < 3.0)
-}
-
-pub inline fn Summary.of(found: Moments, is_too_few: Bool) -> Summary {
-  Moments { from, to, covariance } = found
-  Summary {
-    covariance,
-    from,
-    to,
-    is_line: is_too_few | is_line(from) | is_line(to),
-    is_finite: is_finite(from.center) & is_finite(to.center),
+    if findings.is_finite[lane] == 0 { fail :not_finite(first + lane) }
+    if is_too_few(groups[lane].from.size) or findings.has_line[lane] != 0 {
+      answer = :collinear
+    } else if findings.is_tie[lane] != 0 {
+      answer = :ambiguous
+    } else {
+      translation = block.values.get(lane)
+      if not translation.is_finite() { fail :too_large(first + lane) }
+      answer = :aligned(Motion { rotation: block.matrix.get(lane), translation })
+    }
   }
 }
 
-inline fn is_finite(v: Wide) -> Bool { v.x.is_finite() & v.y.is_finite() & v.z.is_finite() }
-
-// A summary for each lane.
-type Summaries {
+// The moments of a block of groups, with one in each lane.
+type MomentsByLane {
   // Nine vectors: the covariance's columns, and three for each cloud.
   vectors: [F64; 27 * width] = [0.0; 27 * width],
   from_reach: [F64; width] = [0.0; width],
   to_reach: [F64; width] = [0.0; width],
-  is_line: [u32; width] = [0; width],
-  is_finite: [u32; width] = [0; width],
 }
 
-inline fn Summaries.vector(self, n: Int, lane: Lane) -> Wide {
+inline fn MomentsByLane.vector(self, n: Int, lane: Lane) -> Wide {
   at = 3 * n * width + lane
   vec3(@vectors[at], @vectors[at + width], @vectors[at + 2 * width])
 }
 
-inline fn Summaries.set_vector(edit self, n: Int, lane: Lane, v: Wide) {
+inline fn MomentsByLane.set_vector(edit self, n: Int, lane: Lane, v: Wide) {
   at = 3 * n * width + lane
   @vectors[at] = v.x
   @vectors[at + width] = v.y
   @vectors[at + 2 * width] = v.z
 }
 
-inline fn Summaries.cloud(self, n: Int, lane: Lane, reach: F64) -> Cloud {
+inline fn MomentsByLane.cloud(self, n: Int, lane: Lane, reach: F64) -> Cloud {
   Cloud { center: @vector(n, lane), reach, on: @vector(n + 1, lane), off: @vector(n + 2, lane) }
 }
 
-inline fn Summaries.set_cloud(edit self, n: Int, lane: Lane, cloud: Cloud) {
+inline fn MomentsByLane.set_cloud(edit self, n: Int, lane: Lane, cloud: Cloud) {
   @set_vector(n, lane, cloud.center)
   @set_vector(n + 1, lane, cloud.on)
   @set_vector(n + 2, lane, cloud.off)
 }
 
-inline fn Summaries.get(self, lane: Lane) -> Summary {
-  Summary {
+inline fn MomentsByLane.get(self, lane: Lane) -> Moments {
+  Moments {
     covariance: WideMatrix { columns: [@vector(0, lane), @vector(1, lane), @vector(2, lane)] },
     from: @cloud(3, lane, @from_reach[lane]),
     to: @cloud(6, lane, @to_reach[lane]),
-    is_line: @is_line[lane] != 0,
-    is_finite: @is_finite[lane] != 0,
   }
 }
 
-inline fn Summaries.set(edit self, lane: Lane, summary: Summary) {
-  claim identical(@get(lane), summary)
+inline fn MomentsByLane.set(edit self, lane: Lane, moments: Moments) {
+  claim identical(@get(lane), moments)
   claim every other in 0..width {
     other == lane or identical(@get(other), (old self).get(other))
   }
 
-  @set_vector(0, lane, summary.covariance.columns[0])
-  @set_vector(1, lane, summary.covariance.columns[1])
-  @set_vector(2, lane, summary.covariance.columns[2])
-  @set_cloud(3, lane, summary.from)
-  @set_cloud(6, lane, summary.to)
-  (@from_reach[lane], @to_reach[lane]) = (summary.from.reach, summary.to.reach)
-  @is_line[lane] = u32(summary.is_line)
-  @is_finite[lane] = u32(summary.is_finite)
+  @set_vector(0, lane, moments.covariance.columns[0])
+  @set_vector(1, lane, moments.covariance.columns[1])
+  @set_vector(2, lane, moments.covariance.columns[2])
+  @set_cloud(3, lane, moments.from)
+  @set_cloud(6, lane, moments.to)
+  (@from_reach[lane], @to_reach[lane]) = (moments.from.reach, moments.to.reach)
 }
+
+// Fewer than three points always lie along a line.
+pub inline fn is_too_few(count: Size) -> Bool { count < 3 }
+
+// Whether either side's points lie along a line.
+pub inline fn has_line(moments: Moments) -> Bool { is_line(moments.from) | is_line(moments.to) }
 
 inline fn is_line(cloud: Cloud) -> Bool { cloud.is_thinner_than(resolution * cloud.reach) }
 
@@ -384,10 +373,10 @@ pub data Solution {
 }
 
 // Finds the best motion, given the covariance's factors.
-pub inline fn solve(summary: Summary, left: Matrix, right: Matrix) -> Solution {
+pub inline fn solve(moments: Moments, left: Matrix, right: Matrix) -> Solution {
   claim if result.motion.translation.is_finite() { plain.is_finite(result.motion.rotation) }
 
-  (covariance, from, to) = (summary.covariance, summary.from, summary.to)
+  (covariance, from, to) = (moments.covariance, moments.from, moments.to)
 
   // The covariance holds squares of lengths, so for a shape that's a thousand times as long as it
   // is wide, F32s give only its long axis. The roll about that axis is found again from the F64s.
@@ -402,10 +391,10 @@ pub inline fn solve(summary: Summary, left: Matrix, right: Matrix) -> Solution {
   lengthwise = u.columns[0].dot(pulls.columns[0])
   tilt = lengthwise + rolled.columns[2].dot(pulls.columns[2])
   is_firm = (firmness
-      > noise(summary, from.distance_from(v.columns[0]), to.distance_from(u.columns[0])))
-    & (tilt > noise(summary, from.spread(), to.spread()))
+      > noise(moments, from.distance_from(v.columns[0]), to.distance_from(u.columns[0])))
+    & (tilt > noise(moments, from.spread(), to.spread()))
     & (firmness
-      > lost_by_tilting(summary, tilt, lengthwise + rolled.columns[1].dot(pulls.columns[1])))
+      > lost_by_tilting(moments, tilt, lengthwise + rolled.columns[1].dot(pulls.columns[1])))
   motion = Motion { rotation, translation: shift(rotation, from.center, to.center) }
   Solution { motion, roll_firmness: firmness, is_tie: not is_firm }
 }
@@ -462,15 +451,15 @@ proof fn factor_is_finite(a: F32, b: F64) {
 
 // How much a turn could seem to matter from rounding alone, given each side's distance from its
 // axis.
-inline fn noise(summary: Summary, from_distance: F64, to_distance: F64) -> F64 {
-  resolution * (summary.from.reach * to_distance + summary.to.reach * from_distance) * 0.5
+inline fn noise(moments: Moments, from_distance: F64, to_distance: F64) -> F64 {
+  resolution * (moments.from.reach * to_distance + moments.to.reach * from_distance) * 0.5
 }
 
 // Rounding can also tilt the roll's axis, and the roll about the new one may matter less. With the
 // stretches x >= y >= |z|, putting a and b in the covariance between the first two axes lowers y by
 // about (a + b)^2 / 4(x - y) - (a - b)^2 / 4(x + y). Near a tie, x - y is the least that a tilt
 // matters, and x + y is the most.
-inline fn lost_by_tilting(summary: Summary, least: F64, most: F64) -> F64 {
-  (a, b) = (noise(summary, 0.0, summary.to.spread()), noise(summary, summary.from.spread(), 0.0))
+inline fn lost_by_tilting(moments: Moments, least: F64, most: F64) -> F64 {
+  (a, b) = (noise(moments, 0.0, moments.to.spread()), noise(moments, moments.from.spread(), 0.0))
   ((a + b) * (a + b) / least - (a - b) * (a - b) / most) * 0.25
 }

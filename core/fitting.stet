@@ -3,11 +3,11 @@
 
 import math { pi }
 import parallel
-import ./alignment { Alignment, Motion, Solution, Summary, narrow_covariance }
+import ./alignment { Motion, Solution, has_line, is_too_few, narrow_covariance }
 import ./lanes { Matrices, width }
 import ./matrix { Matrix, Vector }
 import ./measured { MeasuredGroup, Refusal }
-import ./moments { Group }
+import ./moments { Group, Moments }
 import ./plain
 import ./promises { agrees, has_no_options, is_screened, is_sound }
 import ./refining
@@ -51,8 +51,8 @@ pub type FitResult =
 // What a group would get by itself, from the plain version's factors.
 pub spec fn alone(group: MeasuredGroup) -> FitResult {
   opaque
-  factors = plain.decompose(narrow_covariance(group.summary().covariance))
-  fit_group(group, group.summary(), factors.u, factors.v)
+  factors = plain.decompose(narrow_covariance(group.moments().covariance))
+  fit_group(group, group.moments(), factors.u, factors.v)
 }
 
 pub spec fn is_answer(group: MeasuredGroup, found: FitResult) -> Bool {
@@ -63,11 +63,6 @@ pub spec fn is_answer(group: MeasuredGroup, found: FitResult) -> Bool {
     and if has_no_options(group) {
       agrees(found, alignment.alone(Group { from: group.from, to: group.to }))
     }
-}
-
-spec fn verdict(summary: Summary, u: Matrix, v: Matrix) -> Alignment {
-  solution = alignment.solve(summary, u, v)
-  alignment.verdict(summary.is_line, solution.is_tie, solution.motion)
 }
 
 pub fn fit_all(groups: [MeasuredGroup]) -> List<FitResult> {
@@ -87,44 +82,45 @@ fn fit_block(groups: [MeasuredGroup], edit out: [FitResult]) {
   require out.size == groups.size <= width
   claim every i, found in out { is_answer(groups[i], found) }
 
-  summaries = groups.map(group => group.summary())
-  (u, v) = factor(summaries)
+  moments = groups.map(group => group.moments())
+  (u, v) = factor(moments)
   for lane, group in groups {
     invariant every i in 0..lane { is_answer(groups[i], out[i]) }
 
-    out[lane] = fit_group(group, summaries[lane], u.get(lane), v.get(lane))
+    out[lane] = fit_group(group, moments[lane], u.get(lane), v.get(lane))
   }
 }
 
-fn factor(summaries: [Summary]) -> (Matrices, Matrices) {
-  require summaries.size <= width
-  claim every lane, summary in summaries {
-    identical(result.0.get(lane), plain.decompose(narrow_covariance(summary.covariance)).u)
-      and identical(result.1.get(lane), plain.decompose(narrow_covariance(summary.covariance)).v)
+fn factor(moments: [Moments]) -> (Matrices, Matrices) {
+  require moments.size <= width
+  claim every lane, own in moments {
+    identical(result.0.get(lane), plain.decompose(narrow_covariance(own.covariance)).u)
+      and identical(result.1.get(lane), plain.decompose(narrow_covariance(own.covariance)).v)
   }
 
   var covariances = Matrices.zero()
-  for lane, summary in summaries {
+  for lane, own in moments {
     invariant every k in 0..lane {
-      identical(covariances.get(k), narrow_covariance(summaries[k].covariance))
+      identical(covariances.get(k), narrow_covariance(moments[k].covariance))
     }
 
-    covariances.set(lane, narrow_covariance(summary.covariance))
+    covariances.set(lane, narrow_covariance(own.covariance))
   }
 
   svd.rotations(covariances)
 }
 
-// `u` and `v` are the factors of the summary's covariance.
-fn fit_group(group: MeasuredGroup, summary: Summary, u: Matrix, v: Matrix) -> FitResult {
-  proved require summary.is_line or group.shown_count() >= 3
+// `u` and `v` are the factors of the group's covariance.
+fn fit_group(group: MeasuredGroup, moments: Moments, u: Matrix, v: Matrix) -> FitResult {
   claim is_screened(group, result)
   claim result is :refused(_) or is_sound(group, result)
-  claim if has_no_options(group) { agrees(result, verdict(summary, u, v)) }
+  claim if has_no_options(group) {
+    agrees(result, alignment.verdict(group.from.size, moments, u, v))
+  }
 
   if group.refusal() is some(why) { return :refused(why) }
 
-  match attempt(group, summary, u, v, dropped_count: 0) {
+  match attempt(group, moments, u, v, dropped_count: 0) {
     :settled(found) => found
     :over_limit(worst) => drop_strays(group, worst)
   }
@@ -154,9 +150,9 @@ fn drop_strays(group: MeasuredGroup, first_worst: Size) -> FitResult {
     dropped.push(stray)
 
     rest = MeasuredGroup { ..group, weights }
-    summary = rest.summary()
-    (u, v) = factor([summary])
-    match attempt(rest, summary, u.get(0), v.get(0), dropped.size) {
+    moments = rest.moments()
+    (u, v) = factor([moments])
+    match attempt(rest, moments, u.get(0), v.get(0), dropped.size) {
       :settled(:fitted(fit)) => {
         positions = in_order(dropped)
         proof promises.dropping_is_hiding(group, rest, fit, positions)
@@ -185,53 +181,52 @@ type Attempt = settled(FitResult) | over_limit(Size)
 // Fits all the matches that aren't hidden.
 simd fn attempt(
   group: MeasuredGroup,
-  summary: Summary,
+  moments: Moments,
   u: Matrix,
   v: Matrix,
   dropped_count: Size,
 ) -> Attempt {
-  proved require summary.is_line or group.shown_count() >= 3
   claim if result is :settled(found) { is_sound(group, found) } else { group.limit is not none }
   claim if result is :settled(:fitted(fit)) { fit.dropped.is_empty() }
   claim if result is :over_limit(worst) and group.allows(0.0) { group.is_shown(worst) }
   claim if has_no_options(group) {
-    result is :settled(found) and agrees(found, verdict(summary, u, v))
+    result is :settled(found) and agrees(found, alignment.verdict(group.from.size, moments, u, v))
   }
 
-  if summary.is_line { return :settled(:collinear) }
+  if is_too_few(group.shown_count()) or has_line(moments) { return :settled(:collinear) }
 
-  solution = alignment.solve(summary, u, v)
+  solution = alignment.solve(moments, u, v)
   if solution.is_tie {
     may_drop = dropped_count < (group.limit?.most_dropped else 0) and group.shown_count() > 3
-    return if may_drop { judge_tie(group, summary, u, v) } else { :settled(:ambiguous) }
+    return if may_drop { judge_tie(group, moments, u, v) } else { :settled(:ambiguous) }
   }
 
   // A group with no weights keeps `align`'s rotation, unless that misses its limit.
-  found = judge(group, summary, solution)
+  found = judge(group, moments, solution)
   may_refine = group.weights is not none or found is :over_limit(_)
-  if may_refine and refining.is_hinge(group, summary, solution.roll_firmness) {
-    judge_hinge(group, summary, u, v)
+  if may_refine and refining.is_hinge(group, moments, solution.roll_firmness) {
+    judge_hinge(group, moments, u, v)
   } else {
     found
   }
 }
 
-fn judge_hinge(group: MeasuredGroup, summary: Summary, u: Matrix, v: Matrix) -> Attempt {
+fn judge_hinge(group: MeasuredGroup, moments: Moments, u: Matrix, v: Matrix) -> Attempt {
   proved require group.shown_count() >= 3
   claim if result is :settled(found) { is_sound(group, found) } else { group.limit is not none }
   claim if result is :settled(:fitted(fit)) { fit.dropped.is_empty() }
   claim if result is :over_limit(worst) and group.allows(0.0) { group.is_shown(worst) }
 
-  judge(group, summary, refining.solve_hinge(group, summary, u, v))
+  judge(group, moments, refining.solve_hinge(group, moments, u, v))
 }
 
 // A stray can make a tie, so one only stands if its error is within the limit. All of the rotations
 // that tie have the same error, so any one of them will do.
-fn judge_tie(group: MeasuredGroup, summary: Summary, u: Matrix, v: Matrix) -> Attempt {
+fn judge_tie(group: MeasuredGroup, moments: Moments, u: Matrix, v: Matrix) -> Attempt {
   claim if result is :over_limit(worst) and group.allows(0.0) { group.is_shown(worst) }
 
-  rotation = refining.best_rotation(summary.covariance, u, v)
-  misses = measure_wide(group, summary, rotation, slack: 0.0)
+  rotation = refining.best_rotation(moments.covariance, u, v)
+  misses = measure_wide(group, moments, rotation, slack: 0.0)
   if group.allows(misses.worst_square) or group.allows(misses.sum / misses.weight) {
     :settled(:ambiguous)
   } else {
@@ -240,7 +235,7 @@ fn judge_tie(group: MeasuredGroup, summary: Summary, u: Matrix, v: Matrix) -> At
 }
 
 // Completes the fit that has this solution's rotation, and holds it to the limit.
-inline fn judge(group: MeasuredGroup, summary: Summary, solution: Solution) -> Attempt {
+inline fn judge(group: MeasuredGroup, moments: Moments, solution: Solution) -> Attempt {
   proved require group.shown_count() >= 3,
     if solution.motion.translation.is_finite() { plain.is_finite(solution.motion.rotation) }
   claim if result is :settled(found) { is_sound(group, found) } else { group.limit is not none }
@@ -251,8 +246,8 @@ inline fn judge(group: MeasuredGroup, summary: Summary, solution: Solution) -> A
   }
 
   rigid = solution.motion
-  scale = if group.has_scaling { F32(best_scale(summary, widen(rigid.rotation))) } else { 1.0 }
-  motion = if group.has_scaling { after_scaling(summary, rigid.rotation, scale) } else { rigid }
+  scale = if group.has_scaling { F32(best_scale(moments, widen(rigid.rotation))) } else { 1.0 }
+  motion = if group.has_scaling { after_scaling(moments, rigid.rotation, scale) } else { rigid }
   misses = measure(group, (from, to) => squared_miss(motion, scale, from, to))
   fit = Fit {
     rotation: motion.rotation,
@@ -264,7 +259,7 @@ inline fn judge(group: MeasuredGroup, summary: Summary, solution: Solution) -> A
     play: play(misses.sum, F64(scale) * solution.roll_firmness),
   }
 
-  if not fit.is_in_range() { return judge_out_of_range(group, summary, rigid.rotation) }
+  if not fit.is_in_range() { return judge_out_of_range(group, moments, rigid.rotation) }
   prove promises.is_in_range(group, fit)
   prove if group.allows(misses.worst_square) { promises.meets_limit(group, fit) }
   if group.allows(misses.worst_square) { :settled(:fitted(fit)) } else { :over_limit(misses.worst) }
@@ -275,10 +270,10 @@ const rotation_tolerance = 4e-6
 
 // A fit that F32s can't hold is only refused if it would be the result. It can't be applied, so its
 // misses are found in F64, less what its rotation's rounding could explain.
-fn judge_out_of_range(group: MeasuredGroup, summary: Summary, rotation: Matrix) -> Attempt {
+fn judge_out_of_range(group: MeasuredGroup, moments: Moments, rotation: Matrix) -> Attempt {
   claim if result is :over_limit(worst) and group.allows(0.0) { group.is_shown(worst) }
 
-  misses = measure_wide(group, summary, widen(rotation), slack: rotation_tolerance)
+  misses = measure_wide(group, moments, widen(rotation), slack: rotation_tolerance)
   if group.allows(misses.worst_square) {
     :settled(:refused(:out_of_range))
   } else {
@@ -290,29 +285,29 @@ fn judge_out_of_range(group: MeasuredGroup, summary: Summary, rotation: Matrix) 
 // its moved point's distance from the center.
 fn measure_wide(
   group: MeasuredGroup,
-  summary: Summary,
+  moments: Moments,
   rotation: WideMatrix,
   slack: F64,
 ) -> Misses {
   claim identical(result.worst_square, 0.0) or group.is_shown(result.worst)
 
-  scale = if group.has_scaling { best_scale(summary, rotation) } else { 1.0 }
+  scale = if group.has_scaling { best_scale(moments, rotation) } else { 1.0 }
   measure(group, (from, to) => {
-    moved = rotation.apply(from.to_f64() - summary.from.center) * scale
-    miss = (moved - (to.to_f64() - summary.to.center)).length()
+    moved = rotation.apply(from.to_f64() - moments.from.center) * scale
+    miss = (moved - (to.to_f64() - moments.to.center)).length()
     max(miss - slack * moved.length(), 0.0).powi(2)
   })
 }
 
 // It's positive for any group that isn't a tie.
-inline fn best_scale(summary: Summary, rotation: WideMatrix) -> F64 {
-  rotation.agreement(summary.covariance) / summary.from.spread_squared()
+inline fn best_scale(moments: Moments, rotation: WideMatrix) -> F64 {
+  rotation.agreement(moments.covariance) / moments.from.spread_squared()
 }
 
 // The motion that brings the scaled center to its partner.
-inline fn after_scaling(summary: Summary, rotation: Matrix, scale: F32) -> Motion {
-  start = summary.from.center * F64(scale)
-  Motion { rotation, translation: alignment.shift(rotation, start, summary.to.center) }
+inline fn after_scaling(moments: Moments, rotation: Matrix, scale: F32) -> Motion {
+  start = moments.from.center * F64(scale)
+  Motion { rotation, translation: alignment.shift(rotation, start, moments.to.center) }
 }
 
 inline fn Fit.is_in_range(self) -> Bool {

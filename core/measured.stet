@@ -1,8 +1,7 @@
 // A group of measured matches, and what can be wrong with one.
 
-import ./alignment { Summary }
 import ./matrix { Vector }
-import ./moments { Group, Totals }
+import ./moments { Group, Moments, Totals }
 import ./promises
 
 // `from[i]` is matched with `to[i]`. The lists are borrowed, so they can be slices of long ones.
@@ -105,10 +104,8 @@ internal inline fn MeasuredGroup.allows(self, square: F64) -> Bool {
   square <= F64(limit.distance) * F64(limit.distance)
 }
 
-internal simd fn MeasuredGroup.summary(self) -> Summary {
-  claim result.is_line or @shown_count() >= 3
-
+internal simd fn MeasuredGroup.moments(self) -> Moments {
   points = Group { from: @from, to: @to }
-  weights = @weights else return alignment.summarize(Totals.of(points))
-  Summary.of(Totals.weighted(points, weights).moments(), is_too_few: @shown_count() < 3)
+  weights = @weights else return Totals.of(points).moments()
+  Totals.weighted(points, weights).moments()
 }

@@ -50,6 +50,14 @@ pub data Moments {
   covariance: WideMatrix,
 }
 
+// The centers are finite just when all of the group's points are.
+pub inline fn Moments.is_finite(self) -> Bool {
+  is_finite_point(@from.center) & is_finite_point(@to.center)
+}
+
+// Unlike the vector's own method, this has no branches.
+inline fn is_finite_point(v: Wide) -> Bool { v.x.is_finite() & v.y.is_finite() & v.z.is_finite() }
+
 // A match as one vector: the x, y and z of `from` and then of `to`, and then the two x's again.
 type Pair = [F64; 8]
 const nothing: Pair = [0.0; 8]
@@ -84,7 +92,7 @@ pub data Totals { count: F64, centers: Pair, products: Products }
 
 pub inline fn Totals.of(group: Group) -> Totals {
   claim result.count == F64(group.from.size)
-  claim is_finite(result.centers) == group.is_finite_before(group.from.size)
+  claim result.moments().is_finite() == group.is_finite_before(group.from.size)
   claim is_plain(result.moments(), group)
 
   centers = find_centers(group)
@@ -129,7 +137,7 @@ spec fn Group.has_match(self, i: Int, pair: Pair) -> Bool {
   0 <= i < @from.size and is_pair(pair, @from[i].to_f64(), @to[i].to_f64())
 }
 
-pub spec fn is_finite(pair: Pair) -> Bool {
+spec fn is_finite(pair: Pair) -> Bool {
   every k in 0..6 { pair[k].is_finite() }
 }
 

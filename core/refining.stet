@@ -1,9 +1,10 @@
 // Takes a covariance's F32 factors, `u` and `v`, further in F64. As they are, they can't give a
 // least sum whose misses are under a thousandth of the shape, or the roll about a heavy hinge.
 
-import ./alignment { Motion, Solution, Summary, best_turn, shift }
+import ./alignment { Motion, Solution, best_turn, shift }
 import ./matrix { Matrix, Plane, xy, xz, yz }
 import ./measured { MeasuredGroup }
+import ./moments { Moments }
 import ./plain
 import ./wide { WideMatrix }
 
@@ -30,33 +31,33 @@ const least_safe_roll = 1e-6
 const most_safe_unevenness = 2000.0
 
 // Whether matches along one line so outweigh the rest that the F32 factors may misplace those.
-pub inline fn is_hinge(group: MeasuredGroup, summary: Summary, roll_firmness: F64) -> Bool {
-  roll_firmness < least_safe_roll * summary.from.spread() * summary.to.spread()
+pub inline fn is_hinge(group: MeasuredGroup, moments: Moments, roll_firmness: F64) -> Bool {
+  roll_firmness < least_safe_roll * moments.from.spread() * moments.to.spread()
     and group.unevenness() > most_safe_unevenness
 }
 
 // Finds the best motion for a hinge that's no tie. Even the F64 covariance has rounded away much of
 // the light matches' pull, so that's summed again, across the hinge, where the heavy ones add next
 // to nothing.
-pub fn solve_hinge(group: MeasuredGroup, summary: Summary, u: Matrix, v: Matrix) -> Solution {
+pub fn solve_hinge(group: MeasuredGroup, moments: Moments, u: Matrix, v: Matrix) -> Solution {
   claim if result.motion.translation.is_finite() { plain.is_finite(result.motion.rotation) }
 
   starts = squared_up(v)
-  ends = WideMatrix.frame(summary.covariance.apply(starts.columns[0]), u.columns[1].to_f64())
+  ends = WideMatrix.frame(moments.covariance.apply(starts.columns[0]), u.columns[1].to_f64())
   hinge = ends.columns[0]
   var pulls = WideMatrix.zero()
   for i, point in group.from {
     weight = F64(group.weight(i))
     if weight == 0.0 { continue }
 
-    (a, b) = (point.to_f64() - summary.from.center, group.to[i].to_f64() - summary.to.center)
+    (a, b) = (point.to_f64() - moments.from.center, group.to[i].to_f64() - moments.to.center)
     across = (b - hinge * b.dot(hinge)) * weight
     for k in 1..3 { pulls.columns[k] += across * a.dot(starts.columns[k]) }
   }
 
   roll = best_turn(ends, pulls, yz)
   rotation = roll.axes.times(starts.transposed()).rounded()
-  motion = Motion { rotation, translation: shift(rotation, summary.from.center, summary.to.center) }
+  motion = Motion { rotation, translation: shift(rotation, moments.from.center, moments.to.center) }
   Solution { motion, roll_firmness: roll.firmness, is_tie: false }
 }
 

@@ -2,9 +2,10 @@
 // match counts equally, since a light stray would hardly show in a weighted sum. A group's least
 // sum follows from its moments, so each match is tried by taking its share out of those.
 
-import ./alignment { Summary, narrow_covariance }
+import ./alignment { narrow_covariance }
 import ./lanes { Matrices, width }
 import ./measured { MeasuredGroup }
+import ./moments { Moments }
 import ./refining { best_agreement }
 import ./svd
 import ./wide { WideMatrix }
@@ -21,7 +22,7 @@ pub simd fn find(weighted: MeasuredGroup, suspect: Size) -> Size {
   }
 
   group = MeasuredGroup { ..weighted, weights: ones }
-  (whole, total) = (group.summary(), F64(group.shown_count()))
+  (whole, total) = (group.moments(), F64(group.shown_count()))
   var stray = suspect, least = F64.infinity()
   var rests = [Rest {}; width], covariances = Matrices.zero()
   for first in 0..group.from.size by width {
@@ -54,13 +55,13 @@ const rounding = 16.0 * F64.epsilon()
 // The moments of all the matches but one. `from` and `to` are the squares of the sides' spreads.
 data Rest { covariance: WideMatrix = WideMatrix.zero(), from: F64 = 0.0, to: F64 = 0.0 }
 
-inline fn Rest.of(summary: Summary) -> Rest {
-  (from, to) = (summary.from.spread_squared(), summary.to.spread_squared())
-  Rest { covariance: summary.covariance, from, to }
+inline fn Rest.of(moments: Moments) -> Rest {
+  (from, to) = (moments.from.spread_squared(), moments.to.spread_squared())
+  Rest { covariance: moments.covariance, from, to }
 }
 
 // The group has `total` matches that weigh 1, and the others are hidden.
-inline fn without(group: MeasuredGroup, whole: Summary, total: F64, i: Size) -> Rest {
+inline fn without(group: MeasuredGroup, whole: Moments, total: F64, i: Size) -> Rest {
   require i < group.from.size
 
   all = Rest.of(whole)
@@ -82,7 +83,7 @@ inline fn without(group: MeasuredGroup, whole: Summary, total: F64, i: Size) -> 
 
   var weights = group.weight_list()
   weights[i] = 0.0
-  Rest.of(MeasuredGroup { ..group, weights }.summary())
+  Rest.of(MeasuredGroup { ..group, weights }.moments())
 }
 
 // `score` is the covariance's best agreement. `doubt` is the share of rounding to add.
