@@ -14,6 +14,7 @@ import ./core/lanes
 import ./core/matrix
 import ./core/measured
 import ./core/moments
+import ./core/motion
 import ./core/plain
 import ./core/problem
 import ./core/promises
@@ -28,7 +29,7 @@ pub type Symmetric = symmetric.Symmetric
 pub type PrincipalAxes = symmetric.PrincipalAxes
 pub type Group = moments.Group
 pub type Alignment = alignment.Alignment
-pub type Motion = alignment.Motion
+pub type Motion = motion.Motion
 pub type MeasuredGroup = measured.MeasuredGroup
 pub type Limit = measured.Limit
 pub type FitResult = fitting.FitResult

@@ -1,40 +1,17 @@
-// Finds the rigid motion that best aligns matched points, by Kabsch's method: its rotation is the
-// one that's nearest to the points' covariance.
+// Aligns a batch of groups. Each block of them is summed, factored and solved side by side.
 
-import vectors { vec3 }
 import ./batches { Job, are_answered, is_each_answered, is_first_fault }
 import ./lanes { Lane, width }
-import ./matrix { Matrix, Plane, Vector, yz }
-import ./moments { Cloud, Group, Moments, Sums, Totals }
+import ./matrix { Matrix }
+import ./moment_lanes { MomentsByLane, Sums }
+import ./moments { Group, Moments, Totals }
+import ./motion { Motion }
 import ./plain
 import ./problem { Problem, most_items }
+import ./solving { narrow_covariance, solve }
 import ./svd { OneSided }
 import ./sweeps { Block }
-import ./wide { Wide, WideMatrix, widen }
-
-// A turn about the origin, and then a shift.
-pub data Motion { rotation: Matrix, translation: Vector }
-
-pub inline fn Motion.apply(self, point: Vector) -> Vector { @apply_scaled(point, 1.0) }
-
-internal inline fn Motion.apply_scaled(self, point: Vector, scale: F32) -> Vector {
-  // A point that's this near is far less than a step of the largest F32, so nothing can overflow.
-  // Testing the point costs half as much as testing the answer.
-  scaled = point * scale
-  if scaled.length_squared() < 1e38 { return @rotation.apply(scaled) + @translation }
-  @apply_wide(point.to_f64() * F64(scale))
-}
-
-// A far point can be turned past the largest F32, and then shifted back.
-fn Motion.apply_wide(self, point: Wide) -> Vector {
-  claim never panics
-  claim identical(result, (widen(@rotation).apply(point) + @translation.to_f64()).to_f32())
-
-  // This is a List on purpose. With only arithmetic here, the compiler would work out both answers
-  // for every point, and ordinary ones would take nearly four times as long.
-  parts = List.filled_by(3, axis => @rotation.columns[axis].to_f64() * point.component(axis))
-  (parts[0] + parts[1] + parts[2] + @translation.to_f64()).to_f32()
-}
+import ./uniqueness { has_line, is_too_few }
 
 pub type Alignment =
   | aligned(Motion)
@@ -44,10 +21,6 @@ pub type Alignment =
   // Neither side is a line, but several rotations still tie, as between a cube and its mirror
   // image.
   | ambiguous
-
-// A distance counts as zero if it's within this share of the points' distance from the origin.
-// That's about eight steps of an F32, which allows for points that came from a short calculation.
-const resolution = 1e-6
 
 // A core takes this many groups at a time. Their sums and factors stay in its cache.
 const part_blocks = 4
@@ -105,7 +78,7 @@ simd fn align_into(offset: Size, groups: [Group], edit out: [Alignment]) fails P
   claim if fails problem { is_first_fault<Align>(groups, offset, problem) }
 
   var tile = [sweeps.empty; part_blocks]
-  var moments = [MomentsByLane {}; part_blocks]
+  var moments = [MomentsByLane.zero(); part_blocks]
   var sums = Sums.zero()
   edit blocks = tile[..groups.size.ceil_div(width)]
   for i, edit block in blocks {
@@ -296,170 +269,4 @@ inline fn take_answers(
       answer = :aligned(Motion { rotation: block.matrix.get(lane), translation })
     }
   }
-}
-
-// The moments of a block of groups, with one in each lane.
-type MomentsByLane {
-  // Nine vectors: the covariance's columns, and three for each cloud.
-  vectors: [F64; 27 * width] = [0.0; 27 * width],
-  from_reach: [F64; width] = [0.0; width],
-  to_reach: [F64; width] = [0.0; width],
-}
-
-inline fn MomentsByLane.vector(self, n: Int, lane: Lane) -> Wide {
-  at = 3 * n * width + lane
-  vec3(@vectors[at], @vectors[at + width], @vectors[at + 2 * width])
-}
-
-inline fn MomentsByLane.set_vector(edit self, n: Int, lane: Lane, v: Wide) {
-  at = 3 * n * width + lane
-  @vectors[at] = v.x
-  @vectors[at + width] = v.y
-  @vectors[at + 2 * width] = v.z
-}
-
-inline fn MomentsByLane.cloud(self, n: Int, lane: Lane, reach: F64) -> Cloud {
-  Cloud { center: @vector(n, lane), reach, on: @vector(n + 1, lane), off: @vector(n + 2, lane) }
-}
-
-inline fn MomentsByLane.set_cloud(edit self, n: Int, lane: Lane, cloud: Cloud) {
-  @set_vector(n, lane, cloud.center)
-  @set_vector(n + 1, lane, cloud.on)
-  @set_vector(n + 2, lane, cloud.off)
-}
-
-inline fn MomentsByLane.get(self, lane: Lane) -> Moments {
-  Moments {
-    covariance: WideMatrix { columns: [@vector(0, lane), @vector(1, lane), @vector(2, lane)] },
-    from: @cloud(3, lane, @from_reach[lane]),
-    to: @cloud(6, lane, @to_reach[lane]),
-  }
-}
-
-inline fn MomentsByLane.set(edit self, lane: Lane, moments: Moments) {
-  claim identical(@get(lane), moments)
-  claim every other in 0..width {
-    other == lane or identical(@get(other), (old self).get(other))
-  }
-
-  @set_vector(0, lane, moments.covariance.columns[0])
-  @set_vector(1, lane, moments.covariance.columns[1])
-  @set_vector(2, lane, moments.covariance.columns[2])
-  @set_cloud(3, lane, moments.from)
-  @set_cloud(6, lane, moments.to)
-  (@from_reach[lane], @to_reach[lane]) = (moments.from.reach, moments.to.reach)
-}
-
-// Fewer than three points always lie along a line.
-pub inline fn is_too_few(count: Size) -> Bool { count < 3 }
-
-// Whether either side's points lie along a line.
-pub inline fn has_line(moments: Moments) -> Bool { is_line(moments.from) | is_line(moments.to) }
-
-inline fn is_line(cloud: Cloud) -> Bool { cloud.is_thinner_than(resolution * cloud.reach) }
-
-// Scales the covariance to fit in F32s, which doesn't change its nearest rotation. If it's zero or
-// isn't finite, this has NaNs, and so is never turned. Its group is then a tie, a line or refused.
-pub inline fn narrow_covariance(covariance: WideMatrix) -> Matrix {
-  covariance.normalized().rounded()
-}
-
-pub data Solution {
-  motion: Motion,
-  // How firmly the points hold the turn that matters least, which is the roll about the first axis.
-  roll_firmness: F64,
-  // Whether other rotations are as good, within rounding.
-  is_tie: Bool,
-}
-
-// Finds the best motion, given the covariance's factors.
-pub inline fn solve(moments: Moments, left: Matrix, right: Matrix) -> Solution {
-  claim if result.motion.translation.is_finite() { plain.is_finite(result.motion.rotation) }
-
-  (covariance, from, to) = (moments.covariance, moments.from, moments.to)
-
-  // The covariance holds squares of lengths, so for a shape that's a thousand times as long as it
-  // is wide, F32s give only its long axis. The roll about that axis is found again from the F64s.
-  (u, v) = (widen(left), widen(right))
-  pulls = covariance.times(v)
-  BestTurn { axes: rolled, firmness } = best_turn(u, pulls, yz)
-  rotation = rolled.times(v.transposed()).rounded()
-
-  // There's a tie if rounding the points could account for all that some turn matters. No turn
-  // matters less than the roll, and `tilt` is the least that one across it does. But a shape can be
-  // long in a direction that its match ignores, and then that turn may be the noisier one.
-  lengthwise = u.columns[0].dot(pulls.columns[0])
-  tilt = lengthwise + rolled.columns[2].dot(pulls.columns[2])
-  is_firm = (firmness
-      > noise(moments, from.distance_from(v.columns[0]), to.distance_from(u.columns[0])))
-    & (tilt > noise(moments, from.spread(), to.spread()))
-    & (firmness
-      > lost_by_tilting(moments, tilt, lengthwise + rolled.columns[1].dot(pulls.columns[1])))
-  motion = Motion { rotation, translation: shift(rotation, from.center, to.center) }
-  Solution { motion, roll_firmness: firmness, is_tie: not is_firm }
-}
-
-// `firmness` is how well the two axes that were turned now agree with their pulls.
-pub data BestTurn { axes: WideMatrix, firmness: F64 }
-
-// Turns two axes in their plane until they agree best with their pulls. A turn by an angle scores
-// `cos * along + sin * across`.
-pub inline fn best_turn(axes: WideMatrix, pulls: WideMatrix, plane: Plane) -> BestTurn {
-  (p, q) = (plane.p, plane.q)
-  (a, b) = (axes.columns[p], axes.columns[q])
-  along = a.dot(pulls.columns[p]) + b.dot(pulls.columns[q])
-  across = b.dot(pulls.columns[p]) - a.dot(pulls.columns[q])
-  firmness = (along * along + across * across).sqrt()
-  (cos, sin) = (along / firmness, across / firmness)
-  var turned = axes
-  turned.columns[p] = a * cos + b * sin
-  turned.columns[q] = b * cos - a * sin
-  BestTurn { axes: turned, firmness }
-}
-
-// The translation that brings a turned `start` to `end`. It uses the rotation as it was rounded, so
-// that the two meet even far from the origin.
-pub inline fn shift(rotation: Matrix, start: Wide, end: Wide) -> Vector {
-  claim if result.is_finite() { plain.is_finite(rotation) } by {
-    [a, b, c] = rotation.columns
-    row_is_finite(vec3(a.x, b.x, c.x), start, end.x)
-    row_is_finite(vec3(a.y, b.y, c.y), start, end.y)
-    row_is_finite(vec3(a.z, b.z, c.z), start, end.z)
-  }
-
-  (end - widen(rotation).apply(start)).to_f32()
-}
-
-// A NaN or an infinity in a row of the rotation would reach the translation.
-proof fn row_is_finite(row: Vector, start: Wide, end: F64) {
-  spec x = F64(row.x) * start.x
-  spec y = F64(row.y) * start.y
-  spec z = F64(row.z) * start.z
-
-  claim if F32(end - (x + y + z)).is_finite() { row.is_finite() }
-
-  if F32(end - (x + y + z)).is_finite() {
-    factor_is_finite(row.x, start.x)
-    factor_is_finite(row.y, start.y)
-    factor_is_finite(row.z, start.z)
-  }
-}
-
-proof fn factor_is_finite(a: F32, b: F64) {
-  claim if (F64(a) * b).is_finite() { a.is_finite() }
-}
-
-// How much a turn could seem to matter from rounding alone, given each side's distance from its
-// axis.
-inline fn noise(moments: Moments, from_distance: F64, to_distance: F64) -> F64 {
-  resolution * (moments.from.reach * to_distance + moments.to.reach * from_distance) * 0.5
-}
-
-// Rounding can also tilt the roll's axis, and the roll about the new one may matter less. With the
-// stretches x >= y >= |z|, putting a and b in the covariance between the first two axes lowers y by
-// about (a + b)^2 / 4(x - y) - (a - b)^2 / 4(x + y). Near a tie, x - y is the least that a tilt
-// matters, and x + y is the most.
-inline fn lost_by_tilting(moments: Moments, least: F64, most: F64) -> F64 {
-  (a, b) = (noise(moments, 0.0, moments.to.spread()), noise(moments, moments.from.spread(), 0.0))
-  ((a + b) * (a + b) / least - (a - b) * (a - b) / most) * 0.25
 }

@@ -1,18 +1,19 @@
-// Fits groups of measured points, and says how good each fit is. The tests for a line and a tie are
-// alignment.stet's, and so is the rotation, unless it needs refining.
+// Fits groups of measured points, and says how good each fit is.
 
 import math { pi }
 import parallel
-import ./alignment { Motion, Solution, has_line, is_too_few, narrow_covariance }
-import ./lanes { Matrices, width }
+import ./alignment
+import ./lanes { width }
 import ./matrix { Matrix, Vector }
 import ./measured { MeasuredGroup, Refusal }
 import ./moments { Group, Moments }
+import ./motion { Motion }
 import ./plain
 import ./promises { agrees, has_no_options, is_screened, is_sound }
 import ./refining
+import ./solving { Solution, factor, narrow_covariance }
 import ./strays
-import ./svd
+import ./uniqueness { has_line, is_too_few }
 import ./wide { WideMatrix, widen }
 
 // A match's miss is the distance from its moved point to its partner. "The sum" is the weighted sum
@@ -89,25 +90,6 @@ fn fit_block(groups: [MeasuredGroup], edit out: [FitResult]) {
 
     out[lane] = fit_group(group, moments[lane], u.get(lane), v.get(lane))
   }
-}
-
-fn factor(moments: [Moments]) -> (Matrices, Matrices) {
-  require moments.size <= width
-  claim every lane, own in moments {
-    identical(result.0.get(lane), plain.decompose(narrow_covariance(own.covariance)).u)
-      and identical(result.1.get(lane), plain.decompose(narrow_covariance(own.covariance)).v)
-  }
-
-  var covariances = Matrices.zero()
-  for lane, own in moments {
-    invariant every k in 0..lane {
-      identical(covariances.get(k), narrow_covariance(moments[k].covariance))
-    }
-
-    covariances.set(lane, narrow_covariance(own.covariance))
-  }
-
-  svd.rotations(covariances)
 }
 
 // `u` and `v` are the factors of the group's covariance.
@@ -195,7 +177,7 @@ simd fn attempt(
 
   if is_too_few(group.shown_count()) or has_line(moments) { return :settled(:collinear) }
 
-  solution = alignment.solve(moments, u, v)
+  solution = solving.solve(moments, u, v)
   if solution.is_tie {
     may_drop = dropped_count < (group.limit?.most_dropped else 0) and group.shown_count() > 3
     return if may_drop { judge_tie(group, moments, u, v) } else { :settled(:ambiguous) }
@@ -307,7 +289,7 @@ inline fn best_scale(moments: Moments, rotation: WideMatrix) -> F64 {
 // The motion that brings the scaled center to its partner.
 inline fn after_scaling(moments: Moments, rotation: Matrix, scale: F32) -> Motion {
   start = moments.from.center * F64(scale)
-  Motion { rotation, translation: alignment.shift(rotation, start, moments.to.center) }
+  Motion { rotation, translation: solving.shift(rotation, start, moments.to.center) }
 }
 
 inline fn Fit.is_in_range(self) -> Bool {

@@ -3,7 +3,6 @@
 // lost beside its length.
 
 import vectors { vec3 }
-import ./lanes { Lane }
 import ./matrix { Vector }
 import ./plain_sums { ProductSums, Scatter }
 import ./wide { Wide, WideMatrix }
@@ -59,12 +58,12 @@ pub inline fn Moments.is_finite(self) -> Bool {
 inline fn is_finite_point(v: Wide) -> Bool { v.x.is_finite() & v.y.is_finite() & v.z.is_finite() }
 
 // A match as one vector: the x, y and z of `from` and then of `to`, and then the two x's again.
-type Pair = [F64; 8]
-const nothing: Pair = [0.0; 8]
+pub type Pair = [F64; 8]
+pub const nothing: Pair = [0.0; 8]
 
 // Sums over matches that are measured from their centers. Six coordinates have 21 products, and
 // these three vectors have them all.
-data Products {
+pub data Products {
   // Each lane times itself.
   squares: Pair = nothing,
   // Each lane times the one that `near_lanes` names. Most of these are on the same side.
@@ -75,17 +74,6 @@ data Products {
 
 const near_lanes = [1, 2, 0, 4, 5, 3, 4, 1]
 const far_lanes = [3, 4, 5, 2, 2, 1, 5, 0]
-
-// The sums for a block of groups.
-pub type Sums {
-  counts: [F64; lanes.width] = [0.0; lanes.width],
-  centers: [Pair; lanes.width] = [nothing; lanes.width],
-  squares: [Pair; lanes.width] = [nothing; lanes.width],
-  near: [Pair; lanes.width] = [nothing; lanes.width],
-  far: [Pair; lanes.width] = [nothing; lanes.width],
-}
-
-pub inline fn Sums.zero() -> Sums { Sums {} }
 
 // The sums for one group. If it has weights, each match counts that many times.
 pub data Totals { count: F64, centers: Pair, products: Products }
@@ -230,55 +218,6 @@ inline fn mean(sums: Pair, size: Size) -> Pair {
   out
 }
 
-pub spec fn Sums.at(self, lane: Lane) -> Totals {
-  products = Products { squares: @squares[lane], near: @near[lane], far: @far[lane] }
-  Totals { count: @counts[lane], centers: @centers[lane], products }
-}
-
-pub inline fn Sums.set(edit self, lane: Lane, totals: Totals) {
-  claim identical(@at(lane), totals)
-  claim every other in 0..lanes.width {
-    other == lane or identical(@at(other), (old self).at(other))
-  }
-
-  @counts[lane] = totals.count
-  @centers[lane] = totals.centers
-  @squares[lane] = totals.products.squares
-  @near[lane] = totals.products.near
-  @far[lane] = totals.products.far
-}
-
-// The same sums, laid out so that a vector holds one of them for every group.
-pub type SideBySide {
-  counts: [F64; lanes.width],
-  centers: Pairs,
-  squares: Pairs,
-  near: Pairs,
-  far: Pairs,
-}
-
-pub inline fn Sums.side_by_side(self) -> SideBySide {
-  claim every lane in 0..lanes.width { identical(result.get(lane), @at(lane)) }
-
-  SideBySide {
-    counts: @counts,
-    centers: transposed(@centers),
-    squares: transposed(@squares),
-    near: transposed(@near),
-    far: transposed(@far),
-  }
-}
-
-pub inline fn SideBySide.get(self, lane: Lane) -> Totals {
-  products = Products {
-    squares: pair_in(@squares, lane),
-    near: pair_in(@near, lane),
-    far: pair_in(@far, lane),
-  }
-
-  Totals { count: @counts[lane], centers: pair_in(@centers, lane), products }
-}
-
 pub inline fn Totals.moments(self) -> Moments {
   (squares, near, far) = (@products.squares, @products.near, @products.far)
   Moments {
@@ -292,37 +231,6 @@ pub inline fn Totals.moments(self) -> Moments {
       ],
     },
   }
-}
-
-// A pair for each group, with one group in each lane.
-type Pairs = [[F64; lanes.width]; 8]
-
-inline fn transposed(pairs: [Pair; lanes.width]) -> Pairs {
-  claim every lane in 0..lanes.width { identical(pair_in(result, lane), pairs[lane]) }
-
-  var out: Pairs = [[0.0; lanes.width]; 8]
-  for k in 0..8 {
-    invariant every j in 0..k {
-      every lane in 0..lanes.width { identical(out[j][lane], pairs[lane][j]) }
-    }
-
-    for lane in 0..lanes.width { out[k][lane] = pairs[lane][k] }
-  }
-
-  out
-}
-
-inline fn pair_in(rows: Pairs, lane: Lane) -> Pair {
-  [
-    rows[0][lane],
-    rows[1][lane],
-    rows[2][lane],
-    rows[3][lane],
-    rows[4][lane],
-    rows[5][lane],
-    rows[6][lane],
-    rows[7][lane],
-  ]
 }
 
 inline fn side(pair: Pair, first: Int) -> Wide {

@@ -1,8 +1,9 @@
 // What `fit` owes its caller, in terms of what the caller can see. It's never built.
 
-import ./alignment { Alignment, Motion }
+import ./alignment { Alignment }
 import ./fitting { Fit, FitResult }
 import ./measured { MeasuredGroup, Refusal }
+import ./motion { Motion }
 import ./plain
 
 // Whether a group is refused for the first thing that's wrong with its numbers, if anything is.

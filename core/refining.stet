@@ -1,11 +1,12 @@
 // Takes a covariance's F32 factors, `u` and `v`, further in F64. As they are, they can't give a
 // least sum whose misses are under a thousandth of the shape, or the roll about a heavy hinge.
 
-import ./alignment { Motion, Solution, best_turn, shift }
 import ./matrix { Matrix, Plane, xy, xz, yz }
 import ./measured { MeasuredGroup }
 import ./moments { Moments }
+import ./motion { Motion }
 import ./plain
+import ./solving { Solution, best_turn, shift }
 import ./wide { WideMatrix }
 
 // The most that any rotation agrees with the covariance, even for a line or a tie.

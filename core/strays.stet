@@ -2,11 +2,11 @@
 // match counts equally, since a light stray would hardly show in a weighted sum. A group's least
 // sum follows from its moments, so each match is tried by taking its share out of those.
 
-import ./alignment { narrow_covariance }
 import ./lanes { Matrices, width }
 import ./measured { MeasuredGroup }
 import ./moments { Moments }
 import ./refining { best_agreement }
+import ./solving { narrow_covariance }
 import ./svd
 import ./wide { WideMatrix }
 
