@@ -3,8 +3,8 @@
 import ./batches { Job, are_answered, is_each_answered, is_first_fault }
 import ./lanes { Lane, width }
 import ./matrix { Matrix }
-import ./moment_lanes { MomentsByLane, Sums }
-import ./moments { Group, Moments, Totals }
+import ./moment_lanes { MomentsByLane, PackedMomentsByGroup }
+import ./moments { Group, Moments, PackedMoments }
 import ./motion { Motion }
 import ./plain
 import ./problem { Problem, most_items }
@@ -79,14 +79,14 @@ simd fn align_into(offset: Size, groups: [Group], edit out: [Alignment]) fails P
 
   var tile = [sweeps.empty; part_blocks]
   var moments = [MomentsByLane.zero(); part_blocks]
-  var sums = Sums.zero()
+  var packed = PackedMomentsByGroup.zero()
   edit blocks = tile[..groups.size.ceil_div(width)]
   for i, edit block in blocks {
     invariant every j in 0..i {
       is_loaded(blocks[j], moments[j], groups.chunk_up_to(j, width))
     }
 
-    load(edit block, edit moments[i], edit sums, groups.chunk_up_to(i, width))
+    load(edit block, edit moments[i], edit packed, groups.chunk_up_to(i, width))
   }
 
   sweeps.factor<OneSided>(edit blocks, i => out.prefetch(i))
@@ -104,7 +104,7 @@ simd fn align_into(offset: Size, groups: [Group], edit out: [Alignment]) fails P
   }
 }
 
-spec fn moments_of(group: Group) -> Moments { Totals.of(group).moments() }
+spec fn moments_of(group: Group) -> Moments { PackedMoments.of(group).unpacked() }
 
 spec fn are_moments(moments: Moments, group: Group) -> Bool {
   identical(moments, moments_of(group)) and moments.is_finite() == Align.is_finite(group)
@@ -127,24 +127,29 @@ spec fn is_factored(block: Block, moments: MomentsByLane, groups: [Group]) -> Bo
 }
 
 // Spare lanes keep an earlier group's sums, and their answers aren't used.
-inline fn load(edit block: Block, edit moments: MomentsByLane, edit sums: Sums, groups: [Group]) {
+inline fn load(
+  edit block: Block,
+  edit moments: MomentsByLane,
+  edit packed: PackedMomentsByGroup,
+  groups: [Group],
+) {
   require groups.size <= width
   claim is_loaded(block, moments, groups)
 
   for lane, group in groups {
-    invariant every k in 0..lane { are_moments(sums.at(k).moments(), groups[k]) }
+    invariant every k in 0..lane { are_moments(packed.at(k).unpacked(), groups[k]) }
 
-    sums.set(lane, Totals.of(group))
+    packed.set(lane, PackedMoments.of(group))
   }
 
-  side_by_side = sums.side_by_side()
+  by_lane = packed.by_lane()
   for lane in 0..width {
     invariant every k in 0..lane {
-      identical(moments.get(k), sums.at(k).moments())
-        and identical(block.matrix.get(k), narrow_covariance(sums.at(k).moments().covariance))
+      identical(moments.get(k), packed.at(k).unpacked())
+        and identical(block.matrix.get(k), narrow_covariance(packed.at(k).unpacked().covariance))
     }
 
-    found = side_by_side.get(lane).moments()
+    found = by_lane.get(lane).unpacked()
     moments.set(lane, found)
     block.matrix.set(lane, narrow_covariance(found.covariance))
   }

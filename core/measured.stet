@@ -1,7 +1,7 @@
 // A group of measured matches, and what can be wrong with one.
 
 import ./matrix { Vector }
-import ./moments { Group, Moments, Totals }
+import ./moments { Group, Moments, PackedMoments }
 import ./promises
 
 // `from[i]` is matched with `to[i]`. The lists are borrowed, so they can be slices of long ones.
@@ -106,6 +106,6 @@ internal inline fn MeasuredGroup.allows(self, square: F64) -> Bool {
 
 internal simd fn MeasuredGroup.moments(self) -> Moments {
   points = Group { from: @from, to: @to }
-  weights = @weights else return Totals.of(points).moments()
-  Totals.weighted(points, weights).moments()
+  weights = @weights else return PackedMoments.of(points).unpacked()
+  PackedMoments.weighted(points, weights).unpacked()
 }

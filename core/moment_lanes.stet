@@ -1,51 +1,54 @@
 // Holds the moments of a block of groups, so that `align` can work on all of them at once.
+//
+// Groups are summed one at a time into `PackedMomentsByGroup`. That's transposed into
+// `PackedMomentsByLane`, and then all the lanes are unpacked together into `MomentsByLane`.
 
 import vectors { vec3 }
 import ./lanes { Lane, width }
-import ./moments { Cloud, Moments, Pair, Products, Totals, nothing }
+import ./moments { Cloud, Moments, PackedMoments, Pair, Products, nothing }
 import ./wide { Wide, WideMatrix }
 
-// The sums for a block of groups.
-pub type Sums {
-  counts: [F64; width] = [0.0; width],
+// Laid out so that each group's vectors are stored whole.
+pub type PackedMomentsByGroup {
+  total_weights: [F64; width] = [0.0; width],
   centers: [Pair; width] = [nothing; width],
   squares: [Pair; width] = [nothing; width],
   near: [Pair; width] = [nothing; width],
   far: [Pair; width] = [nothing; width],
 }
 
-pub inline fn Sums.zero() -> Sums { Sums {} }
+pub inline fn PackedMomentsByGroup.zero() -> PackedMomentsByGroup { PackedMomentsByGroup {} }
 
-pub spec fn Sums.at(self, lane: Lane) -> Totals {
+pub spec fn PackedMomentsByGroup.at(self, lane: Lane) -> PackedMoments {
   products = Products { squares: @squares[lane], near: @near[lane], far: @far[lane] }
-  Totals { count: @counts[lane], centers: @centers[lane], products }
+  PackedMoments { total_weight: @total_weights[lane], centers: @centers[lane], products }
 }
 
-pub inline fn Sums.set(edit self, lane: Lane, totals: Totals) {
-  claim identical(@at(lane), totals)
+pub inline fn PackedMomentsByGroup.set(edit self, lane: Lane, packed: PackedMoments) {
+  claim identical(@at(lane), packed)
   claim every other in 0..width { other == lane or identical(@at(other), (old self).at(other)) }
 
-  @counts[lane] = totals.count
-  @centers[lane] = totals.centers
-  @squares[lane] = totals.products.squares
-  @near[lane] = totals.products.near
-  @far[lane] = totals.products.far
+  @total_weights[lane] = packed.total_weight
+  @centers[lane] = packed.centers
+  @squares[lane] = packed.products.squares
+  @near[lane] = packed.products.near
+  @far[lane] = packed.products.far
 }
 
-// The same sums, laid out so that a vector holds one of them for every group.
-pub type SideBySide {
-  counts: [F64; width],
+// Laid out so that a vector holds the same number for every group.
+pub type PackedMomentsByLane {
+  total_weights: [F64; width],
   centers: Pairs,
   squares: Pairs,
   near: Pairs,
   far: Pairs,
 }
 
-pub inline fn Sums.side_by_side(self) -> SideBySide {
+pub inline fn PackedMomentsByGroup.by_lane(self) -> PackedMomentsByLane {
   claim every lane in 0..width { identical(result.get(lane), @at(lane)) }
 
-  SideBySide {
-    counts: @counts,
+  PackedMomentsByLane {
+    total_weights: @total_weights,
     centers: transposed(@centers),
     squares: transposed(@squares),
     near: transposed(@near),
@@ -53,14 +56,14 @@ pub inline fn Sums.side_by_side(self) -> SideBySide {
   }
 }
 
-pub inline fn SideBySide.get(self, lane: Lane) -> Totals {
+pub inline fn PackedMomentsByLane.get(self, lane: Lane) -> PackedMoments {
   products = Products {
     squares: pair_in(@squares, lane),
     near: pair_in(@near, lane),
     far: pair_in(@far, lane),
   }
 
-  Totals { count: @counts[lane], centers: pair_in(@centers, lane), products }
+  PackedMoments { total_weight: @total_weights[lane], centers: pair_in(@centers, lane), products }
 }
 
 // A pair for each group, with one group in each lane.
@@ -94,7 +97,7 @@ inline fn pair_in(rows: Pairs, lane: Lane) -> Pair {
   ]
 }
 
-// The moments of a block of groups, with one in each lane.
+// What's kept of each lane's group while its covariance is factored.
 pub type MomentsByLane {
   // Nine vectors: the covariance's columns, and three for each cloud.
   vectors: [F64; 27 * width] = [0.0; 27 * width],

@@ -1,6 +1,9 @@
 // Sums a group of matched points down to the few numbers that decide its alignment. The sums are
 // F64s, which hold any product of F32s without overflow, and keep a thin shape's width from being
 // lost beside its length.
+//
+// A `Group` is summed into `PackedMoments`, which are unpacked into `Moments`. Each is for one
+// group, and moment_lanes.stet holds them for a block of groups.
 
 import vectors { vec3 }
 import ./matrix { Vector }
@@ -42,6 +45,7 @@ pub inline fn Cloud.distance_from(self, axis: Wide) -> F64 {
   if square > 0.0 { square.sqrt() } else { 0.0 }
 }
 
+// All that one group's best motion depends on.
 pub data Moments {
   from: Cloud,
   to: Cloud,
@@ -75,13 +79,14 @@ pub data Products {
 const near_lanes = [1, 2, 0, 4, 5, 3, 4, 1]
 const far_lanes = [3, 4, 5, 2, 2, 1, 5, 0]
 
-// The sums for one group. If it has weights, each match counts that many times.
-pub data Totals { count: F64, centers: Pair, products: Products }
+// One group's moments, in the vectors that they're summed in. Each match counts by its weight,
+// which is 1 if the group has none.
+pub data PackedMoments { total_weight: F64, centers: Pair, products: Products }
 
-pub inline fn Totals.of(group: Group) -> Totals {
-  claim result.count == F64(group.from.size)
-  claim result.moments().is_finite() == group.is_finite_before(group.from.size)
-  claim is_plain(result.moments(), group)
+pub inline fn PackedMoments.of(group: Group) -> PackedMoments {
+  claim result.total_weight == F64(group.from.size)
+  claim result.unpacked().is_finite() == group.is_finite_before(group.from.size)
+  claim is_plain(result.unpacked(), group)
 
   centers = find_centers(group)
   products = if group.from.size <= longest_run {
@@ -90,7 +95,7 @@ pub inline fn Totals.of(group: Group) -> Totals {
     sum_halves(group, centers)
   }
 
-  Totals { count: F64(group.from.size), centers, products }
+  PackedMoments { total_weight: F64(group.from.size), centers, products }
 }
 
 // Whether the centers and the sums of products are the plain version's.
@@ -109,7 +114,7 @@ spec fn Moments.product_sums(self) -> ProductSums {
 }
 
 spec fn Products.by_name(self) -> ProductSums {
-  Totals { count: 0.0, centers: nothing, products: self }.moments().product_sums()
+  PackedMoments { total_weight: 0.0, centers: nothing, products: self }.unpacked().product_sums()
 }
 
 // Whether a pair holds these two points, with its spare lanes filled in.
@@ -218,11 +223,11 @@ inline fn mean(sums: Pair, size: Size) -> Pair {
   out
 }
 
-pub inline fn Totals.moments(self) -> Moments {
+pub inline fn PackedMoments.unpacked(self) -> Moments {
   (squares, near, far) = (@products.squares, @products.near, @products.far)
   Moments {
-    from: cloud(@count, side(@centers, 0), side(squares, 0), side(near, 0)),
-    to: cloud(@count, side(@centers, 3), side(squares, 3), side(near, 3)),
+    from: cloud(@total_weight, side(@centers, 0), side(squares, 0), side(near, 0)),
+    to: cloud(@total_weight, side(@centers, 3), side(squares, 3), side(near, 3)),
     covariance: WideMatrix {
       columns: [
         vec3(far[0], near[6], far[6]),
@@ -380,23 +385,23 @@ inline fn Products.plus(self, rest: Products) -> Products {
   sums
 }
 
-// A match whose weight is 0 isn't read. Weights of 1 give the same bits as `Totals.of`.
+// A match whose weight is 0 isn't read. Weights of 1 give the same bits as `PackedMoments.of`.
 //
 // No weight has to be scaled, since even the square of a product of three F32s fits in an F64.
-pub inline fn Totals.weighted(group: Group, weights: [F32]) -> Totals {
+pub inline fn PackedMoments.weighted(group: Group, weights: [F32]) -> PackedMoments {
   require weights.size == group.from.size
 
-  var count = 0.0, centers = nothing
+  var total_weight = 0.0, centers = nothing
   for i, weight in weights {
     if weight == 0.0 { continue }
     pair = pair_at(group, i)
-    count += F64(weight)
+    total_weight += F64(weight)
     for k in 0..8 { centers[k] += F64(weight) * pair[k] }
   }
 
-  share = if count > 0.0 { 1.0 / count } else { 0.0 }
+  share = if total_weight > 0.0 { 1.0 / total_weight } else { 0.0 }
   for k in 0..8 { centers[k] *= share }
-  Totals { count, centers, products: sum_weighted(group, weights, centers) }
+  PackedMoments { total_weight, centers, products: sum_weighted(group, weights, centers) }
 }
 
 // allow(deep-input): each level halves the group, so there are fewer than 50.
@@ -448,7 +453,7 @@ inline fn pair_at(group: Group, i: Size) -> Pair {
 // F32s are rounded no more finely below this than they are at it.
 const finest = F64(F32.smallest_normal())
 
-inline fn cloud(count: F64, center: Wide, on: Wide, off: Wide) -> Cloud {
-  reach = (on.x + on.y + on.z + count * (center.length_squared() + finest * finest)).sqrt()
+inline fn cloud(total_weight: F64, center: Wide, on: Wide, off: Wide) -> Cloud {
+  reach = (on.x + on.y + on.z + total_weight * (center.length_squared() + finest * finest)).sqrt()
   Cloud { center, reach, on, off }
 }
