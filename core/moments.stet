@@ -92,10 +92,32 @@ pub inline fn PackedMoments.of(group: Group) -> PackedMoments {
   products = if group.from.size <= longest_run {
     sum_run(group, centers)
   } else {
-    sum_halves(group, centers)
+    sum_halves(group, weights: none, centers)
   }
 
   PackedMoments { total_weight: F64(group.from.size), centers, products }
+}
+
+// A match whose weight is 0 isn't read. Weights of 1 give the same bits as `PackedMoments.of`.
+//
+// The two loops over the matches, here and in `sum_weighted_run`, are apart from those for a group
+// with no weights. Those load two matches at a time and never branch, which `align`'s speed depends
+// on, and their proofs count every match once. These have to skip a hidden one, as it may be a NaN.
+//
+// No weight has to be scaled, since even the square of a product of three F32s fits in an F64.
+pub inline fn PackedMoments.weighted(group: Group, weights: [F32]) -> PackedMoments {
+  require weights.size == group.from.size
+
+  var total_weight = 0.0, sums = nothing
+  for i, weight in weights {
+    if weight == 0.0 { continue }
+    pair = pair_at(group, i)
+    total_weight += F64(weight)
+    for k in 0..8 { sums[k] += F64(weight) * pair[k] }
+  }
+
+  centers = mean(sums, total_weight)
+  PackedMoments { total_weight, centers, products: sum_halves(group, weights, centers) }
 }
 
 // Whether the centers and the sums of products are the plain version's.
@@ -162,7 +184,7 @@ inline fn find_centers(group: Group) -> Pair {
     spec seen += Int(is_new)
   })
 
-  mean(sums, group.from.size)
+  mean(sums, F64(group.from.size))
 }
 
 inline fn added(sums: Pair, pair: Pair, is_new: Bool) -> Pair {
@@ -211,13 +233,14 @@ proof fn adding(sum: F64, x: F32) {
   }
 }
 
-inline fn mean(sums: Pair, size: Size) -> Pair {
-  claim every k in 0..8 {
-    not is_bounded(sums[k]) or result[k].is_finite() == sums[k].is_finite()
+inline fn mean(sums: Pair, total_weight: F64) -> Pair {
+  claim if total_weight == 0.0 or total_weight >= 1.0 {
+    every k in 0..8 {
+      not is_bounded(sums[k]) or result[k].is_finite() == sums[k].is_finite()
+    }
   }
 
-  count = F64(size)
-  share = if count > 0.0 { 1.0 / count } else { 0.0 }
+  share = if total_weight > 0.0 { 1.0 / total_weight } else { 0.0 }
   var out = sums
   for k in 0..8 { out[k] *= share }
   out
@@ -251,11 +274,7 @@ const ahead = 400
 inline fn each_pair(group: Group, visit: fn(Pair, Bool)) {
   (from, to) = (group.from, group.to)
   if from.size < 3 {
-    for i, a in from {
-      b = to[i]
-      visit([F64(a.x), F64(a.y), F64(a.z), F64(b.x), F64(b.y), F64(b.z), F64(a.x), F64(b.x)], true)
-    }
-
+    for i in 0..from.size { visit(pair_at(group, i), true) }
     return
   }
 
@@ -270,6 +289,13 @@ inline fn each_pair(group: Group, visit: fn(Pair, Bool)) {
   (a, b) = (eight(from[from.size - 3..], 1), eight(to[from.size - 3..], 1))
   visit(paired(a, b, 2), from.size % 2 == 0)
   visit(paired(a, b, 5), true)
+}
+
+inline fn pair_at(group: Group, i: Size) -> Pair {
+  require i < group.from.size
+
+  (a, b) = (group.from[i].to_f64(), group.to[i].to_f64())
+  [a.x, a.y, a.z, b.x, b.y, b.z, a.x, b.x]
 }
 
 // Returns eight coordinates in a row, from coordinate `first` of three points. It's one load.
@@ -328,15 +354,35 @@ inline fn sum_run(group: Group, centers: Pair) -> Products {
   sums
 }
 
-inline fn Products.with_match(self, pair: Pair, centers: Pair, is_new: Bool) -> Products {
+inline fn sum_weighted_run(group: Group, weights: [F32], centers: Pair) -> Products {
+  require weights.size == group.from.size
+
+  var sums = Products {}
+  for i, weight in weights {
+    if weight != 0.0 {
+      sums = sums.with_match(pair_at(group, i), centers, true, F64(weight))
+    }
+  }
+
+  sums
+}
+
+inline fn Products.with_match(
+  self,
+  pair: Pair,
+  centers: Pair,
+  is_new: Bool,
+  weight: F64? = none,
+) -> Products {
   var offset = nothing
   for k in 0..8 { offset[k] = pair[k] - centers[k] }
 
   var squares = @squares, near = @near, far = @far
   for k in 0..8 {
-    squares[k] = if is_new { offset[k].mul_add(offset[k], squares[k]) } else { squares[k] }
-    near[k] = if is_new { offset[k].mul_add(offset[near_lanes[k]], near[k]) } else { near[k] }
-    far[k] = if is_new { offset[k].mul_add(offset[far_lanes[k]], far[k]) } else { far[k] }
+    pull = if weight is some(given) { given * offset[k] } else { offset[k] }
+    squares[k] = if is_new { pull.mul_add(offset[k], squares[k]) } else { squares[k] }
+    near[k] = if is_new { pull.mul_add(offset[near_lanes[k]], near[k]) } else { near[k] }
+    far[k] = if is_new { pull.mul_add(offset[far_lanes[k]], far[k]) } else { far[k] }
   }
 
   Products { squares, near, far }
@@ -360,18 +406,23 @@ proof fn stays_run(
 const longest_run = 256
 
 // allow(deep-input): each level halves the group, so there are fewer than 50.
-simd fn sum_halves(group: Group, centers: Pair) -> Products {
-  proved require is_pair(centers, side(centers, 0), side(centers, 3))
-  claim is_whole_group(result, group, centers)
+simd fn sum_halves(group: Group, weights: [F32]?, centers: Pair) -> Products {
+  require if weights is some(given) { given.size == group.from.size }
+  proved require weights is not none or is_pair(centers, side(centers, 0), side(centers, 3))
+  claim if weights is none { is_whole_group(result, group, centers) }
   claim terminates
   decreases group.from.size
 
-  if group.from.size <= longest_run { return sum_run(group, centers) }
+  if group.from.size <= longest_run {
+    given = weights else return sum_run(group, centers)
+    return sum_weighted_run(group, given, centers)
+  }
 
   half = group.from.size / 2
-
-  first = sum_halves(Group { from: group.from[..half], to: group.to[..half] }, centers)
-  first.plus(sum_halves(Group { from: group.from[half..], to: group.to[half..] }, centers))
+  first = Group { from: group.from[..half], to: group.to[..half] }
+  rest = Group { from: group.from[half..], to: group.to[half..] }
+  sum_halves(first, weights.map(given => given[..half]), centers)
+    .plus(sum_halves(rest, weights.map(given => given[half..]), centers))
 }
 
 inline fn Products.plus(self, rest: Products) -> Products {
@@ -383,71 +434,6 @@ inline fn Products.plus(self, rest: Products) -> Products {
   }
 
   sums
-}
-
-// A match whose weight is 0 isn't read. Weights of 1 give the same bits as `PackedMoments.of`.
-//
-// No weight has to be scaled, since even the square of a product of three F32s fits in an F64.
-pub inline fn PackedMoments.weighted(group: Group, weights: [F32]) -> PackedMoments {
-  require weights.size == group.from.size
-
-  var total_weight = 0.0, centers = nothing
-  for i, weight in weights {
-    if weight == 0.0 { continue }
-    pair = pair_at(group, i)
-    total_weight += F64(weight)
-    for k in 0..8 { centers[k] += F64(weight) * pair[k] }
-  }
-
-  share = if total_weight > 0.0 { 1.0 / total_weight } else { 0.0 }
-  for k in 0..8 { centers[k] *= share }
-  PackedMoments { total_weight, centers, products: sum_weighted(group, weights, centers) }
-}
-
-// allow(deep-input): each level halves the group, so there are fewer than 50.
-simd fn sum_weighted(group: Group, weights: [F32], centers: Pair) -> Products {
-  require weights.size == group.from.size
-  claim terminates
-  decreases weights.size
-
-  if weights.size > longest_run {
-    half = weights.size / 2
-    first = Group { from: group.from[..half], to: group.to[..half] }
-    rest = Group { from: group.from[half..], to: group.to[half..] }
-    return sum_weighted(first, weights[..half], centers)
-      .plus(sum_weighted(rest, weights[half..], centers))
-  }
-
-  var sums = Products {}
-  for i, weight in weights {
-    if weight != 0.0 {
-      sums = sums.with_weighted(pair_at(group, i), centers, F64(weight))
-    }
-  }
-
-  sums
-}
-
-inline fn Products.with_weighted(self, pair: Pair, centers: Pair, weight: F64) -> Products {
-  var offset = nothing
-  for k in 0..8 { offset[k] = pair[k] - centers[k] }
-
-  var squares = @squares, near = @near, far = @far
-  for k in 0..8 {
-    pull = weight * offset[k]
-    squares[k] = pull.mul_add(offset[k], squares[k])
-    near[k] = pull.mul_add(offset[near_lanes[k]], near[k])
-    far[k] = pull.mul_add(offset[far_lanes[k]], far[k])
-  }
-
-  Products { squares, near, far }
-}
-
-inline fn pair_at(group: Group, i: Size) -> Pair {
-  require i < group.from.size
-
-  (a, b) = (group.from[i].to_f64(), group.to[i].to_f64())
-  [a.x, a.y, a.z, b.x, b.y, b.z, a.x, b.x]
 }
 
 // F32s are rounded no more finely below this than they are at it.
