@@ -9,6 +9,7 @@ must only panic explicitly
 
 import ./core/alignment
 import ./core/axis_rules { is_pointed, only_reverses, pointing_works }
+import ./core/fits
 import ./core/fitting
 import ./core/lanes
 import ./core/matrix
@@ -32,8 +33,8 @@ pub type Alignment = alignment.Alignment
 pub type Motion = motion.Motion
 pub type MeasuredGroup = measured.MeasuredGroup
 pub type Limit = measured.Limit
-pub type FitResult = fitting.FitResult
-pub type Fit = fitting.Fit
+pub type FitResult = fits.FitResult
+pub type Fit = fits.Fit
 pub type Refusal = measured.Refusal
 pub type Problem = problem.Problem
 

@@ -1,7 +1,7 @@
 // What `fit` owes its caller, in terms of what the caller can see. It's never built.
 
 import ./alignment { Alignment }
-import ./fitting { Fit, FitResult }
+import ./fits { Fit, FitResult }
 import ./measured { MeasuredGroup, Refusal }
 import ./motion { Motion }
 import ./plain

@@ -78,6 +78,11 @@ pub inline fn best_turn(axes: WideMatrix, pulls: WideMatrix, plane: Plane) -> Be
   BestTurn { axes: turned, firmness }
 }
 
+// The best scale for a rotation. It's positive for any group that isn't a tie.
+pub inline fn best_scale(moments: Moments, rotation: WideMatrix) -> F64 {
+  rotation.agreement(moments.covariance) / moments.from.spread_squared()
+}
+
 // The translation that brings a turned `start` to `end`. It uses the rotation as it was rounded, so
 // that the two meet even far from the origin.
 pub inline fn shift(rotation: Matrix, start: Wide, end: Wide) -> Vector {
