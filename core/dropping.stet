@@ -9,11 +9,11 @@ import ./strays
 
 // A match is dropped by hiding it. The rest are then summed afresh, so it leaves no trace.
 pub fn drop_strays(group: MeasuredGroup, first_worst: Size) -> FitResult {
-  proved require group.is_shown(first_worst), group.allows(0.0), group.limit is not none
+  proved require group.is_shown(first_worst), group.allows_exact_fit(), group.limit is not none
   claim is_sound(group, result)
 
   var worst = first_worst, weights = group.weight_list(), dropped = List<Size>()
-  for count in 0..min(group.limit?.most_dropped else 0, group.shown_count() - 3) {
+  for count in 0..group.drops_left(dropped_count: 0) {
     // The suspect is a kept match, and each pass hides exactly one more.
     invariant worst < weights.size and weights[worst] != 0.0
     invariant dropped.size == count

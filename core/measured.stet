@@ -104,6 +104,16 @@ internal inline fn MeasuredGroup.allows(self, square: F64) -> Bool {
   square <= F64(limit.distance) * F64(limit.distance)
 }
 
+// Whether a fit with no miss at all would be allowed. Only a limit of NaN rules that out, and it's
+// refused before any fit. So a fit that's over the limit has a match that really misses.
+internal spec fn MeasuredGroup.allows_exact_fit(self) -> Bool { @allows(0.0) }
+
+// How many more matches may be dropped, if this many of the hidden ones already were.
+internal inline fn MeasuredGroup.drops_left(self, dropped_count: Size) -> Int {
+  limit = @limit else return 0
+  min(limit.most_dropped - dropped_count, @shown_count() - 3)
+}
+
 internal simd fn MeasuredGroup.moments(self) -> Moments {
   points = Group { from: @from, to: @to }
   weights = @weights else return PackedMoments.of(points).unpacked()
