@@ -237,11 +237,11 @@ inline fn find_motions(edit block: Block, moments: MomentsByLane) -> Findings {
     invariant every k in lane..width { identical(block.matrix.get(k), turned.matrix.get(k)) }
 
     own = moments.get(lane)
+    findings.is_finite[lane] = u32(own.is_finite())
+    findings.has_line[lane] = u32(has_line(own))
     solution = solve(own, block.matrix.get(lane), block.axes.get(lane))
     block.matrix.set(lane, solution.motion.rotation)
     block.values.set(lane, solution.motion.translation)
-    findings.is_finite[lane] = u32(own.is_finite())
-    findings.has_line[lane] = u32(has_line(own))
     findings.is_tie[lane] = u32(solution.is_tie)
   }
 
@@ -264,7 +264,7 @@ inline fn take_answers(
     invariant are_answered<Align>(groups, out, 0, lane)
 
     if findings.is_finite[lane] == 0 { fail :not_finite(first + lane) }
-    if is_too_few(groups[lane].from.size) or findings.has_line[lane] != 0 {
+    if findings.has_line[lane] != 0 or is_too_few(groups[lane].from.size) {
       answer = :collinear
     } else if findings.is_tie[lane] != 0 {
       answer = :ambiguous

@@ -110,8 +110,8 @@ internal spec fn MeasuredGroup.allows_exact_fit(self) -> Bool { @allows(0.0) }
 
 // How many more matches may be dropped, if this many of the hidden ones already were.
 internal inline fn MeasuredGroup.drops_left(self, dropped_count: Size) -> Int {
-  limit = @limit else return 0
-  min(limit.most_dropped - dropped_count, @shown_count() - 3)
+  allowed = (@limit?.most_dropped else 0) - dropped_count
+  if allowed > 0 { min(allowed, @shown_count() - 3) } else { 0 }
 }
 
 internal simd fn MeasuredGroup.moments(self) -> Moments {

@@ -117,7 +117,13 @@ pub inline fn PackedMoments.weighted(group: Group, weights: [F32]) -> PackedMome
   }
 
   centers = mean(sums, total_weight)
-  PackedMoments { total_weight, centers, products: sum_halves(group, weights, centers) }
+  products = if group.from.size <= longest_run {
+    sum_weighted_run(group, weights, centers)
+  } else {
+    sum_halves(group, weights, centers)
+  }
+
+  PackedMoments { total_weight, centers, products }
 }
 
 // Whether the centers and the sums of products are the plain version's.
